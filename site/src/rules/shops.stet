@@ -7,8 +7,8 @@ pub type Material = oak | pine | canvas | glass | tin
 // Widths are in centimeters, and every sign is a meter tall.
 pub table Shop | label: Str | material: Material | width: u16 | kilos: u8 | ground: Paint
     | lettering: Paint | hand: Hand {
-  jeweler    | "jeweler"     | :oak    | 230 | 7  | :gold    | :oxblood | :roman
-  undertaker | "undertaker"  | :pine   | 240 | 3  | :black   | :cream   | :roman
+  jeweler    | "jeweler"     | :oak    | 240 | 7  | :gold    | :oxblood | :roman
+  undertaker | "undertaker"  | :pine   | 230 | 3  | :black   | :cream   | :roman
   fishmonger | "fishmonger"  | :tin    | 280 | 5  | :tin     | :navy    | :casual
   baker      | "baker"       | :pine   | 210 | 4  | :cream   | :oxblood | :casual
   tuner      | "piano tuner" | :pine   | 230 | 4  | :green   | :gold    | :roman

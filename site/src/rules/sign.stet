@@ -1,0 +1,95 @@
+// One sign on its hook: where it has swung to, which part of it is lit, and how hard that pushes.
+import ./paint { Light }
+import ./patch { Patch, Span, lay_out }
+import ./rig { Hook }
+import ./shops { Shop }
+
+// Lengths are in centimeters. A sign at rest hangs this far from the mast.
+pub const mast_gap = 12
+
+// Fully curled tin has rolled up this much of its outer end, and has swung right across the mast.
+const longest_roll = 40
+const longest_swing = 264
+
+pub const full_curl = 1000
+pub type Curl = Int where 0 <= it <= full_curl
+
+// `heat` is in degrees.
+pub data Sign { key shop: Shop, hook: Hook, patches: List<Patch>, heat: F64 = 0.0, curl: Curl = 0 }
+  where curl == 0 or shop.material == :tin
+
+pub fn Sign.new(shop: Shop, hook: Hook) -> Sign { Sign { shop, hook, patches: lay_out(shop) } }
+
+// `left` is where the sign's left edge is, from the mast, and `swing` is how far it has moved.
+// `face` is the part that isn't rolled up, and `lit` is the part of that which isn't in shade.
+pub data Pose { left: Int, swing: Int, face: Span, lit: Span }
+
+// Whether the sign's face is at this distance from the mast.
+spec fn covers(pose: Pose, x: Int) -> Bool { pose.face.from <= x - pose.left < pose.face.to }
+
+// The lit part of a sign is exactly the part that has no other sign between it and the Sun.
+pub proof fn shade_falls_where_signs_overlap(sign: Sign, other: Sign, x: Int) {
+  require sign.hook.side != other.hook.side
+
+  spec own = sign.pose(other.curl)
+  spec others = other.pose(sign.curl)
+  spec is_behind = others.swing > 0 and covers(others, x)
+  claim (own.lit.from <= x - own.left < own.lit.to) == (covers(own, x) and not is_behind)
+
+  // No ray is caught twice.
+  claim not (own.lit.from <= x - own.left < own.lit.to
+    and others.lit.from <= x - others.left < others.lit.to)
+}
+
+// Curling tin swings along its spar, in front of the sign across the mast. Two tins on one spar
+// lean on each other, so only the difference in their curl moves either.
+pub fn Sign.pose(self, curl_across: Curl) -> Pose {
+  width = Int(@shop.width)
+  flat = width - @curl * longest_roll / full_curl
+  swing = swing_of(@curl, curl_across)
+  shade = max(0, swing_of(curl_across, @curl) - 2 * mast_gap)
+  sunny = max(0, flat - shade)
+  match @hook.side {
+    :left => Pose {
+      left: swing - mast_gap - width,
+      swing,
+      face: Span { from: width - flat, to: width },
+      lit: Span { from: width - flat, to: width - flat + sunny },
+    }
+    :right => Pose {
+      left: mast_gap - swing,
+      swing,
+      face: Span { from: 0, to: flat },
+      lit: Span { from: flat - sunny, to: flat },
+    }
+  }
+}
+
+fn swing_of(curl: Curl, against: Curl) -> Int { max(0, curl - against) * longest_swing / full_curl }
+
+// The light that lands on the `lit` part of the sign.
+pub fn Sign.light(self, lit: Span) -> Light {
+  claim result.push() == @patches.sum(it => it.light(@shop, lit).push())
+
+  // A shaded sign gives no push.
+  claim if lit.to <= lit.from { result == Light {} }
+
+  var total = Light {}
+  for at, piece in @patches {
+    invariant total.push() == @patches[..at].sum(it => it.light(@shop, lit).push())
+
+    total = total.plus(piece.light(@shop, lit))
+  }
+
+  total
+}
+
+// Each patch's push, times how far it is to the right of the mast.
+pub fn Sign.moment(self, pose: Pose) -> Int {
+  doubled = @patches.sum(piece => {
+    showing = piece.span.overlap(pose.lit)
+    piece.light(@shop, pose.lit).push() * (2 * pose.left + showing.from + showing.to)
+  })
+
+  doubled / 2
+}
