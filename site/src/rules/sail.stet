@@ -1,0 +1,108 @@
+// A rig in the sunlight. Its signs warm up, glare at each other and curl.
+import ./paint { Light }
+import ./patch { sign_height }
+import ./rig { Hook, Rig }
+import ./sign { Curl, Pose, Sign, full_curl }
+
+// The rules move in fixed steps, so a race goes the same way on every screen.
+pub const ticks_a_second = 60
+pub const tick_seconds = 1.0 / F64(ticks_a_second)
+
+const hull_kilos = 24
+
+// In Mercury's daylight, a perfectly black sign would settle at `black_heat` degrees, and a
+// perfect mirror would add `glare_heat` to each of its neighbors.
+const black_heat = 300.0
+const glare_heat = 70.0
+const seconds_to_warm = 1.2
+
+// Tin curls when it's heated unevenly, by a neighbor that's this many degrees hotter than it is.
+const curl_begins = 25.0
+const curl_ends = 85.0
+const ticks_to_curl = 40
+
+// `strength` is 1 at Mercury's distance from the Sun. `facing` is the share of that which the sail
+// catches, from 1 when it's square to the light down to 0 when it's edge-on.
+pub data Sunlight { strength: F64, facing: F64 = 1.0 }
+
+// The signs are in reading order.
+pub type Sail { pub readonly signs: List<Sign> }
+
+pub fn Sail.new(rig: Rig) -> Sail {
+  Sail { signs: Hook.all.filter_map(hook => rig.at(hook).map(shop => Sign(shop, hook))) }
+}
+
+pub fn Sail.at(self, hook: Hook) -> read Sign? { @signs.first_where(it => it.hook == hook) }
+
+pub fn Sail.pose(self, hung: Sign) -> Pose { hung.pose(@at(hung.hook.across())?.curl else 0) }
+
+pub fn Sail.light_on(self, hung: Sign) -> Light { hung.light(@pose(hung).lit) }
+
+// All that the sail catches. The spars and the hull catch nothing.
+pub fn Sail.light(self) -> Light {
+  claim result.push() == @signs.sum(it => it.light(@pose(it).lit).push())
+
+  var total = Light {}
+  for at, hung in @signs {
+    invariant total.push() == @signs[..at].sum(it => it.light(@pose(it).lit).push())
+
+    total = total.plus(@light_on(hung))
+  }
+
+  total
+}
+
+pub fn Sail.kilos(self) -> Int {
+  claim result >= hull_kilos
+
+  hull_kilos + @signs.sum(it => Int(it.shop.kilos))
+}
+
+// It's positive when the right side is pushed harder than the left.
+pub fn Sail.moment(self) -> Int { @signs.sum(it => it.moment(@pose(it))) }
+
+// How much of the light on a whole sign comes off it as glare, from 0 to 1.
+pub fn Sail.glare_from(self, hung: Sign) -> F64 { share_of(hung, @light_on(hung).glare) }
+
+pub fn Sail.hottest_beside(self, hook: Hook) -> read Sign? {
+  hottest = try @signs.max_by(it => if it.hook.is_beside(hook) { it.heat } else { -1.0 })
+  if hottest.hook.is_beside(hook) { hottest } else { none }
+}
+
+// Leaves the sail in this light for one tick.
+pub fn Sail.bask(edit self, sunlight: Sunlight) {
+  @warm(sunlight.strength * sunlight.facing)
+  @curl_tin()
+}
+
+fn Sail.warm(edit self, brightness: F64) {
+  lights = @signs.map(it => @light_on(it))
+  for at in 0..@signs.size {
+    var settled = share_of(@signs[at], lights[at].absorbed) * black_heat
+    for other, neighbor in @signs {
+      if neighbor.hook.is_beside(@signs[at].hook) {
+        settled += share_of(neighbor, lights[other].glare) * glare_heat
+      }
+    }
+
+    @signs[at].heat += (settled * brightness - @signs[at].heat) * tick_seconds / seconds_to_warm
+  }
+}
+
+fn share_of(hung: Sign, light: Int) -> F64 {
+  F64(light) / F64(Int(hung.shop.width) * sign_height * 100)
+}
+
+fn Sail.curl_tin(edit self) {
+  for at in 0..@signs.size {
+    if @signs[at].shop.material != :tin { continue }
+    excess = (@hottest_beside(@signs[at].hook)?.heat else 0.0) - @signs[at].heat
+    share = (excess - curl_begins) / (curl_ends - curl_begins)
+    @signs[at].curl = eased(@signs[at].curl, (share * F64(full_curl)).to_int_clamped(0, full_curl))
+  }
+}
+
+fn eased(from: Curl, to: Curl) -> Curl {
+  step = (to - from).abs().ceil_div(ticks_to_curl)
+  if to > from { from + step } else { from - step }
+}
