@@ -44,8 +44,10 @@ pub fn Light.plus(self, other: Light) -> Light {
 }
 
 // Light pushes once as it arrives, and again if it bounces off.
+pub spec fn push_of(light: Light) -> Int { (light.absorbed + light.reflected) + light.reflected }
+
 pub fn Light.push(self) -> Int {
-  claim result >= 0
+  claim result == push_of(self) and result >= 0
 
   @absorbed + 2 * @reflected
 }

@@ -1,6 +1,6 @@
 // A sign's face is two rows of patches, which cover it exactly. Each patch holds one mark at most.
 import ./alphabet
-import ./paint { Light }
+import ./paint { Light, push_of }
 import ./shops { Line, Shop }
 
 pub const row_height = 50
@@ -35,18 +35,35 @@ pub data Patch {
   mark: Char = ' ',
   ink: Ink = 0,
   coats: Int = 0,
+  scorch: F64 = 0.0,
   is_blistered: Bool = false,
+}
+
+pub fn Patch.has_letter(self) -> Bool { alphabet.is_letter(@mark) and not @is_blistered }
+
+// Only a letter whose middle is in the light can scorch or blister.
+pub fn Patch.is_exposed(self, lit: Span) -> Bool {
+  @has_letter() and lit.from <= (@span.from + @span.to) / 2 < lit.to
+}
+
+// A letter is ready to blister when this reaches 1. Twice the coats last four times as long.
+pub fn Patch.wear(self) -> F64 {
+  if @coats == 0 { 0.0 } else { @scorch / F64(@coats * @coats) }
+}
+
+// The rule for a patch: each square centimeter in the light pushes by the paint that shows there.
+pub spec fn showing_push(piece: Patch, shop: Shop, lit: Span) -> Int {
+  showing = max(0, min(piece.span.to, lit.to) - max(piece.span.from, lit.from))
+  lettered = if piece.is_blistered { 0 } else { showing * piece.ink }
+  bare = showing * row_height - lettered
+  lettered * (100 + shop.lettering.shine) + bare * (100 + shop.ground.shine)
 }
 
 // The light that this patch catches when only the `lit` part of its sign is in the Sun. Where a
 // letter has blistered off, the ground shows through.
 pub fn Patch.light(self, shop: Shop, lit: Span) -> Light {
-  spec showing = max(0, min(@span.to, lit.to) - max(@span.from, lit.from))
-  spec lettered = if @is_blistered { 0 } else { showing * @ink }
-  claim result.push()
-    == lettered * (100 + shop.lettering.shine)
-      + (showing * row_height - lettered) * (100 + shop.ground.shine)
-  claim if showing == 0 { result == Light {} }
+  claim push_of(result) == showing_push(self, shop, lit)
+  claim if lit.to <= lit.from { result == Light {} }
 
   width = @span.overlap(lit).width()
   ink = if @is_blistered { 0 } else { @ink }

@@ -1,8 +1,9 @@
-// A rig in the sunlight. Its signs warm up, glare at each other and curl.
-import ./paint { Light }
+// A rig in the sunlight. Its signs warm up, glare at each other, curl and lose their letters.
+import ./paint { Light, push_of }
 import ./patch { sign_height }
 import ./rig { Hook, Rig }
-import ./sign { Curl, Pose, Sign, full_curl }
+import ./shops { Shop }
+import ./sign { Curl, Pose, Sign, full_curl, painted_push }
 
 // The rules move in fixed steps, so a race goes the same way on every screen.
 pub const ticks_a_second = 60
@@ -21,12 +22,20 @@ const curl_begins = 25.0
 const curl_ends = 85.0
 const ticks_to_curl = 40
 
+// Paint only blisters where the Sun is stronger than this, and sooner on a hot sign.
+pub const blistering_strength = 1.2
+const scorch_a_degree_second = 0.03
+const ticks_between_blisters = 10
+
 // `strength` is 1 at Mercury's distance from the Sun. `facing` is the share of that which the sail
 // catches, from 1 when it's square to the light down to 0 when it's edge-on.
 pub data Sunlight { strength: F64, facing: F64 = 1.0 }
 
 // The signs are in reading order.
-pub type Sail { pub readonly signs: List<Sign> }
+pub type Sail { pub readonly signs: List<Sign>, ticks_to_next_blister: Int = 0 }
+
+// A letter that has come off.
+pub data Flake { shop: Shop, mark: Char }
 
 pub fn Sail.new(rig: Rig) -> Sail {
   Sail { signs: Hook.all.filter_map(hook => rig.at(hook).map(shop => Sign(shop, hook))) }
@@ -40,11 +49,11 @@ pub fn Sail.light_on(self, hung: Sign) -> Light { hung.light(@pose(hung).lit) }
 
 // All that the sail catches. The spars and the hull catch nothing.
 pub fn Sail.light(self) -> Light {
-  claim result.push() == @signs.sum(it => it.light(@pose(it).lit).push())
+  claim push_of(result) == @signs.sum(it => painted_push(it, @pose(it).lit))
 
   var total = Light {}
   for at, hung in @signs {
-    invariant total.push() == @signs[..at].sum(it => it.light(@pose(it).lit).push())
+    invariant push_of(total) == @signs[..at].sum(it => painted_push(it, @pose(it).lit))
 
     total = total.plus(@light_on(hung))
   }
@@ -69,13 +78,36 @@ pub fn Sail.hottest_beside(self, hook: Hook) -> read Sign? {
   if hottest.hook.is_beside(hook) { hottest } else { none }
 }
 
-// Leaves the sail in this light for one tick.
-pub fn Sail.bask(edit self, sunlight: Sunlight) {
+spec fn Sail.letter_count(self) -> Int { @signs.sum(it => it.letter_count()) }
+
+// The ship's name is whatever her signs still say.
+pub fn Sail.name(self) -> Text {
+  words = @signs.flat_map(it => it.words())
+  if words.is_empty() { "NAMELESS" } else { words.join(" ") }
+}
+
+// Leaves the sail in this light for one tick, and returns the letter that came off, if one did.
+pub fn Sail.bask(edit self, sunlight: Sunlight) -> ignorable Flake? {
+  // Letters go one at a time, only near the Sun, and never come back.
+  claim @letter_count() == old @letter_count() - if result is none { 0 } else { 1 }
+  claim if sunlight.strength <= blistering_strength { result is none }
+
   @warm(sunlight.strength * sunlight.facing)
   @curl_tin()
+  @ticks_to_next_blister = max(1, @ticks_to_next_blister) - 1
+  if sunlight.strength <= blistering_strength { return none }
+
+  @scorch((sunlight.strength - blistering_strength) * sunlight.facing)
+  if @ticks_to_next_blister > 0 { return none }
+  (sign_at, patch_at) = try @ripest_letter()
+  @ticks_to_next_blister = ticks_between_blisters
+  @signs[sign_at].patches[patch_at].is_blistered = true
+  Flake { shop: @signs[sign_at].shop, mark: @signs[sign_at].patches[patch_at].mark }
 }
 
 fn Sail.warm(edit self, brightness: F64) {
+  claim @letter_count() == old @letter_count()
+
   lights = @signs.map(it => @light_on(it))
   for at in 0..@signs.size {
     var settled = share_of(@signs[at], lights[at].absorbed) * black_heat
@@ -94,6 +126,8 @@ fn share_of(hung: Sign, light: Int) -> F64 {
 }
 
 fn Sail.curl_tin(edit self) {
+  claim @letter_count() == old @letter_count()
+
   for at in 0..@signs.size {
     if @signs[at].shop.material != :tin { continue }
     excess = (@hottest_beside(@signs[at].hook)?.heat else 0.0) - @signs[at].heat
@@ -105,4 +139,35 @@ fn Sail.curl_tin(edit self) {
 fn eased(from: Curl, to: Curl) -> Curl {
   step = (to - from).abs().ceil_div(ticks_to_curl)
   if to > from { from + step } else { from - step }
+}
+
+fn Sail.scorch(edit self, fierceness: F64) {
+  claim @letter_count() == old @letter_count()
+
+  for at in 0..@signs.size {
+    lit = @pose(@signs[at]).lit
+    dose = fierceness * @signs[at].heat * scorch_a_degree_second * tick_seconds
+    @signs[at].scorch(lit, dose)
+  }
+}
+
+// The positions of the sign and the patch with the most worn letter that's ready to blister.
+fn Sail.ripest_letter(self) -> (Int, Int)? {
+  claim if result is some((s, p)) {
+    0 <= s < @signs.size and 0 <= p < @signs[s].patches.size and @signs[s].patches[p].has_letter()
+  }
+
+  var ripest: (Int, Int)? = none
+  var most_wear = 1.0
+  for sign_at, hung in @signs {
+    lit = @pose(hung).lit
+    for patch_at, piece in hung.patches {
+      if piece.is_exposed(lit) and piece.wear() > most_wear {
+        ripest = (sign_at, patch_at)
+        most_wear = piece.wear()
+      }
+    }
+  }
+
+  ripest
 }

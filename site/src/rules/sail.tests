@@ -48,3 +48,47 @@ test "the brighter side is pushed harder" {
   expect Sail(Rig.of([:undertaker, :jeweler])).moment() > 0
   expect Sail(Rig.of([:jeweler, :undertaker])).moment() < 0
 }
+
+// Every name that the sail has in turn, in a minute of fierce light.
+fn names_while_burning(take sail: Sail) -> List<Text> {
+  var names: List<Text> = [sail.name()]
+  for _ in 0..60 * ticks_a_second {
+    if sail.bask(Sunlight { strength: 2.4 }) is not none { names.push(sail.name()) }
+  }
+
+  names
+}
+
+test "a ship is named by her signs in reading order, without their flourishes" {
+  expect Sail(Rig.of([:fishmonger, :tuner])).name() == "FRESH OYSTERS PIANOS TUNED"
+  expect Sail(Rig.of([:ironmonger, :dairy])).name() == "HAMMERS & NAILS CREAM & BUTTER"
+  expect Sail(Rig.bare()).name() == "NAMELESS"
+}
+
+test "letters blister one at a time, thinnest coat first" {
+  names = names_while_burning(Sail(Rig.of([:baker])))
+  expect names[..5] == ["CRUSTY BREAD", "RUSTY BREAD", "RUSTY BEAD", "RUSTY BED", "RUST BED"]
+  expect names.size == 12 and names.last() == "NAMELESS"
+}
+
+test "nothing blisters in Mercury's ordinary daylight, or on a sail that's edge-on" {
+  expect basked([:undertaker, :jeweler], 1.0, 30).name() == "DECENT FUNERALS GOLD RINGS"
+
+  var sail = Sail(Rig.of([:undertaker]))
+  for _ in 0..600 { sail.bask(Sunlight { strength: 2.5, facing: 0.0 }) }
+  expect sail.name() == "DECENT FUNERALS"
+}
+
+test "shade saves a sign's letters" {
+  shaded = basked([:undertaker, :laundry, :fishmonger, :baker], 1.0, 8)
+  expect names_while_burning(shaded).last() == "CRUSTY BREAD"
+}
+
+test "losing dark letters adds push, and losing bright ones costs it" {
+  var sail = Sail(Rig.of([:tuner, :laundry]))
+  fresh = sail
+  leave(edit sail, 2.4, 20)
+  expect sail.light_on(sail.signs[0]).push() < fresh.light_on(fresh.signs[0]).push()
+  expect sail.light_on(sail.signs[1]).push() > fresh.light_on(fresh.signs[1]).push()
+  expect sail.moment() > fresh.moment()
+}

@@ -1,6 +1,6 @@
 // One sign on its hook: where it has swung to, which part of it is lit, and how hard that pushes.
-import ./paint { Light }
-import ./patch { Patch, Span, lay_out }
+import ./paint { Light, push_of }
+import ./patch { Patch, Span, lay_out, showing_push }
 import ./rig { Hook }
 import ./shops { Shop }
 
@@ -67,16 +67,20 @@ pub fn Sign.pose(self, curl_across: Curl) -> Pose {
 
 fn swing_of(curl: Curl, against: Curl) -> Int { max(0, curl - against) * longest_swing / full_curl }
 
+pub spec fn painted_push(sign: Sign, lit: Span) -> Int {
+  sign.patches.sum(it => showing_push(it, sign.shop, lit))
+}
+
 // The light that lands on the `lit` part of the sign.
 pub fn Sign.light(self, lit: Span) -> Light {
-  claim result.push() == @patches.sum(it => it.light(@shop, lit).push())
+  claim push_of(result) == painted_push(self, lit)
 
   // A shaded sign gives no push.
   claim if lit.to <= lit.from { result == Light {} }
 
   var total = Light {}
   for at, piece in @patches {
-    invariant total.push() == @patches[..at].sum(it => it.light(@shop, lit).push())
+    invariant push_of(total) == @patches[..at].sum(it => showing_push(it, @shop, lit))
 
     total = total.plus(piece.light(@shop, lit))
   }
@@ -92,4 +96,25 @@ pub fn Sign.moment(self, pose: Pose) -> Int {
   })
 
   doubled / 2
+}
+
+pub spec fn Sign.letter_count(self) -> Int { @patches.count(it => it.has_letter()) }
+
+pub fn Sign.scorch(edit self, lit: Span, dose: F64) {
+  claim @letter_count() == old @letter_count()
+
+  for edit piece in @patches {
+    if piece.is_exposed(lit) { piece.scorch += dose }
+  }
+}
+
+// What the sign still says. The letters on either side of a lost one close up into one word.
+pub fn Sign.words(self) -> List<Text> {
+  var marks = ""
+  for piece in @patches {
+    if piece.is_blistered { continue }
+    marks.push_char(if piece.has_letter() { piece.mark } else { ' ' })
+  }
+
+  marks.words().list().map(word => Text(word))
 }
