@@ -1,0 +1,80 @@
+// A sail under way: the helm tilts it, its balance twists it, and the light drives it on.
+import ./course { Course }
+import ./motion { Motion }
+import ./paint { Light }
+import ./sail { Sail, Sunlight }
+import ./sky { Tilt }
+import ./vector { Vector }
+
+const acceleration_a_push = 1.15e-5
+
+// The sail closes this share of its distance from the helm in a second, up to a top rate of turn.
+const helm_stiffness = 8.0
+const fastest_turn = 170.0
+
+// However lopsided a sail is, Mercury's daylight twists it by no more than this many degrees.
+pub const widest_twist = 16.0
+const lopsided_moment = 2.5e8
+
+// The time that one step of a flight covers.
+type Seconds = F64 where 0.0 <= it <= 0.1
+
+// All that flying needs to know about a sail.
+pub data Handling { light: Light, kilos: Int, moment: Int } where kilos > 0
+
+pub fn Handling.of(sail: Sail) -> Handling {
+  claim result.light == sail.light()
+
+  Handling { light: sail.light(), kilos: sail.kilos(), moment: sail.moment() }
+}
+
+// How many degrees clockwise of the helm the sail settles. As in a rowing boat, the side that's
+// pushed harder turns the ship toward the other one.
+pub fn Handling.twist(self, sunlight: Sunlight) -> F64 {
+  -(F64(@moment) / lopsided_moment).tanh() * widest_twist * sunlight.strength * sunlight.facing
+}
+
+pub data Flight { motion: Motion, tilt: Tilt = 0.0 }
+
+pub fn Flight.sunlight(self) -> Sunlight {
+  Sunlight { strength: sky.strength_at(@motion.position), facing: sky.facing(@tilt) }
+}
+
+pub fn Flight.thrust(self, handling: Handling) -> Vector {
+  claim result.x >= 0.0
+
+  sky.thrust(handling.light, @tilt) * sky.strength_at(@motion.position)
+}
+
+pub fn Flight.step(edit self, handling: Handling, helm: Tilt, course: Course, seconds: Seconds) {
+  // In Mercury's shadow a ship coasts, whatever her signs and her helm.
+  claim if sky.is_shadowed(old @motion.position) {
+    identical(@motion, (old @motion).coasted(course, seconds))
+  }
+
+  sunlight = @sunlight()
+  rate = (helm + handling.twist(sunlight) - @tilt) * helm_stiffness
+  @tilt = sky.nearest_tilt(@tilt + rate.clamp(-fastest_turn, fastest_turn) * seconds)
+  if sunlight.strength > 0.0 {
+    @motion.push(@thrust(handling) * (acceleration_a_push * seconds / F64(handling.kilos)))
+  }
+
+  @motion = @motion.coasted(course, seconds)
+}
+
+const forecast_step = 0.05
+const steps_a_dot = 4
+const forecast_dots = 25
+
+// Where the ship will be, five times a second for the next five, if the helm and paint stay as
+// they are.
+pub fn Flight.forecast(self, handling: Handling, helm: Tilt, course: Course) -> List<Motion> {
+  var ahead = copy self
+  var dots = List<Motion>()
+  for _ in 0..forecast_dots {
+    for _ in 0..steps_a_dot { ahead.step(handling, helm, course, forecast_step) }
+    dots.push(ahead.motion)
+  }
+
+  dots
+}
