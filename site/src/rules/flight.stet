@@ -6,7 +6,7 @@ import ./sail { Sail, Sunlight }
 import ./sky { Tilt }
 import ./vector { Vector }
 
-const acceleration_a_push = 1.15e-5
+const acceleration_a_push = 2.15e-5
 
 // The sail closes this share of its distance from the helm in a second, up to a top rate of turn.
 const helm_stiffness = 8.0

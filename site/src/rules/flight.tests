@@ -21,14 +21,14 @@ fn speed_gained(bearing: F64, handling: Handling, helm: Tilt) -> F64 {
 }
 
 test "a square sail gains speed going away from the Sun, and loses it coming back" {
-  // In a fifth of a second, a push of 20 million on 50 kilos adds 0.92.
-  expect speed_gained(269.0, mirror, 0.0).is_near(0.92, 0.01)
-  expect speed_gained(449.0, mirror, 0.0).is_near(-0.92, 0.01)
+  // In a fifth of a second, a push of 20 million on 50 kilos adds 1.72.
+  expect speed_gained(269.0, mirror, 0.0).is_near(1.72, 0.01)
+  expect speed_gained(449.0, mirror, 0.0).is_near(-1.72, 0.01)
   expect speed_gained(449.0, mirror, -90.0).is_near(0.0, 1e-9)
 }
 
 test "twice the weight gains half the speed" {
-  expect speed_gained(269.0, Handling { ..mirror, kilos: 100 }, 0.0).is_near(0.46, 0.01)
+  expect speed_gained(269.0, Handling { ..mirror, kilos: 100 }, 0.0).is_near(0.86, 0.01)
 }
 
 test "no tilt changes a ship's speed in Mercury's shadow" (helm: Tilt) {

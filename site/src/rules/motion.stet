@@ -11,8 +11,8 @@ const launch_speed = 42.0
 // Left alone, a ship straightens out over a few seconds and eases toward the resting lane. She
 // heads for it by this many degrees for each unit that she's off it.
 const seconds_to_straighten = 3.0
-const resting_lane = 305.0
-const slip_from_inside = 0.028
+const resting_lane = 320.0
+const slip_from_inside = 0.034
 const slip_from_outside = 0.25
 
 const lowest_lane = mercury_radius + 14.0

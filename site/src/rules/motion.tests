@@ -16,14 +16,14 @@ test "a coasting ship goes round Mercury clockwise, and keeps her speed" {
   expect motion.velocity.length().is_near(100.0, 1e-6)
   expect motion.position.length().is_near(resting_lane, 3.0)
 
-  // It has gone 3,000 round a circle of 1,916.
-  expect motion.rounded.is_near(563.6, 5.0)
+  // It has gone 3,000 round a circle of 2,011.
+  expect motion.rounded.is_near(537.1, 5.0)
   expect motion.snags == 0 and not motion.is_going_backward()
 }
 
 test "a ship that's blown backward gives up the ground that she made" {
   motion = after(circling(start_bearing, resting_lane, -100.0), 3)
-  expect motion.is_going_backward() and motion.rounded.is_near(-56.4, 1.0)
+  expect motion.is_going_backward() and motion.rounded.is_near(-53.7, 1.0)
 }
 
 test "cutting inside a buoy snags its bunting once, on any lap" {

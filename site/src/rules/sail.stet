@@ -9,7 +9,7 @@ import ./sign { Curl, Pose, Sign, full_curl, painted_push }
 pub const ticks_a_second = 60
 pub const tick_seconds = 1.0 / F64(ticks_a_second)
 
-const hull_kilos = 24
+const hull_kilos = 70
 
 // In Mercury's daylight, a perfectly black sign would settle at `black_heat` degrees, and a
 // perfect mirror would add `glare_heat` to each of its neighbors.
@@ -24,7 +24,7 @@ const ticks_to_curl = 40
 
 // Paint only blisters where the Sun is stronger than this, and sooner on a hot sign.
 pub const blistering_strength = 1.2
-const scorch_a_degree_second = 0.03
+const scorch_a_degree_second = 0.014
 const ticks_between_blisters = 10
 
 // `strength` is 1 at Mercury's distance from the Sun. `facing` is the share of that which the sail

@@ -12,11 +12,11 @@ fn leave(edit sail: Sail, strength: F64, seconds: Int) {
 
 test "bare spars catch no light" {
   sail = basked([], 1.0, 1)
-  expect sail.light() == Light {} and sail.moment() == 0 and sail.kilos() == 24
+  expect sail.light() == Light {} and sail.moment() == 0 and sail.kilos() == 70
 }
 
 test "a sail weighs as much as its hull and its signs" {
-  expect Sail(Rig.of([:glazier, :sweep])).kilos() == 24 + 10 + 1
+  expect Sail(Rig.of([:glazier, :sweep])).kilos() == 70 + 10 + 1
 }
 
 test "the undertaker's board curls the fishmonger's tin, which shades the baker" {

@@ -1,0 +1,57 @@
+// Two ships, one course, and one minute.
+import ./course { Course }
+import ./rig { Rig }
+import ./sail { ticks_a_second }
+import ./ship { Ship }
+import ./skipper
+import ./sky { Tilt }
+
+pub const bell_ticks = 60 * ticks_a_second
+
+// The rival's skipper is only human, and moves the helm about three times a second.
+const ticks_between_thoughts = 20
+
+pub type Standing = ahead | behind | level
+
+pub type Race {
+  pub readonly course: Course,
+  pub readonly yours: Ship,
+  pub readonly rivals: Ship,
+  pub readonly ticks: Int = 0,
+  rival_helm: Tilt = 0.0,
+}
+  // No race runs past the minute.
+  claim 0 <= @ticks <= bell_ticks
+
+pub fn Race.new(rig: Rig, course: Course) -> Race {
+  // Neither ship gets a head start.
+  claim identical(result.yours.flight, result.rivals.flight)
+
+  Race { course, yours: Ship(rig, course), rivals: Ship(course.rival().rig, course) }
+}
+
+pub fn Race.is_over(self) -> Bool {
+  @ticks == bell_ticks or (@yours.has_finished and @rivals.has_finished)
+}
+
+pub fn Race.tick(edit self, helm: Tilt) {
+  // One rule moves both ships, and all that either side chooses is a helm.
+  claim if not old @is_over() {
+    identical(@yours, (old @yours).sailed(helm, @course))
+      and identical(@rivals, (old @rivals).sailed(@rival_helm, @course))
+  }
+
+  if @is_over() { return }
+  if @ticks % ticks_between_thoughts == 0 {
+    @rival_helm = skipper.helm_for_lane(@rivals.flight, @rivals.handling(), @course.rival().lane)
+  }
+
+  @yours = @yours.sailed(helm, @course)
+  @rivals = @rivals.sailed(@rival_helm, @course)
+  @ticks += 1
+}
+
+pub fn Race.standing(self) -> Standing {
+  if @yours.is_ahead_of(@rivals) { return :ahead }
+  if @rivals.is_ahead_of(@yours) { :behind } else { :level }
+}

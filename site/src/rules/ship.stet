@@ -1,0 +1,57 @@
+// One street's ship. Nothing outside this file can change her, except by giving her a helm.
+import ./course { Course }
+import ./flight { Flight, Handling }
+import ./motion { Motion }
+import ./rig { Rig }
+import ./sail { Flake, Sail, tick_seconds }
+import ./sky { Tilt }
+import ./vector { Vector }
+
+// A letter that's been left behind in space.
+pub data Jetsam { flake: Flake, position: Vector }
+
+// `ticks` is how long she has sailed, so it stops at the finish.
+pub type Ship {
+  pub readonly sail: Sail,
+  pub readonly flight: Flight,
+  pub readonly ticks: Int = 0,
+  pub readonly has_finished: Bool = false,
+  pub readonly jetsam: List<Jetsam> = [],
+}
+
+pub fn Ship.new(rig: Rig, course: Course) -> Ship {
+  Ship { sail: Sail(rig), flight: Flight { motion: Motion(course) } }
+}
+
+pub fn Ship.handling(self) -> Handling { Handling.of(@sail) }
+
+// The ship one tick later.
+pub fn Ship.sailed(take self, helm: Tilt, course: Course) -> Ship {
+  if @has_finished { return self }
+  if @sail.bask(@flight.sunlight()) is some(flake) {
+    @jetsam.push(Jetsam { flake, position: @flight.motion.position })
+  }
+
+  handling = @handling()
+  @flight.step(handling, helm, course, tick_seconds)
+  @ticks += 1
+  @has_finished = @flight.motion.rounded >= 360.0 * F64(course.laps)
+  self
+}
+
+// Which lap she's on, counting from 1.
+pub fn Ship.lap(self, course: Course) -> Int {
+  (@flight.motion.rounded / 360.0 + 1.0).floor().to_int_clamped(1, course.laps)
+}
+
+// Whoever crosses the line first is ahead. Until then, it's whoever is further round.
+pub fn Ship.is_ahead_of(self, other: Ship) -> Bool {
+  if @has_finished and other.has_finished { return @ticks < other.ticks }
+  if @has_finished or other.has_finished { return @has_finished }
+  @flight.motion.rounded > other.flight.motion.rounded
+}
+
+pub proof fn the_judges_are_fair(a: Ship, b: Ship) {
+  claim not (a.is_ahead_of(b) and b.is_ahead_of(a))
+  claim if a.has_finished and (not b.has_finished or a.ticks < b.ticks) { a.is_ahead_of(b) }
+}
