@@ -11,6 +11,7 @@ pub table Hand | pen: F64 | spacing: F64 | slant: F64 | has_serifs: Bool {
 
 pub const serif_pen = 9.0
 
+const flourish_pen = 10.0
 const serif_reach = 12.0
 const beak_length = 24.0
 const pieces_per_curve = 8
@@ -29,10 +30,16 @@ pub fn Hand.line_width(self, line: Str) -> F64 {
   width
 }
 
-// The area that a glyph covers. Where two strokes cross, both count.
-pub fn Hand.ink(self, glyph: Glyph) -> F64 {
+// Flourishes are done with a finer brush than letters are.
+pub fn Hand.pen_for(self, mark: Char) -> F64 {
+  if alphabet.is_letter(mark) { @pen } else { flourish_pen }
+}
+
+// The area that a mark covers. Where two strokes cross, both count.
+pub fn Hand.ink(self, mark: Char) -> F64 {
+  glyph = alphabet.glyph(mark)
   var area = 0.0
-  for stroke in follow(glyph.path) { area += length(stroke) * @pen }
+  for stroke in follow(glyph.path) { area += length(stroke) * @pen_for(mark) }
 
   // About half of a serif lies over the stroke that it finishes.
   for serif in @serifs(glyph) { area += (serif.to - serif.from).length() * serif_pen / 2.0 }

@@ -84,7 +84,7 @@ fn lay_out_line(shop: Shop, line: Line, row: Row) -> List<Patch> {
   for at, byte in line.text.bytes {
     mark = Char(byte)
     advance = shop.hand.advance(mark)
-    ink = shop.hand.ink(alphabet.glyph(mark)) / advance * letter_scale
+    ink = shop.hand.ink(mark) / advance * letter_scale
     patches.push(Patch {
       row,
       span: rounded(x, x + advance * scale),

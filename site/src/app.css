@@ -1,0 +1,20 @@
+.regatta {
+  max-width: 1560px;
+  margin: 0 auto;
+  padding: 0 16px 16px;
+}
+
+header {
+  display: flex;
+  align-items: center;
+  gap: 8px 18px;
+  min-height: 64px;
+}
+
+h1 {
+  display: flex;
+  flex: none;
+  color: var(--gold);
+  font-size: clamp(17px, 4.6vw, 30px);
+  filter: drop-shadow(2px 2px 0 #a52f22);
+}

@@ -1,0 +1,31 @@
+.mark {
+  fill: none;
+  stroke: currentColor;
+  stroke-linecap: round;
+  stroke-linejoin: round;
+}
+
+.mark.square { stroke-linecap: square }
+.mark.butt { stroke-linecap: butt }
+
+.lettering {
+  display: inline-flex;
+  flex-wrap: wrap;
+  justify-content: center;
+  gap: 0.25em 0.5em;
+}
+
+svg {
+  height: 1em;
+  overflow: visible;
+}
+
+@media (prefers-reduced-motion: no-preference) {
+  .wet path { animation: brush-on 0.5s calc(var(--turn) * 45ms) backwards }
+}
+
+@keyframes brush-on {
+  from { stroke-dasharray: 0 1; opacity: 0 }
+  10% { opacity: 1 }
+  to { stroke-dasharray: 1 1 }
+}
