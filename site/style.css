@@ -3,7 +3,7 @@
 @palette { color: #e9b949 }
 
 /* It's always night here, so the page has one set of colors. */
-:root, .dark {
+:root:has(.dark), .dark {
   color-scheme: dark;
   --background: #0d1226;
   --foreground: #f5ebd3;
@@ -17,6 +17,8 @@
   --primary-foreground: #2b1a05;
   --primary-text: #f0c352;
   --sidebar: #161d3a;
+  --secondary: #222b52;
+  --destructive: #ff8266;
   --gold: #f0c352;
   --rival: #7fdcd2;
   --alarm: #ff8266;

@@ -18,3 +18,9 @@ h1 {
   font-size: clamp(17px, 4.6vw, 30px);
   filter: drop-shadow(2px 2px 0 #a52f22);
 }
+
+.motto { color: var(--muted-foreground); font-size: 16px; font-style: italic }
+
+@media (max-width: 1080px) {
+  .motto { display: none }
+}

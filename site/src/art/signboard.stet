@@ -48,8 +48,8 @@ pub view Varnishes() {
       <stop offset="1" stop-color="#2c353a"/>
     </linearGradient>
     <radialGradient id="glare">
-      <stop offset="0" stop-color="#fff6cf" stop-opacity="0.9"/>
-      <stop offset="1" stop-color="#ffe38a" stop-opacity="0"/>
+      <stop offset="0" stop-color="#ffefad" stop-opacity="0.9"/>
+      <stop offset="1" stop-color="#ffc23d" stop-opacity="0"/>
     </radialGradient>
     <radialGradient id="embers">
       <stop offset="0.55" stop-color="#ff5a1f"/>

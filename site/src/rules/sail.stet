@@ -19,7 +19,7 @@ const seconds_to_warm = 1.2
 
 // Tin curls when it's heated unevenly, by a neighbor that's this many degrees hotter than it is.
 const curl_begins = 25.0
-const curl_ends = 85.0
+const curl_ends = 72.0
 const ticks_to_curl = 40
 
 // Paint only blisters where the Sun is stronger than this, and sooner on a hot sign.

@@ -1,0 +1,30 @@
+// How the rules' numbers are put to the player.
+import ./rules/flight { Handling }
+import ./rules/sail { Sunlight }
+
+// Mercury's daylight presses on a black square meter with about 30 micronewtons.
+const micronewtons_a_push = 30.0 / 1e6
+
+// A push, as it is in light of this strength.
+pub fn force(push: Int, strength: F64 = 1.0) -> Text {
+  "{(F64(push) * strength * micronewtons_a_push).to_fixed(0)} µN"
+}
+
+// The push on each kilo, which is what makes a ship quick.
+pub fn pace(handling: Handling, strength: F64) -> Text {
+  micronewtons = F64(handling.light.push()) * strength * micronewtons_a_push
+  "{(micronewtons / F64(handling.kilos)).to_fixed(1)} µN/kg"
+}
+
+pub fn twist(handling: Handling, sunlight: Sunlight) -> Text {
+  angle(handling.twist(sunlight), "None")
+}
+
+fn angle(degrees: F64, zero: Str) -> Text {
+  if degrees.abs() < 0.5 { return zero }
+  side = if degrees < 0.0 { "left" } else { "right" }
+  "{degrees.abs().to_fixed(0)}° {side}"
+}
+
+expect force(1_000_000) == "30 µN" and force(1_000_000, strength: 2.5) == "75 µN"
+expect angle(-3.6, "None") == "4° left" and angle(0.4, "None") == "None"

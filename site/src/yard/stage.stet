@@ -1,0 +1,34 @@
+// The sail in the test beam, with a tag on each sign.
+import ../art/rigging { Rigging, spar_y }
+import ../art/scenery { Street }
+import ../figures
+import ../rules/sail { Sail }
+import ../rules/sign { Sign }
+
+// The picture's viewBox.
+pub const left = -340
+pub const top = -86
+pub const width = 680
+pub const height = 606
+
+pub view Stage(sail: Sail, beam: F64, twist: F64) {
+  <svg viewBox="{left} {top} {width} {height}" role="img" aria-label="Your sail in the test beam">
+    <Street beam={beam}/>
+    <g transform="skewY({(twist * 0.14).round_to(2)})">
+      <Rigging sail={sail} brightness={beam}/>
+      for hung in sail.signs {
+        <Tag hung={hung} push={figures.force(sail.light_on(hung).push(), strength: beam)}/>
+      }
+    </g>
+  </svg>
+}
+
+// A tag stays by its sign's hook, even if the sign swings away.
+view Tag(hung: Sign, push: Str) {
+  live x = if hung.hook.side == :left { -146 } else { 146 }
+
+  <g class="tag" transform="translate({@x} {spar_y(hung.hook) + 131})">
+    <rect x="-92" y="-10" width="184" height="20" rx="10"/>
+    <text y="5">"{hung.shop.label} · {push} · {hung.heat.to_fixed(0)}°"</text>
+  </g>
+}
