@@ -1,4 +1,5 @@
 // Which sign hangs where. Both streets' sails are made from a Rig, so its rules bind them both.
+import json { Json }
 import ./shops { Shop }
 
 pub type Side = left | right
@@ -31,6 +32,8 @@ pub type Rig { shops: List<Shop?> }
   claim every a in 0..hook_count {
     every b in 0..hook_count { a == b or @shops[a] is none or @shops[a] != @shops[b] }
   }
+
+pub Rig is Json
 
 pub fn Rig.bare() -> Rig { Rig { shops: [none, none, none, none, none, none] } }
 

@@ -1,27 +1,33 @@
 // The screen on which a sail is built and tested.
-import ../art/signboard { Thumbnail }
 import ../rules/flight { Handling }
-import ../rules/rig { Rig }
-import ../rules/shops { Shop }
+import ../saved
 import ./bench { bench }
+import ./hands { hands }
+import ./hanging { CarriedSign, DonatedSigns, Hooks, Prompt }
 import ./instruments { Instruments }
 import ./stage { Stage }
 
 pub view Yard() {
-  live trial = bench(Rig.of([:undertaker, :tuner, :fishmonger, :baker, :jeweler, :florist]))
+  live trial = bench(saved.own_rig)
+  live carrier = hands()
   live twist = Handling.of(@trial.sail).twist(@trial.sunlight)
 
-  <main class="yard">
-    <section class="panel">
-      for shop in Shop.all { <Thumbnail shop={shop}/> }
-    </section>
+  <main
+    class="yard"
+    on.keydown.escape={@carrier.let_go()}
+    on.touchmove={if @carrier.is_dragging { event.prevent_default() }}
+  >
+    <DonatedSigns carrier={@carrier}/>
     <div class="workshop">
       <div class="night">
+        <Prompt carrier={@carrier}/>
         <div class="stage">
           <Stage sail={@trial.sail} beam={@trial.sunlight.strength} twist={@twist}/>
+          <Hooks carrier={@carrier}/>
         </div>
       </div>
       <Instruments trial={@trial}/>
     </div>
+    <CarriedSign carrier={@carrier}/>
   </main>
 }

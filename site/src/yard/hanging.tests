@@ -1,0 +1,102 @@
+import test_tabs { BrowserTab, css, open_tab, wait }
+
+with test_tabs
+
+const first_signs = "undertaker, piano tuner, fishmonger, baker, jeweler, florist"
+
+// The shops that are tagged in the picture, in reading order.
+fn hung(tab: BrowserTab) -> Text {
+  tab.texts(css(".tag")).map(it => Text(it.cut_text(" ·").0)).join(", ")
+}
+
+test "picking a sign and then a hook hangs it, and it's still there after a reload" {
+  tab = open_tab("/")
+  expect hung(tab) == first_signs
+  tab.click("The laundry’s sign")
+  expect tab.is_visible("Choose a hook for the laundry’s sign.")
+    and not tab.is_visible("Take it down")
+  tab.click("The top left hook: undertaker")
+  tab.reload()
+  expect hung(tab) == "laundry, piano tuner, fishmonger, baker, jeweler, florist"
+  expect tab.has_text(css("#facts-laundry"), "aloft")
+  expect not tab.has_text(css("#facts-undertaker"), "aloft")
+}
+
+test "two hung signs change places, by the keyboard too" {
+  tab = open_tab("/")
+  tab.press_in("The top left hook: undertaker", "enter")
+  tab.press_in("The bottom right hook: florist", "enter")
+  expect hung(tab) == "florist, piano tuner, fishmonger, baker, jeweler, undertaker"
+}
+
+test "a sign that's picked from the pile while it's aloft is moved, and not copied" {
+  tab = open_tab("/")
+  tab.click("The jeweler’s sign")
+  tab.click("The top right hook: piano tuner")
+  expect hung(tab) == "undertaker, jeweler, fishmonger, baker, piano tuner, florist"
+}
+
+test "a sign can be taken down, and an empty hook has nothing to pick up" {
+  tab = open_tab("/")
+  tab.click("The middle right hook: baker")
+  tab.click("Take it down")
+  tab.click("The middle right hook: empty")
+  expect hung(tab) == "undertaker, piano tuner, fishmonger, jeweler, florist"
+  expect tab.is_visible("Drag a sign to a hook, or pick the sign and then the hook.")
+}
+
+test "Escape or a second pick puts a sign back" {
+  tab = open_tab("/")
+  tab.click("The sweep’s sign")
+  if each(true, false) { tab.press("escape") } else { tab.click("The sweep’s sign") }
+  tab.click("The top left hook: undertaker")
+  expect hung(tab) == first_signs
+}
+
+test "dragging hangs, swaps and takes down, and leaves nothing in hand" {
+  tab = open_tab("/")
+  tab.drag("The sweep’s sign", "The top left hook: undertaker")
+  tab.drag("The top left hook: sweep", "The middle right hook: baker")
+  tab.drag("The bottom left hook: jeweler", "The dairy’s sign")
+  tab.drag("The bottom right hook: florist", css("h1"))
+  expect hung(tab) == "baker, piano tuner, fishmonger, sweep, florist"
+  expect tab.count(css(".donated[aria-pressed=true], .carried")) == 0
+}
+
+test "a drag that comes back to its own hook leaves nothing in hand" {
+  tab = open_tab("/")
+  tab.point_at("The top left hook: undertaker", 20.0, 20.0)
+  tab.pointer_down()
+  tab.point_at("The top left hook: undertaker", 90.0, 40.0)
+  expect tab.count(css(".carried")) == 1
+  if each(false, true) { tab.press("escape") }
+  tab.pointer_up()
+  expect hung(tab) == first_signs and tab.count(css(".donated[aria-pressed=true], .carried")) == 0
+}
+
+test "a finger's drag that's interrupted changes nothing" {
+  tab = open_tab("/")
+  tab.finger_down("The top left hook: undertaker", 20.0, 20.0)
+  wait(600ms)
+  tab.finger_move("The top right hook: piano tuner", 20.0, 20.0)
+  expect tab.count(css(".carried")) == 1
+  tab.cancel_touch()
+  expect hung(tab) == first_signs and tab.count(css(".donated[aria-pressed=true], .carried")) == 0
+}
+
+test "a saved rig that hangs one sign twice is refused" {
+  tab = open_tab("/")
+  tab.store(:local, "regatta", `{"rig":{"shops":["jeweler","sweep",null,null,null,null]}}`)
+  expect hung(tab) == "jeweler, sweep"
+  tab.store(:local, "regatta", `{"rig":{"shops":["jeweler","jeweler",null,null,null,null]}}`)
+  tab.reload()
+  expect hung(tab) == first_signs
+}
+
+test "signs can be hung even if the browser won't save them" {
+  tab = open_tab("/")
+  tab.set_storage_full(true)
+  tab.click("The laundry’s sign")
+  tab.click("The top left hook: undertaker")
+  expect hung(tab).starts_with("laundry")
+}
