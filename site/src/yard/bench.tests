@@ -24,6 +24,7 @@ test "in the beam, the fishmonger swings over and the baker's push falls to noth
   expect pushes(tab, ".tag")[3] > 90 and tab.count(css(".shade")) == 0
   wait(8s)
   expect pushes(tab, ".tag")[3] == 0
+  expect tab.is_visible("The fishmonger swings over and shades the baker, who gives no push.")
   expect tab.attribute(css("[data-shop=baker] .shade"), "width") == "210"
 
   // The tin began 292 cm left of the mast, and has swung 264.

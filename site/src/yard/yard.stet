@@ -5,6 +5,7 @@ import ./bench { bench }
 import ./hands { hands }
 import ./hanging { CarriedSign, DonatedSigns, Hooks, Prompt }
 import ./instruments { Instruments }
+import ./notebook { Notebook }
 import ./stage { Stage }
 
 pub view Yard() {
@@ -27,6 +28,9 @@ pub view Yard() {
         </div>
       </div>
       <Instruments trial={@trial}/>
+    </div>
+    <div class="office">
+      <Notebook trial={@trial}/>
     </div>
     <CarriedSign carrier={@carrier}/>
   </main>
