@@ -19,6 +19,7 @@ h1 {
   filter: drop-shadow(2px 2px 0 #a52f22);
 }
 
+nav { display: flex; gap: 4px; margin-left: auto }
 .motto { color: var(--muted-foreground); font-size: 16px; font-style: italic }
 
 @media (max-width: 1080px) {

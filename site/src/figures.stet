@@ -1,6 +1,6 @@
 // How the rules' numbers are put to the player.
 import ./rules/flight { Handling }
-import ./rules/sail { Sunlight }
+import ./rules/sail { Sunlight, tick_seconds }
 
 // Mercury's daylight presses on a black square meter with about 30 micronewtons.
 const micronewtons_a_push = 30.0 / 1e6
@@ -20,6 +20,9 @@ pub fn twist(handling: Handling, sunlight: Sunlight) -> Text {
   angle(handling.twist(sunlight), "None")
 }
 
+// Two places are enough to tell any two ticks apart.
+pub fn seconds(ticks: Int, places: u8 = 2) -> Text { (F64(ticks) * tick_seconds).to_fixed(places) }
+
 fn angle(degrees: F64, zero: Str) -> Text {
   if degrees.abs() < 0.5 { return zero }
   side = if degrees < 0.0 { "left" } else { "right" }
@@ -28,3 +31,4 @@ fn angle(degrees: F64, zero: Str) -> Text {
 
 expect force(1_000_000) == "30 µN" and force(1_000_000, strength: 2.5) == "75 µN"
 expect angle(-3.6, "None") == "4° left" and angle(0.4, "None") == "None"
+expect seconds(3001) == "50.02" and seconds(90, places: 1) == "1.5"

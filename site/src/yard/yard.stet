@@ -2,6 +2,7 @@
 import ../rules/flight { Handling }
 import ../saved
 import ./bench { bench }
+import ./entry { Entry }
 import ./hands { hands }
 import ./hanging { CarriedSign, DonatedSigns, Hooks, Prompt }
 import ./instruments { Instruments }
@@ -31,6 +32,7 @@ pub view Yard() {
     </div>
     <div class="office">
       <Notebook trial={@trial}/>
+      <Entry/>
     </div>
     <CarriedSign carrier={@carrier}/>
   </main>

@@ -1,0 +1,28 @@
+svg {
+  display: block;
+  width: min(100%, max(480px, (100dvh - 226px) * 1.324));
+  height: auto;
+  margin: auto;
+  overflow: visible;
+  user-select: none;
+}
+
+text { fill: var(--foreground); text-anchor: middle }
+#clock { font-size: 52px; font-weight: 700 }
+#lap { font-size: 22px }
+
+.boat { color: #ff7a5e }
+.boat.rival { color: var(--rival); opacity: 0.85 }
+.coasting .plank { fill-opacity: 0.35 }
+.reflection { fill: url(#glare) }
+.stays { fill: none; stroke: currentColor; stroke-width: 1.2 }
+.tub { fill: currentColor; stroke: #fff; stroke-width: 1.5 }
+.plank { stroke: #e9dcba; stroke-width: 0.7 }
+.name, .mishap { font-size: 18px; font-weight: 700; stroke: #0d1226; stroke-width: 3; paint-order: stroke }
+.rival .name { fill: var(--rival) }
+.mishap { fill: var(--alarm); font-size: 26px; opacity: 0; animation: linger 2s }
+.jetsam { color: #ffd9a0; opacity: 0.42; animation: linger 2.5s }
+
+@keyframes linger {
+  from, 50% { opacity: 1 }
+}

@@ -1,0 +1,71 @@
+// The race from above, in the rules' own coordinates.
+import ../art/lettering { Mark }
+import ../art/signboard { color }
+import ../figures
+import ../rules/race { Race }
+import ../rules/ship { Jetsam, Ship }
+import ./heavens { Heavens }
+
+pub view Chart(race: Race) {
+  <svg viewBox="-520 -370 980 740" role="img" aria-label="The course round Mercury">
+    <Heavens course={race.course}/>
+    <text id="clock" y="10">{figures.seconds(race.yours.ticks, places: 1)}</text>
+    <text id="lap" y="40">"Lap {race.yours.lap(race.course)} of {race.course.laps}"</text>
+    for at, lost in race.yours.jetsam key at { <LostLetter lost={lost} number={at}/> }
+    <Boat ship={race.rivals} name={race.course.rival().street} is_rival/>
+    <Boat ship={race.yours} name="You"/>
+  </svg>
+}
+
+view Boat(ship: Ship, name: Str, is_rival: Bool = false) {
+  live position = ship.flight.motion.position
+  live sunlight = ship.flight.sunlight()
+  live mishaps = ship.flight.motion.snags + ship.flight.motion.scrapes
+
+  <g
+    class="boat"
+    class.rival={is_rival}
+    class.yours={not is_rival}
+    class.coasting={@sunlight.strength == 0.0}
+    transform="translate({@position.x.to_fixed(1)} {@position.y.to_fixed(1)})"
+  >
+    // The light that bounces off a sail turns twice as far as the sail does.
+    <path
+      class="reflection"
+      d="M 0 -28 L -110 -34 V 34 L 0 28 Z M 110 0 h 1"
+      transform="rotate({2.0 * ship.flight.tilt}) scale(1 {@sunlight.facing})"
+      opacity={min(0.7, @sunlight.strength * 0.35)}
+    />
+    <g class="canvas" transform="rotate({ship.flight.tilt.to_fixed(1)})">
+      <path class="stays" d="M 0 -35 L 22 0 L 0 35 Z"/>
+      <rect class="tub" x="16" y="-6" width="17" height="12" rx="6"/>
+      for hung in ship.sail.signs {
+        pose = ship.sail.pose(hung)
+        <rect
+          class="plank"
+          x={Int(hung.hook.spar) * 6 - 9}
+          y={F64(pose.left + pose.lit.from) / 8.0}
+          width="6"
+          height={F64(pose.lit.width()) / 8.0}
+          fill={color(hung.shop.ground)}
+        />
+      }
+    </g>
+    <text class="name" y={if is_rival { 54 } else { -44 }}>
+      {name}
+    </text>
+    if @mishaps > 0 {
+      <text key={@mishaps} class="mishap" y="-64">"Fouled!"</text>
+    }
+  </g>
+}
+
+// Lost letters are scattered a little, so that they don't lie in a heap.
+view LostLetter(lost: Jetsam, number: Int) {
+  <g
+    class="jetsam"
+    transform="translate({lost.position.x} {lost.position.y}) rotate({number * 137}) translate({8 + number * 7 % 20} 0) scale(0.17 0.11)"
+  >
+    <Mark mark={lost.flake.mark} hand={lost.flake.shop.hand}/>
+  </g>
+}

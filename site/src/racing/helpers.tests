@@ -1,0 +1,17 @@
+import test_tabs { BrowserTab, css, open_tab }
+
+pub fn open_start_line() -> BrowserTab {
+  tab = open_tab("/")
+  tab.set_frame_rate(4)
+  tab.click("To the start line")
+  tab
+}
+
+pub fn text_of(tab: BrowserTab, selector: Str) -> Text { tab.texts(css(selector)).join(" | ") }
+
+// The numbers in an element's first transform, such as the 3 and 4 of "translate(3 4)".
+pub fn transform_of(tab: BrowserTab, selector: Str) -> List<F64> {
+  transform = tab.attribute(css(selector), "transform") else panic("there's no transform")
+  inside = (transform.cut('(').1 else "").cut(')').0
+  inside.split(' ').list().map(it => it.to_float() else panic("that's not a number"))
+}

@@ -1,0 +1,38 @@
+.race { display: grid; grid-template-columns: minmax(0, 2.3fr) minmax(300px, 1fr); gap: 12px }
+.bridge { display: flex; flex-direction: column; gap: 12px; min-width: 0 }
+
+.space {
+  position: relative;
+  display: flex;
+  flex: 1;
+  flex-direction: column;
+  overflow: clip;
+  border: 1px solid var(--border);
+  border-radius: 12px;
+  background: #171f4d;
+}
+
+/* It's on the night side, so that the ships can be seen waiting at the start. */
+.notice {
+  position: absolute;
+  right: 16px;
+  bottom: 16px;
+  display: grid;
+  gap: 10px;
+  width: 310px;
+  padding: 16px;
+  box-shadow: 0 10px 30px #0008;
+}
+
+.notice h2 { color: var(--gold); font-size: 24px; text-align: center }
+.notice ul { display: grid; gap: 6px; margin: 0; padding-left: 18px; font-size: 16px; line-height: 1.25 }
+.notice li { margin: 0 }
+.notice b { color: var(--gold); white-space: nowrap }
+
+@media (max-width: 860px) {
+  .race { grid-template-columns: minmax(0, 1fr) }
+}
+
+@media (max-width: 600px) {
+  .notice { position: relative; inset: 0; width: auto; margin: 8px }
+}

@@ -1,0 +1,40 @@
+// The screen on which a race is sailed.
+import ../art/lettering { Lettering }
+import ./chart { Chart }
+import ./session
+
+pub view RaceScreen() {
+  <main class="race">
+    <div class="bridge">
+      <div class="space">
+        <Chart race={session.contest}/>
+        if session.phase == :ready { <Briefing/> }
+        if session.phase == :paused { <Paused/> }
+      </div>
+    </div>
+  </main>
+}
+
+view Briefing() {
+  live course = session.contest.course
+
+  <section class="panel notice">
+    <h2>{@course.title}</h2>
+    <ul>
+      <li>
+        "Beat {@course.rival().street} over {@course.laps} laps. The bell goes at one minute."
+      </li>
+      <li>"Tilt the sail with " <kbd>"←"</kbd> " " <kbd>"→"</kbd> ", or drag the tiller."</li>
+      <li>"For speed, keep the white needle on the " <b>"gold ◆"</b> "."</li>
+      <li>"The inside lane is shorter, but pass outside the buoys."</li>
+    </ul>
+    <button class="primary grand" autofocus on.click={session.sail_on()}>"Cast off"</button>
+  </section>
+}
+
+view Paused() {
+  <section class="panel notice">
+    <h2><Lettering text="BACK SOON" hand={:casual}/></h2>
+    <button class="primary grand" autofocus on.click={session.sail_on()}>"Sail on"</button>
+  </section>
+}

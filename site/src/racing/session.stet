@@ -1,0 +1,71 @@
+// The race that's on, and the loop that runs it.
+import ../frames { FrameClock }
+import ../rules/race { Race }
+import ../rules/rig { Rig }
+import ../saved
+import ./tiller
+
+pub type Phase = building | ready | sailing | paused | finished
+
+pub var phase = Phase.building
+pub var contest = Race(Rig.bare(), :lamplighter)
+
+pub fn go_to_start() {
+  @contest = Race(saved.own_rig, saved.chosen_course)
+  @phase = :ready
+  tiller.release_keys()
+  tiller.put_to(0.0)
+  Window.scroll("html", 0, 0)
+}
+
+pub fn go_to_yard() { @phase = :building }
+
+pub fn sail_on() {
+  if @phase is :ready | :paused { @phase = :sailing }
+}
+
+pub fn pause() {
+  if @phase == :sailing { @phase = :paused }
+}
+
+pub fn key_down(event: KeyEvent) {
+  if @phase is :building | :finished or event.ctrl or event.alt or event.meta { return }
+  match event.key {
+    "Escape" => pause()
+    "p" | "P" if not event.repeat => if @phase == :paused { sail_on() } else { pause() }
+    else => tiller.key_down(event)
+  }
+}
+
+task run {
+  run while @phase is :ready | :sailing | :paused
+
+  var clock = FrameClock(await Window.next_frame())
+  loop {
+    now = await Window.next_frame()
+    for _ in 0..clock.advance(now) {
+      tiller.follow_held_keys()
+      if @phase == :sailing { tick() }
+    }
+  }
+}
+
+fn tick() {
+  @contest.tick(tiller.helm)
+  if @contest.yours.has_finished or @contest.is_over() { finish() }
+}
+
+fn finish() {
+  // A winner needn't wait to see the rival sail home.
+  while not @contest.is_over() { @contest.tick(tiller.helm) }
+  @phase = :finished
+}
+
+// A key that's let go in another window is never reported.
+task pause_when_away {
+  loop {
+    await Window.wait_for(["blur"])
+    tiller.release_keys()
+    pause()
+  }
+}

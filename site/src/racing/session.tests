@@ -1,0 +1,72 @@
+import test_tabs { css, open_tab, role, wait }
+import ./helpers { open_start_line, text_of, transform_of }
+
+with test_tabs
+
+test "both ships wait on the line until you cast off" {
+  tab = open_start_line()
+  wait(2s)
+
+  // The start is 225 from Mercury, up and to the left.
+  expect transform_of(tab, ".boat.yours") == [-159.1, -159.1]
+  expect transform_of(tab, ".boat.rival") == [-159.1, -159.1]
+  expect text_of(tab, "#clock, #lap") == "0.0 | Lap 1 of 3"
+  tab.press("space")
+  wait(2s)
+  expect text_of(tab, "#clock") == "2.0" and transform_of(tab, ".boat.yours")[0] > -100.0
+}
+
+test "a pause stops the clock, and sailing on doesn't make up the time" {
+  tab = open_start_line()
+  wait(1s)
+  tab.click("Cast off")
+  wait(2s)
+  if each(true, false) { tab.press(each("p", "escape")) } else { tab.click("Pause") }
+  wait(5s)
+  expect text_of(tab, "#clock") == "2.0"
+  tab.click("Sail on")
+  wait(1s)
+  expect text_of(tab, "#clock") == "3.0"
+}
+
+test "a race that's abandoned leaves nothing behind for the next" {
+  tab = open_start_line()
+  tab.click("Cast off")
+  tab.key_down("right")
+  wait(3s)
+  tab.click("Pause")
+  tab.click("Back to the yard")
+  tab.click("To the start line")
+  wait(1s)
+  expect text_of(tab, "#clock") == "0.0"
+  tab.click("Cast off")
+  wait(500ms)
+  expect transform_of(tab, ".yours .canvas")[0].abs() < 25.0
+}
+
+test "each course has its own buoys and rival" {
+  (title, street, buoys) =
+    each(("The Sun’s Doorstep", "Tinker’s Row", 4), ("Bunting Alley", "Gilt Parade", 6))
+  tab = open_tab("/")
+  tab.click(title)
+  tab.reload()
+  tab.click("To the start line")
+  expect tab.count(css(".buoy")) == buoys and text_of(tab, ".boat.rival .name") == street
+}
+
+test "you can hang the very signs that the rival has, and undo that" {
+  tab = open_tab("/")
+  before = text_of(tab, "#trial-name")
+  expect tab.is_visible(role(:img, "top left: sweep"))
+  tab.click("Copy their rig")
+  expect text_of(tab, "#trial-name")
+    == "CHIMNEYS SWEPT DECENT FUNERALS BRANDY & WINES PIANOS TUNED PRETTY FLOWERS CRUSTY BREAD"
+  tab.click("Undo")
+  expect text_of(tab, "#trial-name") == before
+}
+
+test "bare spars can't be entered" {
+  tab = open_tab("/")
+  tab.store(:local, "regatta", `{"rig":{"shops":[null,null,null,null,null,null]}}`)
+  expect tab.is_disabled("Hang a sign first") and tab.is_visible("Bare spars catch no light.")
+}
