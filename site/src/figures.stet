@@ -1,6 +1,7 @@
 // How the rules' numbers are put to the player.
 import ./rules/flight { Handling }
 import ./rules/sail { Sunlight, tick_seconds }
+import ./rules/sky { Tilt, edge_on }
 
 // Mercury's daylight presses on a black square meter with about 30 micronewtons.
 const micronewtons_a_push = 30.0 / 1e6
@@ -18,6 +19,10 @@ pub fn pace(handling: Handling, strength: F64) -> Text {
 
 pub fn twist(handling: Handling, sunlight: Sunlight) -> Text {
   angle(handling.twist(sunlight), "None")
+}
+
+pub fn tilt(degrees: Tilt) -> Text {
+  if degrees.abs() > edge_on - 0.5 { "edge-on" } else { angle(degrees, "square") }
 }
 
 // Two places are enough to tell any two ticks apart.

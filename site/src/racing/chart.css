@@ -1,9 +1,11 @@
 svg {
   display: block;
-  width: min(100%, max(480px, (100dvh - 226px) * 1.324));
+  width: min(100%, max(480px, (100dvh - 232px) * 1.324));
   height: auto;
   margin: auto;
   overflow: visible;
+  cursor: ew-resize;
+  touch-action: pan-y;
   user-select: none;
 }
 
@@ -19,6 +21,7 @@ text { fill: var(--foreground); text-anchor: middle }
 .tub { fill: currentColor; stroke: #fff; stroke-width: 1.5 }
 .plank { stroke: #e9dcba; stroke-width: 0.7 }
 .name, .mishap { font-size: 18px; font-weight: 700; stroke: #0d1226; stroke-width: 3; paint-order: stroke }
+.name { text-anchor: end }
 .rival .name { fill: var(--rival) }
 .mishap { fill: var(--alarm); font-size: 26px; opacity: 0; animation: linger 2s }
 .jetsam { color: #ffd9a0; opacity: 0.42; animation: linger 2.5s }

@@ -2,17 +2,36 @@
 import ../art/lettering { Mark }
 import ../art/signboard { color }
 import ../figures
+import ../rules/motion { Motion }
 import ../rules/race { Race }
 import ../rules/ship { Jetsam, Ship }
+import ../rules/sky { Tilt }
 import ./heavens { Heavens }
+import ./steering { Dial, Forecast }
+import ./tiller
 
-pub view Chart(race: Race) {
-  <svg viewBox="-520 -370 980 740" role="img" aria-label="The course round Mercury">
+// A drag across the whole chart would move the tiller this many degrees.
+const degrees_across_chart = 360.0
+
+pub view Chart(race: Race, forecast: [Motion], fastest: Tilt) {
+  var is_dragging = false
+
+  <svg
+    viewBox="-520 -370 980 740"
+    role="img"
+    aria-label="The course round Mercury"
+    on.pointerdown={@is_dragging = event.button == 0}
+    on.pointermove={if @is_dragging { tiller.nudge(event.dx / event.width * degrees_across_chart) }}
+    on.pointerup={@is_dragging = false}
+    on.pointercancel={@is_dragging = false}
+  >
     <Heavens course={race.course}/>
     <text id="clock" y="10">{figures.seconds(race.yours.ticks, places: 1)}</text>
     <text id="lap" y="40">"Lap {race.yours.lap(race.course)} of {race.course.laps}"</text>
     for at, lost in race.yours.jetsam key at { <LostLetter lost={lost} number={at}/> }
     <Boat ship={race.rivals} name={race.course.rival().street} is_rival/>
+    <Forecast now={race.yours.flight.motion} dots={forecast}/>
+    <Dial flight={race.yours.flight} fastest={fastest}/>
     <Boat ship={race.yours} name="You"/>
   </svg>
 }
@@ -20,7 +39,7 @@ pub view Chart(race: Race) {
 view Boat(ship: Ship, name: Str, is_rival: Bool = false) {
   live position = ship.flight.motion.position
   live sunlight = ship.flight.sunlight()
-  live mishaps = ship.flight.motion.snags + ship.flight.motion.scrapes
+  live mishaps = ship.flight.motion.mishaps()
 
   <g
     class="boat"
@@ -51,7 +70,7 @@ view Boat(ship: Ship, name: Str, is_rival: Bool = false) {
         />
       }
     </g>
-    <text class="name" y={if is_rival { 54 } else { -44 }}>
+    <text class="name" x="-22" y={if is_rival { 50 } else { -38 }}>
       {name}
     </text>
     if @mishaps > 0 {

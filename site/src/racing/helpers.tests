@@ -1,4 +1,4 @@
-import test_tabs { BrowserTab, css, open_tab }
+import test_tabs { BrowserTab, css, open_tab, wait }
 
 pub fn open_start_line() -> BrowserTab {
   tab = open_tab("/")
@@ -14,4 +14,10 @@ pub fn transform_of(tab: BrowserTab, selector: Str) -> List<F64> {
   transform = tab.attribute(css(selector), "transform") else panic("there's no transform")
   inside = (transform.cut('(').1 else "").cut(')').0
   inside.split(' ').list().map(it => it.to_float() else panic("that's not a number"))
+}
+
+// Puts the tiller where the gold mark is drawn, and sails for half a second.
+pub fn follow_the_mark(tab: BrowserTab) {
+  tab.type("Tiller", transform_of(tab, ".diamond")[0].to_fixed(0))
+  wait(500ms)
 }

@@ -12,6 +12,21 @@
   background: #171f4d;
 }
 
+#advice {
+  z-index: 1;
+  display: grid;
+  place-content: center;
+  height: 42px;
+  padding: 0 10px;
+  background: #0d1226c0;
+  font-size: clamp(15px, 1.5vw, 18px);
+  font-style: italic;
+  line-height: 1.1;
+  text-align: center;
+}
+
+#advice.urgent { background: #a52f22 }
+
 /* It's on the night side, so that the ships can be seen waiting at the start. */
 .notice {
   position: absolute;

@@ -1,16 +1,28 @@
 // The screen on which a race is sailed.
 import ../art/lettering { Lettering }
+import ../rules/skipper
 import ./chart { Chart }
+import ./coach
 import ./session
+import ./steering { TillerPanel }
+import ./tiller
 
 pub view RaceScreen() {
+  live flight = session.contest.yours.flight
+  live handling = session.contest.yours.handling()
+  live fastest = skipper.fastest_tilt(@flight, @handling.light)
+  live forecast = @flight.forecast(@handling, tiller.helm, session.contest.course)
+  live advice = coach.advise(@flight, @forecast.last() else @flight.motion, @fastest)
+
   <main class="race">
     <div class="bridge">
       <div class="space">
-        <Chart race={session.contest}/>
+        <p id="advice" role="status" class.urgent={@advice.is_urgent}>{@advice.text}</p>
+        <Chart race={session.contest} forecast={@forecast} fastest={@fastest}/>
         if session.phase == :ready { <Briefing/> }
         if session.phase == :paused { <Paused/> }
       </div>
+      <TillerPanel tilt={@flight.tilt} fastest={@fastest}/>
     </div>
   </main>
 }

@@ -38,6 +38,7 @@ pub fn Motion.new(course: Course) -> Motion {
 }
 
 pub fn Motion.bearing(self) -> F64 { start_bearing + @rounded }
+pub fn Motion.mishaps(self) -> Int { @snags + @scrapes }
 
 // This is the only way for light to move a ship, and its callers have to prove that it's no pull.
 pub fn Motion.push(edit self, change: Vector) {
