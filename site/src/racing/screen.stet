@@ -1,6 +1,7 @@
 // The screen on which a race is sailed.
 import ../art/lettering { Lettering }
 import ../rules/skipper
+import ./cards { Cards }
 import ./chart { Chart }
 import ./coach
 import ./session
@@ -24,6 +25,7 @@ pub view RaceScreen() {
       </div>
       <TillerPanel tilt={@flight.tilt} fastest={@fastest}/>
     </div>
+    <Cards race={session.contest}/>
   </main>
 }
 

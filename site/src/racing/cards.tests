@@ -1,0 +1,46 @@
+import test_tabs { becomes_true, css, open_tab, wait }
+import ./helpers { open_start_line, text_of, transform_of }
+
+with test_tabs
+
+test "in Mercury's shadow either ship has no push, and keeps her speed" {
+  who = each("yours", "rival")
+  tab = open_start_line()
+  tab.click("Cast off")
+  wait(2s)
+  expect text_of(tab, ".{who} .push") != "0 µN"
+  expect becomes_true(15s, () => transform_of(tab, ".boat.{who}")[1] > -95.0)
+  speed = text_of(tab, ".{who} .speed")
+  expect speed != "42 knots"
+  while transform_of(tab, ".boat.{who}")[1] < 95.0 {
+    expect text_of(tab, ".{who} .push") == "0 µN" and text_of(tab, ".{who} .speed") == speed
+    wait(250ms)
+  }
+}
+
+test "the push on the start line is the yard's, in a stronger Sun" {
+  // The six signs give 633 µN in the pile, and the light there is (800 / 640.9)² as strong.
+  expect text_of(open_start_line(), ".yours .push") == "986 µN"
+}
+
+test "a ship that stays edge-on gains nothing and loses no letters, while the rival leads" {
+  tab = open_start_line()
+  expect text_of(tab, ".ship-card h2") == "Your street | Coffin Lane"
+  name = text_of(tab, ".yours .reads")
+  tab.click("Edge-on")
+  tab.click("Cast off")
+  wait(5s)
+  expect text_of(tab, ".ship-card h2") == "Your street | Coffin Lane leads"
+  expect text_of(tab, ".yours .push") == "0 µN" and text_of(tab, ".yours .reads") == name
+}
+
+test "what burned in the test beam is repainted for the race" {
+  tab = open_tab("/")
+  tab.set_frame_rate(4)
+  name = text_of(tab, "#trial-name")
+  tab.type("Test beam", "250")
+  wait(5s)
+  expect text_of(tab, "#trial-name") != name
+  tab.click("To the start line")
+  expect text_of(tab, ".yours .reads") == name
+}
