@@ -4,6 +4,7 @@ import ./art/signboard { Varnishes }
 import ./racing/screen { RaceScreen }
 import ./racing/session
 import ./racing/tiller
+import ./register { Register }
 import ./yard/yard { Yard }
 
 view Page() {
@@ -15,6 +16,7 @@ view Page() {
         "Hang your street’s signs. Race round Mercury. The paint does the sailing."
       </p>
       <nav>
+        if session.phase == :building { <Register/> }
         if session.phase == :sailing {
           <button class="ghost" on.click={session.pause()}>"Pause"</button>
         }

@@ -4,6 +4,7 @@ import ../rules/skipper
 import ./cards { Cards }
 import ./chart { Chart }
 import ./coach
+import ./finish { Finish }
 import ./session
 import ./steering { TillerPanel }
 import ./tiller
@@ -26,6 +27,7 @@ pub view RaceScreen() {
       <TillerPanel tilt={@flight.tilt} fastest={@fastest}/>
     </div>
     <Cards race={session.contest}/>
+    if session.phase == :finished { <Finish race={session.contest}/> }
   </main>
 }
 

@@ -1,5 +1,6 @@
 // The race that's on, and the loop that runs it.
 import ../frames { FrameClock }
+import ../rules/logbook { Voyage }
 import ../rules/race { Race }
 import ../rules/rig { Rig }
 import ../saved
@@ -18,7 +19,10 @@ pub fn go_to_start() {
   Window.scroll("html", 0, 0)
 }
 
-pub fn go_to_yard() { @phase = :building }
+pub fn go_to_yard() {
+  @phase = :building
+  Window.focus("enter")
+}
 
 pub fn sail_on() {
   if @phase is :ready | :paused { @phase = :sailing }
@@ -59,6 +63,13 @@ fn finish() {
   // A winner needn't wait to see the rival sail home.
   while not @contest.is_over() { @contest.tick(tiller.helm) }
   @phase = :finished
+  ship = @contest.yours
+  saved.log_voyage(Voyage {
+    course: @contest.course,
+    name: ship.sail.name(),
+    ticks: if ship.has_finished { u16(ship.ticks) } else { none },
+    has_won: @contest.standing() == :ahead,
+  })
 }
 
 // A key that's let go in another window is never reported.

@@ -24,3 +24,4 @@
 .against { display: flex; align-items: baseline; justify-content: space-between }
 .against b { color: var(--rival) }
 .rival-rig { display: grid; grid-template-columns: 110px 110px; justify-content: center; gap: 2px }
+.honors, .honors span { display: flex; align-items: center; gap: 5px; color: inherit }

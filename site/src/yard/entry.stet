@@ -1,9 +1,12 @@
 // Choosing a course, sizing up its rival, and going to the start.
+import icons { Icon }
 import widgets/tabs
 import widgets/toasts
 import ../art/signboard { Thumbnail }
+import ../figures
 import ../racing/session
 import ../rules/course { Course, Rival }
+import ../rules/logbook { Record }
 import ../rules/rig { Hook }
 import ../saved
 
@@ -18,7 +21,9 @@ pub view Entry() {
       selected={saved.chosen_course}
       on.select={saved.choose_course(value)}
     >
-      view label(choice) { {choice.title} }
+      view label(choice) {
+        <span>{choice.title}</span><Honors record={saved.log.record_on(choice)}/>
+      }
     </tabs.Tabs>
     <tabs.Panel id="courses" class="details">
       <p class="blurb">{saved.chosen_course.blurb}</p>
@@ -33,6 +38,15 @@ pub view Entry() {
       if saved.own_rig.is_bare() { "Hang a sign first" } else { "To the start line" }
     </button>
   </section>
+}
+
+view Honors(record: Record) {
+  <small class="honors">
+    if record.has_won {
+      <span role="img" aria-label="won"><Icon name={icons.trophy}/></span>
+    }
+    if record.best_ticks is some(ticks) { " {figures.seconds(ticks)} s" }
+  </small>
 }
 
 view RivalRig(rival: Rival) {

@@ -1,0 +1,22 @@
+.finish { width: min(760px, 100vw - 24px); max-width: none }
+.sheet { display: grid; gap: 14px; text-align: center }
+h2 { font-size: clamp(26px, 6vw, 38px) }
+
+#nameboard {
+  padding: 1em 0.8em;
+  border: 7px solid #86562a;
+  border-radius: 18px;
+  outline: 2px solid #d8a93c;
+  outline-offset: -16px;
+  background: radial-gradient(#1a6549, #0c3526);
+  color: #f3c443;
+  font-size: clamp(19px, 4.6vw, 38px);
+}
+
+.results { display: grid; grid-template-columns: 1fr 1fr; gap: 12px }
+.results section { padding: 10px; border-radius: 10px; background: var(--card) }
+#your-result h3 { color: var(--gold) }
+#rival-result h3, #rival-name { color: var(--rival) }
+.time { font-size: clamp(20px, 5vw, 30px); font-weight: 700 }
+.damage, .aside { color: var(--muted-foreground) }
+.choices { display: flex; flex-wrap: wrap; justify-content: center; gap: 8px }

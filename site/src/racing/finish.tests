@@ -1,0 +1,64 @@
+import test_tabs { css, open_tab, role, wait }
+import ./helpers { follow_the_mark, open_start_line, text_of, transform_of }
+
+with test_tabs
+
+test "following the gold mark wins the first race, and what's left of the signs is the ship's name" {
+  set_time_limit(180s)
+  tab = open_start_line()
+  fresh_name = text_of(tab, ".yours .reads")
+  tab.click("Cast off")
+  var half_seconds = 0.0
+  while tab.count(css("#verdict")) == 0 {
+    follow_the_mark(tab)
+    half_seconds += 1.0
+  }
+
+  // She has stopped on the line, which runs up and to the left from Mercury.
+  place = transform_of(tab, ".boat.yours")
+  expect place[0] < 0.0 and place[0].is_near(place[1], 3.0)
+  expect text_of(tab, "#verdict") == "Your street wins!"
+  time = text_of(tab, "#your-result .time")
+  expect (time.cut(' ').0.to_float() else 0.0).is_near(half_seconds / 2.0, 0.5)
+
+  name = tab.attribute(css("#nameboard .lettering"), "aria-label") else ""
+  lost = fresh_name.size - name.size
+  expect name.contains("PAN TUNE FRESH YES") and tab.count(css(".yours .scar")) == lost
+  expect tab.count(css("#nameboard .mark")) == name.replace(" ", "").size
+  expect text_of(tab, "#your-result .damage") == "{lost} letters lost, 0 fouls"
+  expect text_of(tab, "#rival-name").contains("WEPT")
+
+  tab.click("Back to the yard")
+  expect text_of(tab, "#trial-name") == fresh_name
+  tab.reload()
+  expect text_of(tab, "[aria-selected=true] .honors") == time and tab.count(role(:img, "won")) == 1
+  tab.click("Past ships")
+  expect text_of(tab, ".voyages li") == "{name} Won Lamplighter’s Round in {time}"
+}
+
+test "the bell stops a ship that only coasts, and she can race again" {
+  set_time_limit(180s)
+  tab = open_start_line()
+  tab.click("Edge-on")
+  tab.click("Cast off")
+  wait(59s)
+  expect tab.count(css("#verdict")) == 0 and text_of(tab, "#lap") == "Lap 2 of 3"
+  wait(3s)
+
+  // A minute at 44 knots is 2,640, on laps of about 1,700.
+  expect text_of(tab, "#verdict, #your-result .time") == "Coffin Lane wins | 1.5 of 3 laps"
+  tab.click("Race again")
+  expect text_of(tab, "#clock") == "0.0"
+    and tab.value("Tiller") == "0"
+    and tab.is_focused("Cast off")
+  tab.click("Back to the yard")
+  expect text_of(tab, "[aria-selected=true]") == "Lamplighter’s Round"
+  tab.click("Past ships")
+  expect text_of(tab, ".voyages small") == "Sailed Lamplighter’s Round, stopped by the bell"
+}
+
+test "the register says what it's for before any race" {
+  tab = open_tab("/")
+  tab.click("Past ships")
+  expect tab.is_visible("Sail a race, and your ship’s name will be entered here.")
+}
