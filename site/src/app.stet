@@ -1,3 +1,4 @@
+import icons { Icon }
 import widgets/toasts
 import ./art/lettering { Lettering }
 import ./art/signboard { Varnishes }
@@ -5,7 +6,12 @@ import ./racing/screen { RaceScreen }
 import ./racing/session
 import ./racing/tiller
 import ./register { Register }
+import ./saved
+import ./sounds
+import ./speaker { BrowserSpeaker, Speaker }
 import ./yard/yard { Yard }
+
+with Speaker = BrowserSpeaker {}
 
 view Page() {
   <div class="regatta dark" on.keydown={session.key_down(event)} on.keyup={tiller.key_up(event)}>
@@ -23,6 +29,14 @@ view Page() {
         if session.phase is :ready | :paused {
           <button class="ghost" on.click={session.go_to_yard()}>"Back to the yard"</button>
         }
+        <button
+          class="ghost icon"
+          aria-label="Sound"
+          aria-pressed={saved.has_sound}
+          on.click={sounds.toggle()}
+        >
+          <Icon name={if saved.has_sound { icons.volume_2 } else { icons.volume_x }}/>
+        </button>
       </nav>
     </header>
     if session.phase == :building { <Yard/> } else { <RaceScreen/> }

@@ -5,6 +5,7 @@ import ../figures
 import ../rules/course { Course }
 import ../rules/race { Race }
 import ../rules/ship { Ship }
+import ../sounds
 import ./session
 
 pub view Finish(race: Race) {
@@ -25,6 +26,7 @@ pub view Finish(race: Race) {
       </div>
       <p class="aside">"Theirs is the " <span id="rival-name">{race.rivals.sail.name()}</span></p>
       <div class="choices">
+        <button on.click={sounds.read_out(race.yours.sail.name())}>"Read it out"</button>
         <button on.click={session.go_to_start()}>"Race again"</button>
         <button class="primary" autofocus on.click={session.go_to_yard()}>
           "Back to the yard"

@@ -4,6 +4,7 @@ import ../rules/logbook { Voyage }
 import ../rules/race { Race }
 import ../rules/rig { Rig }
 import ../saved
+import ../sounds
 import ./tiller
 
 pub type Phase = building | ready | sailing | paused | finished
@@ -14,6 +15,7 @@ pub var contest = Race(Rig.bare(), :lamplighter)
 pub fn go_to_start() {
   @contest = Race(saved.own_rig, saved.chosen_course)
   @phase = :ready
+  sounds.hush()
   tiller.release_keys()
   tiller.put_to(0.0)
   Window.scroll("html", 0, 0)
@@ -21,10 +23,12 @@ pub fn go_to_start() {
 
 pub fn go_to_yard() {
   @phase = :building
+  sounds.hush()
   Window.focus("enter")
 }
 
 pub fn sail_on() {
+  if @phase == :ready { sounds.bell() }
   if @phase is :ready | :paused { @phase = :sailing }
 }
 
@@ -55,7 +59,11 @@ task run {
 }
 
 fn tick() {
+  letters_lost = @contest.yours.jetsam.size
+  mishaps = @contest.yours.flight.motion.mishaps()
   @contest.tick(tiller.helm)
+  if @contest.yours.jetsam.get(letters_lost) is some(lost) { sounds.letter_pops(lost.flake.mark) }
+  if @contest.yours.flight.motion.mishaps() > mishaps { sounds.thud() }
   if @contest.yours.has_finished or @contest.is_over() { finish() }
 }
 
@@ -70,6 +78,9 @@ fn finish() {
     ticks: if ship.has_finished { u16(ship.ticks) } else { none },
     has_won: @contest.standing() == :ahead,
   })
+
+  sounds.bell()
+  if saved.has_sound { sounds.read_out(ship.sail.name()) }
 }
 
 // A key that's let go in another window is never reported.

@@ -1,0 +1,35 @@
+import test_tabs { css, wait }
+import ./racing/helpers { open_start_line, text_of }
+
+type Listener {}
+
+Listener is Speaker {
+  fn say(self, _words: Str) {}
+  fn hush(self) {}
+  fn chime(self, _hertz: F64, _seconds: F64) {}
+}
+
+test "each lost letter is heard, and the name is read out once at the finish"
+    with test_tabs, Speaker = Listener {} {
+  set_time_limit(180s)
+  tab = open_start_line()
+  tab.click("Cast off")
+  wait(62s)
+  pops = Speaker.chime.calls.count(call => call.args.hertz > 500.0)
+  expect pops > 10 and pops == tab.count(css(".yours .scar"))
+  expect Speaker.say.calls.size == 1
+  expect Speaker.say.calls[0].args.words
+    == "I name this ship: {text_of(tab, ".yours .reads").lower_ascii()}"
+}
+
+test "with the sound off, nothing is heard until it's asked for"
+    with test_tabs, Speaker = Listener {} {
+  set_time_limit(180s)
+  tab = open_start_line()
+  tab.click("Sound")
+  tab.click("Cast off")
+  wait(62s)
+  expect Speaker.chime.calls.is_empty() and Speaker.say.calls.is_empty()
+  tab.click("Read it out")
+  expect Speaker.say.calls.size == 1
+}
