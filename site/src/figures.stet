@@ -8,7 +8,11 @@ const micronewtons_a_push = 30.0 / 1e6
 
 // A push, as it is in light of this strength.
 pub fn force(push: Int, strength: F64 = 1.0) -> Text {
-  "{(F64(push) * strength * micronewtons_a_push).to_fixed(0)} µN"
+  "{micronewtons(push, strength)} µN"
+}
+
+pub fn micronewtons(push: Int, strength: F64 = 1.0) -> Text {
+  (F64(push) * strength * micronewtons_a_push).to_fixed(0)
 }
 
 // The push on each kilo, which is what makes a ship quick.

@@ -108,6 +108,15 @@ pub fn Sign.scorch(edit self, lit: Span, dose: F64) {
   }
 }
 
+// The push of a shop's sign when all of it is lit, with fresh paint and with every letter gone.
+pub fn push_fresh_and_burnt(shop: Shop) -> (Int, Int) {
+  whole = Span { from: 0, to: shop.width }
+  var sign = Sign(shop, :top_left)
+  fresh = sign.light(whole).push()
+  for edit piece in sign.patches { piece.is_blistered = piece.has_letter() }
+  (fresh, sign.light(whole).push())
+}
+
 // What the sign still says. The letters on either side of a lost one close up into one word.
 pub fn Sign.words(self) -> List<Text> {
   var marks = ""

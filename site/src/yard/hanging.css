@@ -1,5 +1,6 @@
-.street { display: flex; flex-direction: column; gap: 8px; padding-inline: 8px; min-width: 0 }
-.street h2 { padding-inline: 6px }
+.street { display: flex; flex-direction: column; gap: 2px; padding-inline: 8px; min-width: 0 }
+.street h2, .key { padding-inline: 6px }
+.key { color: var(--muted-foreground); font-size: 13px; font-style: italic }
 .pile { display: grid; flex: 1; grid-template-columns: 1fr 1fr; gap: 2px }
 
 .donated {

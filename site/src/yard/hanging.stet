@@ -5,7 +5,7 @@ import ../figures
 import ../rules/patch { sign_height }
 import ../rules/rig { Hook }
 import ../rules/shops { Shop }
-import ../rules/sign { Sign }
+import ../rules/sign { push_fresh_and_burnt }
 import ../saved
 import ./hands { hands }
 import ./stage
@@ -13,6 +13,7 @@ import ./stage
 pub view DonatedSigns(carrier: hands) {
   <section id="street" class="panel street" aria-label="Donated signs">
     <h2 class="eyebrow">"Donated by your street"</h2>
+    <p class="key">"Push when fresh → with every letter burnt"</p>
     <div class="pile">
       for shop in Shop.all { <DonatedSign shop={shop} carrier={carrier}/> }
     </div>
@@ -20,8 +21,7 @@ pub view DonatedSigns(carrier: hands) {
 }
 
 view DonatedSign(shop: Shop, carrier: hands) {
-  live fresh = Sign(shop, :top_left)
-  live push = figures.force(@fresh.light(@fresh.pose(0).lit).push())
+  live pushes = push_fresh_and_burnt(shop)
   live is_aloft = saved.own_rig.hook_of(shop) is not none
 
   <button
@@ -36,7 +36,9 @@ view DonatedSign(shop: Shop, carrier: hands) {
     <span class="picture"><Thumbnail shop={shop}/></span>
     <span id="facts-{shop.name}" class="facts">
       <span><b>{shop.label}</b>", {shop.material.name} "</span>
-      <span>"{@push} · {shop.kilos} kg"</span>
+      <span>
+        "{figures.micronewtons(@pushes.0)} → {figures.force(@pushes.1)} · {shop.kilos} kg"
+      </span>
       if @is_aloft { <span class="stamp">" aloft"</span> }
     </span>
   </button>

@@ -100,3 +100,12 @@ test "signs can be hung even if the browser won't save them" {
   tab.click("The top left hook: undertaker")
   expect hung(tab).starts_with("laundry")
 }
+
+test "the pile shows which signs gain push as they burn, and which lose it" {
+  tab = open_tab("/")
+
+  // With no letters, the glazier's is 2.4 m² of silver at 59.4 µN each, and the vintner's is 2.4 m²
+  // of oxblood at 34.2.
+  expect tab.texts(css("#facts-glazier")) == ["glazier, glass 120 → 143 µN · 10 kg"]
+  expect tab.texts(css("#facts-vintner")) == ["vintner, oak 104 → 82 µN · 5 kg"]
+}
