@@ -7,13 +7,12 @@
 header {
   display: flex;
   align-items: center;
-  gap: 8px 18px;
+  gap: 1.4vw;
   min-height: 64px;
 }
 
 h1 {
   display: flex;
-  flex: none;
   color: var(--gold);
   font-size: clamp(17px, 4.6vw, 30px);
   filter: drop-shadow(2px 2px 0 #a52f22);

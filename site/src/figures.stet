@@ -7,9 +7,7 @@ import ./rules/sky { Tilt, edge_on }
 const micronewtons_a_push = 30.0 / 1e6
 
 // A push, as it is in light of this strength.
-pub fn force(push: Int, strength: F64 = 1.0) -> Text {
-  "{micronewtons(push, strength)} µN"
-}
+pub fn force(push: Int, strength: F64 = 1.0) -> Text { "{micronewtons(push, strength)} µN" }
 
 pub fn micronewtons(push: Int, strength: F64 = 1.0) -> Text {
   (F64(push) * strength * micronewtons_a_push).to_fixed(0)

@@ -16,7 +16,8 @@
 .shade { fill: #070a1c; opacity: 0.68 }
 .roll { fill: url(#roll) }
 .roll-end { fill: #1b2226; stroke: #b3c2c6; stroke-width: 1.5 }
-.glare { fill: url(#glare); fill-opacity: 0.42 }
+.glare { fill: url(#dazzle); fill-opacity: 0.5 }
+.glare ellipse { fill-opacity: 0.2 }
 
 /* A letter flies off once, when it's first drawn as a flake. */
 .flake {

@@ -22,11 +22,15 @@ pub view Stars() {
 
 // The street at night, with a lamp on the pavement that throws a beam of this strength.
 pub view Street(beam: F64) {
+  <radialGradient id="lamplight" gradientUnits="userSpaceOnUse" cx="-252" cy="484" r="800">
+    <stop offset="0" stop-color="#fff0b8"/>
+    <stop offset="0.3" stop-color="#ffb25e" stop-opacity="0.5"/>
+    <stop offset="1" stop-color="#d9628a" stop-opacity="0"/>
+  </radialGradient>
   <Stars/>
   for house in -6..6 { <House number={house}/> }
-  <g opacity={min(1.0, beam * 0.42)}>
-    <path d="M -262 478 L -420 -90 H 640 V 330 L -240 494 Z" fill="#ffc65c" opacity="0.26"/>
-    <ellipse cy="200" rx="470" ry="370" fill="url(#glare)" opacity="0.6"/>
+  <g opacity={min(1.0, beam.sqrt() * 0.63)}>
+    <path d="M -262 478 L -590 -700 H 1000 V 263 L -240 494 Z" fill="url(#lamplight)"/>
   </g>
   <path d="M -262 494 l -18 26 M -262 494 l 18 26" stroke="#8d93b8" stroke-width="4"/>
   <g transform="translate(-262 494) rotate(-48)">

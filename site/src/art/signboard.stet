@@ -51,6 +51,11 @@ pub view Varnishes() {
       <stop offset="0" stop-color="#ffefad" stop-opacity="0.9"/>
       <stop offset="1" stop-color="#ffc23d" stop-opacity="0"/>
     </radialGradient>
+    <radialGradient id="dazzle">
+      <stop offset="0.15" stop-color="#ffefad" stop-opacity="0"/>
+      <stop offset="0.38" stop-color="#ffe48a" stop-opacity="0.8"/>
+      <stop offset="1" stop-color="#ffc23d" stop-opacity="0"/>
+    </radialGradient>
     <radialGradient id="embers">
       <stop offset="0.55" stop-color="#ff5a1f"/>
       <stop offset="1" stop-color="#ff5a1f" stop-opacity="0"/>

@@ -49,9 +49,11 @@ view Boat(ship: Ship, name: Str, is_rival: Bool = false) {
     transform="translate({@position.x.to_fixed(1)} {@position.y.to_fixed(1)})"
   >
     // The light that bounces off a sail turns twice as far as the sail does.
-    <path
+    <ellipse
       class="reflection"
-      d="M 0 -28 L -110 -34 V 34 L 0 28 Z M 110 0 h 1"
+      cx="-48"
+      rx="64"
+      ry="36"
       transform="rotate({2.0 * ship.flight.tilt}) scale(1 {@sunlight.facing})"
       opacity={min(0.7, @sunlight.strength * 0.35)}
     />

@@ -14,9 +14,10 @@ h2 { font-size: clamp(26px, 6vw, 38px) }
 }
 
 .results { display: grid; grid-template-columns: 1fr 1fr; gap: 12px }
-.results section { padding: 10px; border-radius: 10px; background: var(--card) }
+.results section { padding: 10px; border-radius: 10px; background: var(--background) }
 #your-result h3 { color: var(--gold) }
 #rival-result h3, #rival-name { color: var(--rival) }
 .time { font-size: clamp(20px, 5vw, 30px); font-weight: 700 }
 .damage, .aside { color: var(--muted-foreground) }
 .choices { display: flex; flex-wrap: wrap; justify-content: center; gap: 8px }
+#nameboard :global(.lettering) { filter: drop-shadow(2px 2px 0 #04170f) }

@@ -12,8 +12,8 @@ pub view Finish(race: Race) {
   <dialog.AlertDialog class="finish" aria-labelledby="verdict" on.close={session.go_to_yard()}>
     <div class="sheet">
       <h2 id="verdict">{verdict(race)}</h2>
-      <p class="eyebrow">"The Sun names this ship"</p>
-      <div id="nameboard"><Lettering text={race.yours.sail.name()} hand={:roman} is_wet/></div>
+      <p class="eyebrow">"The Sun names your ship"</p>
+      <div id="nameboard"><Lettering text={race.yours.sail.name()} hand={:casual} is_wet/></div>
       <div class="results">
         <section id="your-result">
           <h3>"Your street"</h3>
@@ -24,7 +24,9 @@ pub view Finish(race: Race) {
           <Score ship={race.rivals} course={race.course}/>
         </section>
       </div>
-      <p class="aside">"Theirs is the " <span id="rival-name">{race.rivals.sail.name()}</span></p>
+      <p class="aside">
+        "Your rival is now the " <span id="rival-name">{race.rivals.sail.name()}</span>
+      </p>
       <div class="choices">
         <button on.click={sounds.read_out(race.yours.sail.name())}>"Read it out"</button>
         <button on.click={session.go_to_start()}>"Race again"</button>

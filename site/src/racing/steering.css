@@ -23,8 +23,8 @@ input {
   touch-action: none;
 }
 
-input::-webkit-slider-thumb { width: 26px; height: 26px; appearance: none; border: 3px solid #fff; border-radius: 50%; background: #cf3a28 }
-input::-moz-range-thumb { width: 20px; height: 20px; border: 3px solid #fff; border-radius: 50%; background: #cf3a28 }
+input::-webkit-slider-thumb { width: 26px; height: 26px; appearance: none; border: 3px solid #fff; border-radius: 50%; background: var(--gold) }
+input::-moz-range-thumb { width: 20px; height: 20px; border: 3px solid #fff; border-radius: 50%; background: var(--gold) }
 
 .arc { fill: none; stroke: #f5ebd3; stroke-width: 1.5; opacity: 0.4 }
 .diamond { fill: var(--gold); stroke: #0d1226 }

@@ -29,6 +29,8 @@ view Tag(hung: Sign, push: Str) {
 
   <g class="tag" transform="translate({@x} {spar_y(hung.hook) + 131})">
     <rect x="-92" y="-10" width="184" height="20" rx="10"/>
-    <text y="5">"{hung.shop.label} · {push} · {hung.heat.to_fixed(0)}°"</text>
+    <text y="5">
+      <tspan class="owner">"{hung.shop.label} · "</tspan>"{push} · {hung.heat.to_fixed(0)}°"
+    </text>
   </g>
 }
