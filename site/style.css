@@ -29,7 +29,6 @@
 }
 
 body {
-  background: radial-gradient(120% 70% at 50% 0, #1b2450, #0d1226 70%) no-repeat #0d1226;
   font-variant-numeric: lining-nums tabular-nums;
 }
 

@@ -48,7 +48,7 @@ view Sun() {
   <path class="blister-line" d="M {@blister_x} -600 V 600"/>
   <text class="legend hot" x={@blister_x - 10.0} y="350">"← paint blisters"</text>
   <g transform="translate(-800 0)">
-    for flame in -8..=8 {
+    for flame in -12..=12 {
       <path
         class="flame"
         d={

@@ -3,7 +3,7 @@ import ./rig { Rig }
 
 pub table Course | title: Str            | laps: u8 | start_radius: F64 | blurb: Str {
   lamplighter    | "Lamplighter’s Round" | 3        | 225.0             | "Three easy laps, with room to learn the tiller."
-  doorstep       | "The Sun’s Doorstep"  | 3        | 270.0             | "Three wide laps, out to a buoy in the worst of the heat. Expect to lose your vowels."
+  doorstep       | "The Sun’s Doorstep"  | 3        | 270.0             | "Three wide laps, out to a buoy in the worst of the heat. Expect to lose some letters."
   bunting        | "Bunting Alley"       | 3        | 235.0             | "Three laps past six strings of flags. The inside lane is quick, and very narrow."
 }
 

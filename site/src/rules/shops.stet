@@ -33,8 +33,8 @@ table wording(shop: Shop) -> (Str, Str, Str, Str) {
   :baker      => ("CRUSTY", "199996", "^BREAD^", ".92949.")
   :tuner      => ("PIANOS", "949931", "#TUNED#", ".77992.")
   :laundry    => ("~STEAM~", ".19993.", "LAUNDRY", "9923949")
-  :glazier    => ("MIRRORS", "9392341", "SILVERED", "94942939")
-  :sweep      => ("CHIMNEYS", "59551929", "~SWEPT~", ".29979.")
+  :glazier    => ("MIRRORS", "9392331", "SILVERED", "98989921")
+  :sweep      => ("CHIMNEYS", "59551925", "~SWEPT~", ".29979.")
   :ironmonger => ("HAMMERS", "9994321", "*& NAILS*", ".7.99895.")
   :florist    => ("@PRETTY@", ".919933.", "FLOWERS", "9494942")
   :dairy      => ("~CREAM &~", ".19299.3.", "*BUTTER*", ".699988.")

@@ -1,7 +1,7 @@
 .street { display: flex; flex-direction: column; gap: 2px; padding-inline: 8px; min-width: 0 }
 .street h2, .key { padding-inline: 6px }
 .key { color: var(--muted-foreground); font-size: 13px; font-style: italic }
-.pile { display: grid; flex: 1; grid-template-columns: 1fr 1fr; gap: 2px }
+.pile { display: grid; flex: 1; grid-template-columns: 1fr 1fr; gap: 2px; overflow: auto; contain: size }
 
 .donated {
   position: relative;
@@ -85,5 +85,5 @@
 
 /* On a phone, the pile is a shelf that slides sideways above the sail. */
 @media (max-width: 720px) {
-  .pile { grid-template-columns: repeat(12, 128px); overflow-x: auto }
+  .pile { grid-template-columns: repeat(12, 128px); contain: none }
 }

@@ -11,10 +11,10 @@ pub const top = -86
 pub const width = 680
 pub const height = 606
 
-pub view Stage(sail: Sail, beam: F64, twist: F64) {
+pub view Stage(sail: Sail, beam: F64, skew: F64) {
   <svg viewBox="{left} {top} {width} {height}" role="img" aria-label="Your sail in the test beam">
     <Street beam={beam}/>
-    <g transform="skewY({(twist * 0.14).round_to(2)})">
+    <g transform="skewY({skew})">
       <Rigging sail={sail} brightness={beam}/>
       for hung in sail.signs {
         <Tag hung={hung} push={figures.force(sail.light_on(hung).push(), strength: beam)}/>

@@ -24,6 +24,8 @@
   margin: 0 auto;
 }
 
+.hooks { position: absolute; inset: 0 }
+
 @media (max-width: 1080px) {
   .yard { grid-template-columns: 280px minmax(0, 1fr) }
   .office { grid-column: 1 / -1 }

@@ -12,7 +12,9 @@ import ./stage { Stage }
 pub view Yard() {
   live trial = bench(saved.own_rig)
   live carrier = hands()
-  live twist = Handling.of(@trial.sail).twist(@trial.sunlight)
+
+  // The spars dip to show the twist, and the hooks' buttons dip with them.
+  live skew = (Handling.of(@trial.sail).twist(@trial.sunlight) * 0.14).round_to(2)
 
   <main
     class="yard"
@@ -24,8 +26,8 @@ pub view Yard() {
       <div class="night">
         <Prompt carrier={@carrier}/>
         <div class="stage">
-          <Stage sail={@trial.sail} beam={@trial.sunlight.strength} twist={@twist}/>
-          <Hooks carrier={@carrier}/>
+          <Stage sail={@trial.sail} beam={@trial.sunlight.strength} skew={@skew}/>
+          <div class="hooks" style.transform="skewY({@skew}deg)"><Hooks carrier={@carrier}/></div>
         </div>
       </div>
       <Instruments trial={@trial}/>
