@@ -8,6 +8,9 @@ import ./vector { Vector }
 
 const acceleration_a_push = 2.15e-5
 
+// No sail comes near this. It lets a proof rule out an infinite thrust.
+const strongest_thrust = 1e30
+
 // The sail closes this share of its distance from the helm in a second, up to a top rate of turn.
 const helm_stiffness = 8.0
 const fastest_turn = 170.0
@@ -41,7 +44,8 @@ pub fn Flight.sunlight(self) -> Sunlight {
 }
 
 pub fn Flight.thrust(self, handling: Handling) -> Vector {
-  claim result.x >= 0.0
+  claim 0.0 <= result.x <= strongest_thrust
+  claim if handling.light == Light {} { result == Vector {} }
 
   sky.thrust(handling.light, @tilt) * sky.strength_at(@motion.position)
 }
@@ -55,11 +59,15 @@ pub fn Flight.step(edit self, handling: Handling, helm: Tilt, course: Course, se
   sunlight = @sunlight()
   rate = (helm + handling.twist(sunlight) - @tilt) * helm_stiffness
   @tilt = sky.nearest_tilt(@tilt + rate.clamp(-fastest_turn, fastest_turn) * seconds)
-  if sunlight.strength > 0.0 {
-    @motion.push(@thrust(handling) * (acceleration_a_push * seconds / F64(handling.kilos)))
-  }
-
+  if sunlight.strength > 0.0 { @motion.push(kick(@thrust(handling), handling, seconds)) }
   @motion = @motion.coasted(course, seconds)
+}
+
+// What a thrust adds to a ship's velocity.
+fn kick(thrust: Vector, handling: Handling, seconds: Seconds) -> Vector {
+  claim if 0.0 <= thrust.x <= strongest_thrust { result.x >= 0.0 }
+
+  thrust * (acceleration_a_push * seconds / F64(handling.kilos))
 }
 
 const forecast_step = 0.05

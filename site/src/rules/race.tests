@@ -52,7 +52,7 @@ test "bare spars coast until the bell, and then nothing moves" {
   expect race == at_the_bell
 }
 
-test "whatever the rig and the helm, only light changes a ship's speed, and it never pulls" (
+test "whatever the rig and the helm, a ship stays on the chart, isn't pulled, and coasts in shadow" (
   hung: [(Shop, Hook)],
   helms: [Tilt; 8],
   course: Course,

@@ -27,6 +27,10 @@ pub fn Ship.handling(self) -> Handling { Handling.of(@sail) }
 
 // The ship one tick later.
 pub fn Ship.sailed(take self, helm: Tilt, course: Course) -> Ship {
+  claim if not old @has_finished and sky.is_shadowed(old @flight.motion.position) {
+    identical(result.flight.motion, (old @flight.motion).coasted(course, tick_seconds))
+  }
+
   if @has_finished { return self }
   if @sail.bask(@flight.sunlight()) is some(flake) {
     @jetsam.push(Jetsam { flake, position: @flight.motion.position })

@@ -49,10 +49,13 @@ pub fn facing(tilt: Tilt) -> F64 {
 pub fn thrust(light: Light, tilt: Tilt) -> Vector {
   // Sunlight never pulls.
   claim result.x >= 0.0
-  claim if light == Light {} or tilt.abs() == edge_on { result.x == 0.0 }
+  claim if light == Light {} or tilt.abs() == edge_on { result == Vector {} }
 
   caught = facing(tilt)
   soak = F64(light.absorbed) * caught
   bounce = 2.0 * F64(light.reflected) * caught * caught
+
+  // With nothing reflected, there's no sideways push.
+  if bounce == 0.0 { return Vector { x: soak } }
   Vector { x: soak + bounce * caught, y: bounce * tilt.to_radians().sin() }
 }
