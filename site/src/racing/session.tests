@@ -70,3 +70,13 @@ test "bare spars can't be entered" {
   tab.store(:local, "regatta", `{"rig":{"shops":[null,null,null,null,null,null]}}`)
   expect tab.is_disabled("Hang a sign first") and tab.is_visible("Bare spars catch no light.")
 }
+
+test "leaving the window pauses the race, and lets go of a held key" {
+  tab = open_start_line()
+  tab.click("Cast off")
+  tab.key_down("right")
+  tab.hide()
+  tab.show()
+  wait(2s)
+  expect tab.is_visible("Sail on") and tab.value("Tiller") == "3"
+}

@@ -91,3 +91,11 @@ test "someone who never touches the tiller is warned, and then fouls the bunting
   expect tab.count(css(".dot.fouled")) > 0 and tab.count(css(".yours .mishap")) == 0
   expect becomes_true(6s, () => tab.count(css(".yours .mishap")) == 1)
 }
+
+test "the needle shows the sail and not the tiller, and the gold mark shows the fastest tilt" {
+  tab = open_start_line()
+  tab.click("Edge-on")
+  expect text_of(tab, "#tilt, #fastest") == "square | 14° left"
+  expect (tab.attribute(css(".needle"), "style") else "").contains(" 50%")
+  expect (tab.attribute(css(".gold-mark"), "style") else "").contains(" 42.2%")
+}

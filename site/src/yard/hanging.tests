@@ -109,3 +109,13 @@ test "the pile shows which signs gain push as they burn, and which lose it" {
   expect tab.texts(css("#facts-glazier")) == ["glazier, glass 120 → 143 µN · 10 kg"]
   expect tab.texts(css("#facts-vintner")) == ["vintner, oak 104 → 82 µN · 5 kg"]
 }
+
+test "two tabs work on one rig, and a sign that's in hand in both is still hung only once" {
+  (one, two) = (open_tab("/"), open_tab("/"))
+  one.click("The sweep’s sign")
+  two.click("The sweep’s sign")
+  one.click("The top left hook: undertaker")
+  two.click("The bottom right hook: florist")
+  expect hung(one) == "florist, piano tuner, fishmonger, baker, jeweler, sweep"
+  expect hung(two) == hung(one)
+}
