@@ -44,3 +44,20 @@ test "what burned in the test beam is repainted for the race" {
   tab.click("To the start line")
   expect text_of(tab, ".yours .reads") == name
 }
+
+test "the rival's card is of the rival's ship" {
+  tab = open_start_line()
+  expect text_of(tab, ".rival .reads").starts_with("CHIMNEYS SWEPT DECENT FUNERALS")
+
+  // Their signs give 561 µN in the pile.
+  expect text_of(tab, ".rival .push") == "874 µN"
+}
+
+test "on the chart, a shaded sign drops out of the sail" {
+  tab = open_start_line()
+  bakers_plank = css(".yours .plank[fill='#f6e3b6']")
+  expect tab.attribute(bakers_plank, "height") == "26.25"
+  tab.click("Cast off")
+  wait(5s)
+  expect tab.attribute(bakers_plank, "height") == "0"
+}

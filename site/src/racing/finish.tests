@@ -26,6 +26,7 @@ test "following the gold mark wins the first race, and what's left of the signs 
   expect name.contains("PAN TUNE FRESH YES") and tab.count(css(".yours .scar")) == lost
   expect tab.count(css("#nameboard .mark")) == name.replace(" ", "").size
   expect text_of(tab, "#your-result .damage") == "{lost} letters lost, 0 fouls"
+  expect tab.count(css(".jetsam")) == lost
   expect text_of(tab, "#rival-name").contains("WEPT")
 
   tab.click("Back to the yard")
@@ -47,6 +48,8 @@ test "the bell stops a ship that only coasts, and she can race again" {
 
   // A minute at 44 knots is 2,640, on laps of about 1,700.
   expect text_of(tab, "#verdict, #your-result .time") == "Coffin Lane wins | 1.5 of 3 laps"
+  expect text_of(tab, "#your-result .damage") == "0 letters lost, 0 fouls"
+  expect tab.count(css(".jetsam")) == 0 and text_of(tab, "#rival-result .time").starts_with("57.")
   tab.click("Race again")
   expect text_of(tab, "#clock") == "0.0"
     and tab.value("Tiller") == "0"

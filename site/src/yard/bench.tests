@@ -68,3 +68,15 @@ test "a fierce beam burns letters off the picture and the name alike, until they
   tab.click("Repaint")
   expect tab.texts(css("#trial-name")) == [fresh_name] and tab.count(css(".stage .scar")) == 0
 }
+
+test "a partial shade is drawn at the mast, and costs its share of the sign's push" {
+  tab = open_yard()
+  tab.type("Test beam", "60")
+  wait(8s)
+  shade = css("[data-shop=baker] .shade")
+  width = (tab.attribute(shade, "width") else "").to_int() else 0
+  expect tab.attribute(shade, "x") == "0" and 40 < width < 170
+
+  // All 210 cm of it would give 59 µN in this beam.
+  expect (pushes(tab, ".tag")[3] - 59 * (210 - width) / 210).abs() <= 2
+}
