@@ -52,11 +52,7 @@ pub fn Sail.light(self) -> Light {
   claim push_of(result) == @signs.sum(it => painted_push(it, @pose(it).lit))
 
   var total = Light {}
-  for at, hung in @signs {
-    invariant push_of(total) == @signs[..at].sum(it => painted_push(it, @pose(it).lit))
-
-    total = total.plus(@light_on(hung))
-  }
+  for hung in @signs { total = total.plus(@light_on(hung)) }
 
   total
 }

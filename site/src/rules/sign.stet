@@ -79,11 +79,7 @@ pub fn Sign.light(self, lit: Span) -> Light {
   claim if lit.to <= lit.from { result == Light {} }
 
   var total = Light {}
-  for at, piece in @patches {
-    invariant push_of(total) == @patches[..at].sum(it => showing_push(it, @shop, lit))
-
-    total = total.plus(piece.light(@shop, lit))
-  }
+  for piece in @patches { total = total.plus(piece.light(@shop, lit)) }
 
   total
 }
