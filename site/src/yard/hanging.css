@@ -1,7 +1,16 @@
 .street { display: flex; flex-direction: column; gap: 2px; padding-inline: 8px; min-width: 0 }
 .street h2, .key { padding-inline: 6px }
 .key { color: var(--muted-foreground); font-size: 13px; font-style: italic }
-.pile { display: grid; flex: 1; grid-template-columns: 1fr 1fr; gap: 2px; overflow: auto; contain: size }
+
+.pile {
+  display: grid;
+  flex: 1;
+  grid-template-columns: 1fr 1fr;
+  grid-auto-rows: minmax(max-content, 1fr);
+  gap: 2px;
+  overflow: auto;
+  contain: size;
+}
 
 .donated {
   position: relative;
@@ -81,6 +90,10 @@
   rotate: -4deg;
   filter: drop-shadow(0 8px 10px #000a);
   pointer-events: none;
+}
+
+@media (max-height: 770px) {
+  .picture { width: 74%; margin: 0 auto }
 }
 
 /* On a phone, the pile is a shelf that slides sideways above the sail. */

@@ -46,7 +46,7 @@ view DonatedSign(shop: Shop, carrier: hands) {
 
 // A hook's button, in the stage's units.
 const hook_width = 276
-const hook_margin = 7
+const hook_margin = 3
 
 // These lie over the stage's picture.
 pub view Hooks(carrier: hands) {
