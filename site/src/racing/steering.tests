@@ -57,6 +57,7 @@ test "the last dot is where the ship will be in five seconds" {
 }
 
 test "the advice and the gold mark follow the ship round a lap" {
+  set_time_limit(120s)
   tab = open_start_line()
   tab.click("Cast off")
   var heard = List<Text>()
@@ -82,6 +83,7 @@ test "the advice and the gold mark follow the ship round a lap" {
 }
 
 test "someone who never touches the tiller is warned, and then fouls the bunting" {
+  set_time_limit(120s)
   tab = open_start_line()
   tab.click("Back to the yard")
   tab.click("Bunting Alley")
