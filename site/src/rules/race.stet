@@ -20,17 +20,28 @@ pub type Race {
   pub readonly ticks: Int = 0,
   rival_helm: Tilt = 0.0,
 }
-  // No race runs past the minute.
-  claim 0 <= @ticks <= bell_ticks
+  // No race runs past the minute. The claims spell out their numbers, so that a slip in a constant
+  // can't move the rule along with the code.
+  claim 0 <= @ticks <= 3600
+  // Both ships are timed by the race's clock.
+  claim is_timed_by(@yours, @ticks) and is_timed_by(@rivals, @ticks)
+
+spec fn is_timed_by(ship: Ship, ticks: Int) -> Bool {
+  if ship.has_finished { 0 < ship.ticks <= ticks } else { ship.ticks == ticks }
+}
 
 pub fn Race.new(rig: Rig, course: Course) -> Race {
   // Neither ship gets a head start.
   claim identical(result.yours.flight, result.rivals.flight)
+  claim result.ticks == 0 and result.course == course
 
   Race { course, yours: Ship(rig, course), rivals: Ship(course.rival().rig, course) }
 }
 
 pub fn Race.is_over(self) -> Bool {
+  // Nobody is stopped before the minute is up.
+  claim result == (@ticks >= 3600 or (@yours.has_finished and @rivals.has_finished))
+
   @ticks == bell_ticks or (@yours.has_finished and @rivals.has_finished)
 }
 
@@ -40,6 +51,9 @@ pub fn Race.tick(edit self, helm: Tilt) {
     identical(@yours, (old @yours).sailed(helm, @course))
       and identical(@rivals, (old @rivals).sailed(@rival_helm, @course))
   }
+
+  claim if old @is_over() { identical(self, old self) } else { @ticks == old @ticks + 1 }
+  claim @course == old @course
 
   if @is_over() { return }
   if @ticks % ticks_between_thoughts == 0 {

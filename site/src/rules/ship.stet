@@ -27,6 +27,14 @@ pub fn Ship.handling(self) -> Handling { Handling.of(@sail) }
 
 // The ship one tick later.
 pub fn Ship.sailed(take self, helm: Tilt, course: Course) -> Ship {
+  // She finishes as soon as all of her laps are behind her, and nothing changes after that.
+  claim if old @has_finished {
+    identical(result, old self)
+  } else {
+    result.ticks == old @ticks + 1
+      and result.has_finished == (result.flight.motion.rounded >= 360.0 * F64(course.laps))
+  }
+
   claim if not old @has_finished and sky.is_shadowed(old @flight.motion.position) {
     identical(result.flight.motion, (old @flight.motion).coasted(course, tick_seconds))
   }
