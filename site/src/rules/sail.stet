@@ -84,9 +84,16 @@ pub fn Sail.name(self) -> Text {
 
 // Leaves the sail in this light for one tick, and returns the letter that came off, if one did.
 pub fn Sail.bask(edit self, sunlight: Sunlight) -> ignorable Flake? {
-  // Letters go one at a time, only near the Sun, and never come back.
+  // Letters go one at a time, and only in more than 120% of Mercury's daylight.
   claim @letter_count() == old @letter_count() - if result is none { 0 } else { 1 }
-  claim if sunlight.strength <= blistering_strength { result is none }
+  claim if sunlight.strength <= 1.2 { result is none }
+
+  // After each, ten ticks are counted off before the next.
+  claim if result is none {
+    @ticks_to_next_blister >= old @ticks_to_next_blister - 1
+  } else {
+    old @ticks_to_next_blister <= 1 and @ticks_to_next_blister == 10
+  }
 
   @warm(sunlight.strength * sunlight.facing)
   @curl_tin()
@@ -99,6 +106,20 @@ pub fn Sail.bask(edit self, sunlight: Sunlight) -> ignorable Flake? {
   @ticks_to_next_blister = ticks_between_blisters
   @signs[sign_at].patches[patch_at].is_blistered = true
   Flake { shop: @signs[sign_at].shop, mark: @signs[sign_at].patches[patch_at].mark }
+}
+
+// A player never sees several letters go at once: any ten ticks in a row take one at most, whatever
+// the light does. Nothing calls this. It's code only because a claim can't call `bask`.
+pub fn letters_go_singly(edit sail: Sail, lights: [Sunlight; 10]) {
+  claim sail.letter_count() >= old sail.letter_count() - 1
+
+  for tick, sunlight in lights {
+    invariant sail.letter_count() == old sail.letter_count()
+      or (sail.letter_count() == old sail.letter_count() - 1
+        and sail.ticks_to_next_blister > 10 - tick)
+
+    sail.bask(sunlight)
+  }
 }
 
 fn Sail.warm(edit self, brightness: F64) {

@@ -79,6 +79,22 @@ test "nothing blisters in Mercury's ordinary daylight, or on a sail that's edge-
   expect sail.name() == "DECENT FUNERALS"
 }
 
+test "nothing blisters at 120% of Mercury's daylight, and the thinnest coat does at 121%" {
+  expect basked([:undertaker], 1.2, 60).name() == "DECENT FUNERALS"
+  expect basked([:undertaker], 1.21, 60).name() == "DECENT FUNERAL"
+}
+
+test "letters that are ready together go a sixth of a second apart" {
+  var sail = Sail(Rig.of([:undertaker, :sweep, :tuner, :vintner]))
+  var losses = List<Int>()
+  for tick in 0..300 {
+    if sail.bask(Sunlight { strength: 3.0 }) is not none { losses.push(tick) }
+  }
+
+  expect losses.size > 20
+  expect List.filled_by(losses.size - 1, at => losses[at + 1] - losses[at]).min() == 10
+}
+
 test "shade saves a sign's letters" {
   shaded = basked([:undertaker, :laundry, :fishmonger, :baker], 1.0, 8)
   expect names_while_burning(shaded).last() == "CRUSTY BREAD"
