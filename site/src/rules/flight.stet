@@ -25,8 +25,14 @@ type Seconds = F64 where 0.0 <= it <= 0.1
 // All that flying needs to know about a sail.
 pub data Handling { light: Light, kilos: Int, moment: Int } where kilos > 0
 
+// The push and the balance come from the paint that's showing, and every sign weighs, lit or not.
+pub spec fn Handling.is_true_to(self, sail: Sail) -> Bool {
+  sail.catches(@light) and @moment == sail.showing_moment() and @kilos == sail.kilos()
+}
+
 pub fn Handling.of(sail: Sail) -> Handling {
   claim result.light == sail.light()
+  claim result.is_true_to(sail)
 
   Handling { light: sail.light(), kilos: sail.kilos(), moment: sail.moment() }
 }

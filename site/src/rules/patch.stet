@@ -51,9 +51,14 @@ pub fn Patch.wear(self) -> F64 {
   if @coats == 0 { 0.0 } else { @scorch / F64(@coats * @coats) }
 }
 
+// How much of a patch's width is in the light.
+pub spec fn showing_width(piece: Patch, lit: Span) -> Int {
+  max(0, min(piece.span.to, lit.to) - max(piece.span.from, lit.from))
+}
+
 // The rule for a patch: each square centimeter in the light pushes by the paint that shows there.
 pub spec fn showing_push(piece: Patch, shop: Shop, lit: Span) -> Int {
-  showing = max(0, min(piece.span.to, lit.to) - max(piece.span.from, lit.from))
+  showing = showing_width(piece, lit)
   lettered = if piece.is_blistered { 0 } else { showing * piece.ink }
   bare = showing * row_height - lettered
   lettered * (100 + shop.lettering.shine) + bare * (100 + shop.ground.shine)
@@ -63,11 +68,26 @@ pub spec fn showing_push(piece: Patch, shop: Shop, lit: Span) -> Int {
 // letter has blistered off, the ground shows through.
 pub fn Patch.light(self, shop: Shop, lit: Span) -> Light {
   claim push_of(result) == showing_push(self, shop, lit)
+  claim result.absorbed + result.reflected == showing_width(self, lit) * row_height * 100
   claim if lit.to <= lit.from { result == Light {} }
 
   width = @span.overlap(lit).width()
   ink = if @is_blistered { 0 } else { @ink }
   shop.lettering.lit(width * ink).plus(shop.ground.lit(width * (row_height - ink)))
+}
+
+// The rule for balance: a patch pushes at the middle of the part of it that's showing. `left` is
+// how far right of the mast its sign begins. The answer is doubled, to keep it whole.
+pub spec fn showing_turn(piece: Patch, shop: Shop, lit: Span, left: Int) -> Int {
+  showing_push(piece, shop, lit)
+    * (2 * left + max(piece.span.from, lit.from) + min(piece.span.to, lit.to))
+}
+
+pub fn Patch.doubled_moment(self, shop: Shop, lit: Span, left: Int) -> Int {
+  claim result == showing_turn(self, shop, lit, left)
+
+  showing = @span.overlap(lit)
+  @light(shop, lit).push() * (2 * left + showing.from + showing.to)
 }
 
 // A shop's freshly painted patches, in reading order.

@@ -3,7 +3,7 @@ import ./paint { Light, push_of }
 import ./patch { sign_height }
 import ./rig { Hook, Rig }
 import ./shops { Shop }
-import ./sign { Curl, Pose, Sign, full_curl, painted_push }
+import ./sign { Curl, Pose, Sign, full_curl, lit_area, painted_moment, painted_push }
 
 // The rules move in fixed steps, so a race goes the same way on every screen.
 pub const ticks_a_second = 60
@@ -47,9 +47,17 @@ pub fn Sail.pose(self, hung: Sign) -> Pose { hung.pose(@at(hung.hook.across())?.
 
 pub fn Sail.light_on(self, hung: Sign) -> Light { hung.light(@pose(hung).lit) }
 
+// The push and the area together settle how much is absorbed and how much is reflected.
+pub spec fn Sail.catches(self, light: Light) -> Bool {
+  push_of(light) == @signs.sum(it => painted_push(it, @pose(it).lit))
+    and light.absorbed + light.reflected == @signs.sum(it => lit_area(it, @pose(it).lit)) * 100
+}
+
+pub spec fn Sail.showing_moment(self) -> Int { @signs.sum(it => painted_moment(it, @pose(it))) }
+
 // All that the sail catches. The spars and the hull catch nothing.
 pub fn Sail.light(self) -> Light {
-  claim push_of(result) == @signs.sum(it => painted_push(it, @pose(it).lit))
+  claim @catches(result)
 
   var total = Light {}
   for hung in @signs { total = total.plus(@light_on(hung)) }
@@ -64,7 +72,11 @@ pub fn Sail.kilos(self) -> Int {
 }
 
 // It's positive when the right side is pushed harder than the left.
-pub fn Sail.moment(self) -> Int { @signs.sum(it => it.moment(@pose(it))) }
+pub fn Sail.moment(self) -> Int {
+  claim result == @showing_moment()
+
+  @signs.sum(it => it.moment(@pose(it)))
+}
 
 // How much of the light on a whole sign comes off it as glare, from 0 to 1.
 pub fn Sail.glare_from(self, hung: Sign) -> F64 { share_of(hung, @light_on(hung).glare) }

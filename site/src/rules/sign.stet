@@ -1,6 +1,6 @@
 // One sign on its hook: where it has swung to, which part of it is lit, and how hard that pushes.
 import ./paint { Light, push_of }
-import ./patch { Patch, Span, lay_out, showing_push }
+import ./patch { Patch, Span, lay_out, row_height, showing_push, showing_turn, showing_width }
 import ./rig { Hook }
 import ./shops { Shop }
 
@@ -71,9 +71,18 @@ pub spec fn painted_push(sign: Sign, lit: Span) -> Int {
   sign.patches.sum(it => showing_push(it, sign.shop, lit))
 }
 
+pub spec fn lit_area(sign: Sign, lit: Span) -> Int {
+  sign.patches.sum(it => showing_width(it, lit) * row_height)
+}
+
+pub spec fn painted_moment(sign: Sign, pose: Pose) -> Int {
+  sign.patches.sum(it => showing_turn(it, sign.shop, pose.lit, pose.left)) / 2
+}
+
 // The light that lands on the `lit` part of the sign.
 pub fn Sign.light(self, lit: Span) -> Light {
   claim push_of(result) == painted_push(self, lit)
+  claim result.absorbed + result.reflected == lit_area(self, lit) * 100
 
   // A shaded sign gives no push.
   claim if lit.to <= lit.from { result == Light {} }
@@ -86,12 +95,12 @@ pub fn Sign.light(self, lit: Span) -> Light {
 
 // Each patch's push, times how far it is to the right of the mast.
 pub fn Sign.moment(self, pose: Pose) -> Int {
-  doubled = @patches.sum(piece => {
-    showing = piece.span.overlap(pose.lit)
-    piece.light(@shop, pose.lit).push() * (2 * pose.left + showing.from + showing.to)
-  })
+  claim result == painted_moment(self, pose)
 
-  doubled / 2
+  // A shaded sign doesn't twist the sail either.
+  claim if pose.lit.to <= pose.lit.from { result == 0 }
+
+  @patches.sum(it => it.doubled_moment(@shop, pose.lit, pose.left)) / 2
 }
 
 pub spec fn Sign.letter_count(self) -> Int { @patches.count(it => it.has_letter()) }
