@@ -62,11 +62,36 @@ pub fn Flight.step(edit self, handling: Handling, helm: Tilt, course: Course, se
     identical(@motion, (old @motion).coasted(course, seconds))
   }
 
+  // In sunlight, all that's added is the thrust of the light that she catches, at her new tilt.
+  spec strength = sky.strength_at(old @motion.position)
+  claim if strength > 0.0 {
+    identical(
+      @motion,
+      (old @motion).pushed(kick(sky.thrust(handling.light, @tilt) * strength, handling, seconds))
+        .coasted(course, seconds),
+    )
+  }
+
   sunlight = @sunlight()
   rate = (helm + handling.twist(sunlight) - @tilt) * helm_stiffness
   @tilt = sky.nearest_tilt(@tilt + rate.clamp(-fastest_turn, fastest_turn) * seconds)
-  if sunlight.strength > 0.0 { @motion.push(kick(@thrust(handling), handling, seconds)) }
+  if sunlight.strength > 0.0 {
+    @motion = @motion.pushed(kick(@thrust(handling), handling, seconds))
+  }
+
   @motion = @motion.coasted(course, seconds)
+}
+
+// `step`, in a form that a claim can call.
+pub fn Flight.stepped(
+  take self,
+  handling: Handling,
+  helm: Tilt,
+  course: Course,
+  seconds: Seconds,
+) -> Flight {
+  @step(handling, helm, course, seconds)
+  self
 }
 
 // What a thrust adds to a ship's velocity.

@@ -41,11 +41,11 @@ pub fn Motion.bearing(self) -> F64 { start_bearing + @rounded }
 pub fn Motion.mishaps(self) -> Int { @snags + @scrapes }
 
 // This is the only way for light to move a ship, and its callers have to prove that it's no pull.
-pub fn Motion.push(edit self, change: Vector) {
+pub fn Motion.pushed(self, change: Vector) -> Motion {
   proved require change.x >= 0.0
-  claim not (@velocity.x < old @velocity.x)
+  claim not (result.velocity.x < @velocity.x)
 
-  @velocity += change
+  Motion { ..self, velocity: @velocity + change }
 }
 
 // Where the ship is after this long with no push at all.

@@ -86,7 +86,7 @@ pub fn Sail.hottest_beside(self, hook: Hook) -> read Sign? {
   if hottest.hook.is_beside(hook) { hottest } else { none }
 }
 
-spec fn Sail.letter_count(self) -> Int { @signs.sum(it => it.letter_count()) }
+pub spec fn Sail.letter_count(self) -> Int { @signs.sum(it => it.letter_count()) }
 
 // The ship's name is whatever her signs still say.
 pub fn Sail.name(self) -> Text {
@@ -118,6 +118,12 @@ pub fn Sail.bask(edit self, sunlight: Sunlight) -> ignorable Flake? {
   @ticks_to_next_blister = ticks_between_blisters
   @signs[sign_at].patches[patch_at].is_blistered = true
   Flake { shop: @signs[sign_at].shop, mark: @signs[sign_at].patches[patch_at].mark }
+}
+
+// `bask`, in a form that a claim can call.
+pub fn Sail.basked(take self, sunlight: Sunlight) -> Sail {
+  @bask(sunlight)
+  self
 }
 
 // A player never sees several letters go at once: any ten ticks in a row take one at most, whatever

@@ -23,7 +23,11 @@ pub fn Ship.new(rig: Rig, course: Course) -> Ship {
   Ship { sail: Sail(rig), flight: Flight { motion: Motion(course) } }
 }
 
-pub fn Ship.handling(self) -> Handling { Handling.of(@sail) }
+pub fn Ship.handling(self) -> Handling {
+  claim result.is_true_to(@sail)
+
+  Handling.of(@sail)
+}
 
 // The ship one tick later.
 pub fn Ship.sailed(take self, helm: Tilt, course: Course) -> Ship {
@@ -33,6 +37,24 @@ pub fn Ship.sailed(take self, helm: Tilt, course: Course) -> Ship {
   } else {
     result.ticks == old @ticks + 1
       and result.has_finished == (result.flight.motion.rounded >= 360.0 * F64(course.laps))
+  }
+
+  // Her sail has one tick of the light that's where she is.
+  claim if not old @has_finished {
+    identical(result.sail, (old @sail).basked(old @flight.sunlight()))
+  }
+
+  // She loses letters only near the Sun, and each one is left behind her.
+  claim result.sail.letter_count() + result.jetsam.size
+    == old @sail.letter_count() + old @jetsam.size
+  claim if sky.strength_at(old @flight.motion.position) <= 1.2 {
+    result.jetsam.size == old @jetsam.size
+  }
+
+  // She's driven and twisted by the paint that's then showing, and by nothing that's shaded or
+  // burnt.
+  claim if not old @has_finished {
+    identical(result.flight, (old @flight).stepped(result.handling(), helm, course, tick_seconds))
   }
 
   claim if not old @has_finished and sky.is_shadowed(old @flight.motion.position) {
