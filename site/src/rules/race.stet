@@ -35,6 +35,9 @@ pub fn Race.new(rig: Rig, course: Course) -> Race {
   claim identical(result.yours.flight, result.rivals.flight)
   claim result.ticks == 0 and result.course == course
 
+  // You sail the rig that you hung, and the rival sails the one that the course lists.
+  claim result.yours.sail.is_hung_as(rig) and result.rivals.sail.is_hung_as(course.rival().rig)
+
   Race { course, yours: Ship(rig, course), rivals: Ship(course.rival().rig, course) }
 }
 

@@ -18,6 +18,9 @@ pub const hook_count = 6
 
 // The other hook on the same spar.
 pub fn Hook.across(self) -> Hook {
+  claim every other: Hook { (other == result) == (other != self and other.spar == @spar) }
+  claim result.side != @side
+
   Hook.all[Int(self) + if @side == :left { 1 } else { -1 }]
 }
 

@@ -3,7 +3,9 @@ import ./paint { Light, push_of }
 import ./patch { sign_height }
 import ./rig { Hook, Rig }
 import ./shops { Shop }
-import ./sign { Curl, Pose, Sign, full_curl, lit_area, painted_moment, painted_push }
+import ./sign {
+  Curl, Pose, Sign, covers, full_curl, is_lit_at, lit_area, painted_moment, painted_push,
+}
 
 // The rules move in fixed steps, so a race goes the same way on every screen.
 pub const ticks_a_second = 60
@@ -31,19 +33,46 @@ const ticks_between_blisters = 10
 // catches, from 1 when it's square to the light down to 0 when it's edge-on.
 pub data Sunlight { strength: F64, facing: F64 = 1.0 }
 
-// The signs are in reading order.
 pub type Sail { pub readonly signs: List<Sign>, ticks_to_next_blister: Int = 0 }
+  // The signs are in reading order, and each has a hook to itself.
+  claim every later in 0..@signs.size {
+    every earlier in 0..later { Int(@signs[earlier].hook) < Int(@signs[later].hook) }
+  }
 
 // A letter that has come off.
 pub data Flake { shop: Shop, mark: Char }
 
+// The sail has all of the rig's signs, on the same hooks, and no others.
+pub spec fn Sail.is_hung_as(self, rig: Rig) -> Bool {
+  every hung in @signs { rig.at(hung.hook) == hung.shop } and every hook: Hook {
+    rig.at(hook) is none or any hung in @signs { hung.hook == hook }
+  }
+}
+
 pub fn Sail.new(rig: Rig) -> Sail {
+  claim result.is_hung_as(rig)
+
   Sail { signs: Hook.all.filter_map(hook => rig.at(hook).map(shop => Sign(shop, hook))) }
 }
 
 pub fn Sail.at(self, hook: Hook) -> read Sign? { @signs.first_where(it => it.hook == hook) }
 
 pub fn Sail.pose(self, hung: Sign) -> Pose { hung.pose(@at(hung.hook.across())?.curl else 0) }
+
+// On a whole sail, a sign is lit wherever no other on its spar has swung in front of it.
+pub proof fn shade_falls_along_a_spar(sail: Sail, at: Int, x: Int) {
+  require 0 <= at < sail.signs.size
+
+  spec hung = sail.signs[at]
+  spec is_behind = any other in sail.signs {
+    other.hook != hung.hook
+      and other.hook.spar == hung.hook.spar
+      and sail.pose(other).swing > 0
+      and covers(sail.pose(other), x)
+  }
+
+  claim is_lit_at(sail.pose(hung), x) == (covers(sail.pose(hung), x) and not is_behind)
+}
 
 pub fn Sail.light_on(self, hung: Sign) -> Light { hung.light(@pose(hung).lit) }
 

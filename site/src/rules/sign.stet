@@ -25,7 +25,9 @@ pub fn Sign.new(shop: Shop, hook: Hook) -> Sign { Sign { shop, hook, patches: la
 pub data Pose { left: Int, swing: Int, face: Span, lit: Span }
 
 // Whether the sign's face is at this distance from the mast.
-spec fn covers(pose: Pose, x: Int) -> Bool { pose.face.from <= x - pose.left < pose.face.to }
+pub spec fn covers(pose: Pose, x: Int) -> Bool { pose.face.from <= x - pose.left < pose.face.to }
+
+pub spec fn is_lit_at(pose: Pose, x: Int) -> Bool { pose.lit.from <= x - pose.left < pose.lit.to }
 
 // The lit part of a sign is exactly the part that has no other sign between it and the Sun.
 pub proof fn shade_falls_where_signs_overlap(sign: Sign, other: Sign, x: Int) {
@@ -34,11 +36,10 @@ pub proof fn shade_falls_where_signs_overlap(sign: Sign, other: Sign, x: Int) {
   spec own = sign.pose(other.curl)
   spec others = other.pose(sign.curl)
   spec is_behind = others.swing > 0 and covers(others, x)
-  claim (own.lit.from <= x - own.left < own.lit.to) == (covers(own, x) and not is_behind)
+  claim is_lit_at(own, x) == (covers(own, x) and not is_behind)
 
   // No ray is caught twice.
-  claim not (own.lit.from <= x - own.left < own.lit.to
-    and others.lit.from <= x - others.left < others.lit.to)
+  claim not (is_lit_at(own, x) and is_lit_at(others, x))
 }
 
 // Curling tin swings along its spar, in front of the sign across the mast. Two tins on one spar
