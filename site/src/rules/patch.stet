@@ -43,7 +43,22 @@ pub fn Patch.has_letter(self) -> Bool { alphabet.is_letter(@mark) and not @is_bl
 
 // Only a letter whose middle is in the light can scorch or blister.
 pub fn Patch.is_exposed(self, lit: Span) -> Bool {
+  claim if result {
+    @has_letter() and 2 * lit.from - 1 <= @span.from + @span.to < 2 * lit.to
+  }
+
+  claim if lit.to <= lit.from { not result }
+
   @has_letter() and lit.from <= (@span.from + @span.to) / 2 < lit.to
+}
+
+// The same mark is in the same place, whatever the Sun has done to it.
+pub spec fn Patch.is_painted_as(self, other: Patch) -> Bool {
+  @row == other.row
+    and @span == other.span
+    and @mark == other.mark
+    and @ink == other.ink
+    and @coats == other.coats
 }
 
 // A letter is ready to blister when this reaches 1. Twice the coats last four times as long.

@@ -117,6 +117,16 @@ pub fn Sail.hottest_beside(self, hook: Hook) -> read Sign? {
 
 pub spec fn Sail.letter_count(self) -> Int { @signs.sum(it => it.letter_count()) }
 
+// The same signs are on the same hooks, though they may have lost letters.
+pub spec fn Sail.is_painted_as(self, other: Sail) -> Bool {
+  @signs.size == other.signs.size
+    and every at, hung in @signs { hung.is_painted_as(other.signs[at]) }
+}
+
+spec fn Sail.reads_as(self, other: Sail) -> Bool {
+  @signs.size == other.signs.size and every at, hung in @signs { hung.reads_as(other.signs[at]) }
+}
+
 // The ship's name is whatever her signs still say.
 pub fn Sail.name(self) -> Text {
   words = @signs.flat_map(it => it.words())
@@ -128,6 +138,18 @@ pub fn Sail.bask(edit self, sunlight: Sunlight) -> ignorable Flake? {
   // Letters go one at a time, and only in more than 120% of Mercury's daylight.
   claim @letter_count() == old @letter_count() - if result is none { 0 } else { 1 }
   claim if sunlight.strength <= 1.2 { result is none }
+
+  // The only paint that changes is the letter that's returned, and that was in the light. So shade
+  // saves a letter, and a lost one never comes back.
+  claim @is_painted_as(old self)
+  claim every s, hung in @signs {
+    every p, piece in hung.patches {
+      if piece.is_blistered != (old self).signs[s].patches[p].is_blistered {
+        (old self).signs[s].patches[p].is_exposed(@pose(hung).lit)
+          and result == Flake { shop: hung.shop, mark: piece.mark }
+      }
+    }
+  }
 
   // After each, ten ticks are counted off before the next.
   claim if result is none {
@@ -170,7 +192,7 @@ pub fn letters_go_singly(edit sail: Sail, lights: [Sunlight; 10]) {
 }
 
 fn Sail.warm(edit self, brightness: F64) {
-  claim @letter_count() == old @letter_count()
+  claim @letter_count() == old @letter_count() and @reads_as(old self)
 
   lights = @signs.map(it => @light_on(it))
   for at in 0..@signs.size {
@@ -190,7 +212,7 @@ fn share_of(hung: Sign, light: Int) -> F64 {
 }
 
 fn Sail.curl_tin(edit self) {
-  claim @letter_count() == old @letter_count()
+  claim @letter_count() == old @letter_count() and @reads_as(old self)
 
   for at in 0..@signs.size {
     if @signs[at].shop.material != :tin { continue }
@@ -206,7 +228,7 @@ fn eased(from: Curl, to: Curl) -> Curl {
 }
 
 fn Sail.scorch(edit self, fierceness: F64) {
-  claim @letter_count() == old @letter_count()
+  claim @letter_count() == old @letter_count() and @reads_as(old self)
 
   for at in 0..@signs.size {
     lit = @pose(@signs[at]).lit
@@ -218,7 +240,9 @@ fn Sail.scorch(edit self, fierceness: F64) {
 // The positions of the sign and the patch with the most worn letter that's ready to blister.
 fn Sail.ripest_letter(self) -> (Int, Int)? {
   claim if result is some((s, p)) {
-    0 <= s < @signs.size and 0 <= p < @signs[s].patches.size and @signs[s].patches[p].has_letter()
+    0 <= s < @signs.size
+      and 0 <= p < @signs[s].patches.size
+      and @signs[s].patches[p].is_exposed(@pose(@signs[s]).lit)
   }
 
   var ripest: (Int, Int)? = none

@@ -106,8 +106,21 @@ pub fn Sign.moment(self, pose: Pose) -> Int {
 
 pub spec fn Sign.letter_count(self) -> Int { @patches.count(it => it.has_letter()) }
 
+// It's the same sign on the same hook, though it may have lost letters.
+pub spec fn Sign.is_painted_as(self, other: Sign) -> Bool {
+  @shop == other.shop
+    and @hook == other.hook
+    and @patches.size == other.patches.size
+    and every at, piece in @patches { piece.is_painted_as(other.patches[at]) }
+}
+
+pub spec fn Sign.reads_as(self, other: Sign) -> Bool {
+  @is_painted_as(other)
+    and every at, piece in @patches { piece.is_blistered == other.patches[at].is_blistered }
+}
+
 pub fn Sign.scorch(edit self, lit: Span, dose: F64) {
-  claim @letter_count() == old @letter_count()
+  claim @letter_count() == old @letter_count() and @reads_as(old self)
 
   for edit piece in @patches {
     if piece.is_exposed(lit) { piece.scorch += dose }
