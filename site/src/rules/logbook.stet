@@ -16,10 +16,28 @@ pub Logbook is Json
 pub fn Logbook.new() -> Logbook { Logbook {} }
 
 pub fn Logbook.record_on(self, course: Course) -> Record {
+  claim result.course == course
+
   @records.first_where(it => it.course == course) else Record { course }
 }
 
 pub fn Logbook.enter(edit self, take voyage: Voyage) {
+  // The last thirty are kept.
+  claim @voyages == [old voyage] + (old @voyages)[..min(29, old @voyages.size)]
+
+  // A trophy comes only from a win, and is never lost. A best time gives way only to a better one.
+  spec before = old @record_on(voyage.course)
+  claim @record_on(old voyage.course).has_won == (before.has_won or old voyage.has_won)
+  claim @record_on(old voyage.course).best_ticks == match (before.best_ticks, old voyage.ticks) {
+    (some(best), some(ticks)) => some(min(best, ticks))
+    (none, ticks) => ticks
+    (best, none) => best
+  }
+
+  claim every course: Course {
+    course == old voyage.course or @record_on(course) == old @record_on(course)
+  }
+
   var record = @record_on(voyage.course)
   record.has_won = record.has_won or voyage.has_won
   if voyage.ticks is some(ticks) { record.best_ticks = min(ticks, record.best_ticks else ticks) }

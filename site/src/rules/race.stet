@@ -69,6 +69,9 @@ pub fn Race.tick(edit self, helm: Tilt) {
 }
 
 pub fn Race.standing(self) -> Standing {
+  claim (result == :ahead) == @yours.is_ahead_of(@rivals)
+  claim (result == :behind) == @rivals.is_ahead_of(@yours)
+
   if @yours.is_ahead_of(@rivals) { return :ahead }
   if @rivals.is_ahead_of(@yours) { :behind } else { :level }
 }

@@ -88,4 +88,8 @@ pub fn Ship.is_ahead_of(self, other: Ship) -> Bool {
 pub proof fn the_judges_are_fair(a: Ship, b: Ship) {
   claim not (a.is_ahead_of(b) and b.is_ahead_of(a))
   claim if a.has_finished and (not b.has_finished or a.ticks < b.ticks) { a.is_ahead_of(b) }
+  claim if a.has_finished and b.has_finished and a.ticks == b.ticks { not a.is_ahead_of(b) }
+  claim if not a.has_finished and not b.has_finished {
+    a.is_ahead_of(b) == (a.flight.motion.rounded > b.flight.motion.rounded)
+  }
 }
