@@ -27,3 +27,13 @@ test "a second is sixty ticks at any frame rate" {
   expect ticks == 60
   expect clock.advance(90_000.0) == 15
 }
+
+test "uneven frames never put the race more than half a tick from the time" (gaps: [u8]) {
+  var clock = FrameClock(5000.0), ticks = 0, now = 5000, shown_ms = 0
+  for gap in gaps {
+    now += gap
+    shown_ms += min(gap, 250)
+    ticks += clock.advance(F64(now))
+    expect (ticks * 1000 - shown_ms * 60).abs() <= 500
+  }
+}
