@@ -1,13 +1,5 @@
 import test_tabs { css, wait }
-import ./racing/helpers { open_start_line, text_of }
-
-type Listener {}
-
-Listener is Speaker {
-  fn say(self, _words: Str) {}
-  fn hush(self) {}
-  fn chime(self, _hertz: F64, _seconds: F64) {}
-}
+import ./racing/helpers { Listener, open_start_line, text_of }
 
 test "each lost letter is heard, and the name is read out once at the finish"
     with test_tabs, Speaker = Listener {} {

@@ -1,4 +1,14 @@
 import test_tabs { BrowserTab, css, open_tab, wait }
+import ../speaker { Speaker }
+
+// The real speaker needs Chromium, so a test that has this in its place is much quicker.
+pub data Listener {}
+
+pub Listener is Speaker {
+  fn say(self, _words: Str) {}
+  fn hush(self) {}
+  fn chime(self, _hertz: F64, _seconds: F64) {}
+}
 
 pub fn open_start_line() -> BrowserTab {
   tab = open_tab("/")

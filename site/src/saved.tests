@@ -1,0 +1,86 @@
+import test_tabs { BrowserTab, css, open_blank_tab, role, wait }
+import ./racing/helpers { Listener, text_of }
+import ./speaker { Speaker }
+
+with test_tabs, Speaker = Listener {}
+
+const first_name =
+  "DECENT FUNERALS PIANOS TUNED FRESH OYSTERS CRUSTY BREAD GOLD RINGS PRETTY FLOWERS"
+
+// Every part of this differs from what a first visit has.
+const whole_save = `{"rig":{"shops":["jeweler",null,null,"sweep",null,"dairy"]},`
+  + `"course":"doorstep","has_sound":false,"log":{"voyages":[`
+  + `{"course":"bunting","name":"RUSTY BED","ticks":3300,"has_won":false},`
+  + `{"course":"lamplighter","name":"OLD RIG","ticks":null,"has_won":false},`
+  + `{"course":"doorstep","name":"FUN PAN","ticks":3001,"has_won":true}],"records":[`
+  + `{"course":"bunting","best_ticks":3300,"has_won":false},`
+  + `{"course":"doorstep","best_ticks":2970,"has_won":true}]}}`
+
+fn open_with(text: Str) -> BrowserTab {
+  tab = open_blank_tab()
+  tab.store(:local, "regatta", text)
+  tab.set_frame_rate(4)
+  tab.visit("/")
+  tab
+}
+
+test "the page opens with the rig, the course, the sound and the ships that were saved" {
+  tab = open_with(whole_save)
+  expect text_of(tab, "#trial-name") == "GOLD RINGS CHIMNEYS SWEPT CREAM & BUTTER"
+  expect tab.is_visible("The middle right hook: sweep")
+  expect tab.attribute("Sound", "aria-pressed") == "false"
+  expect tab.texts(css(".honors")) == ["", "49.50 s", "55.00 s"]
+  expect tab.count(role(:img, "won")) == 1
+    and tab.count(css("[aria-selected=true] [aria-label=won]")) == 1
+  expect text_of(tab, ".against b") == "Tinker’s Row"
+  tab.click("Past ships")
+  expect tab.texts(css(".voyages li")) == [
+    "RUSTY BED Sailed Bunting Alley in 55.00 s",
+    "OLD RIG Sailed Lamplighter’s Round, stopped by the bell",
+    "FUN PAN Won The Sun’s Doorstep in 50.02 s",
+  ]
+}
+
+test "on damaged data the page starts afresh, can race and save, and keeps what it couldn't read" {
+  (part, damage) = each(
+    (`"dairy"`, `"jeweler"`),        // A sign twice
+    (`"dairy"`, `"dairy","baker"`),  // Seven hooks
+    (`,"dairy"`, ""),                // Five hooks
+    (`"dairy"`, `"butcher"`),
+    (`"doorstep","has_sound"`, `"venus","has_sound"`),
+    ("2970", "-1"),
+    ("3001", "70000"),
+    ("]}}", ""),
+    (whole_save[..], "null"),
+    (whole_save[..], "[]"),
+  )
+  damaged = whole_save.replace(part, damage)
+  tab = open_with(damaged)
+  expect text_of(tab, "#trial-name") == first_name and tab.texts(css(".honors")) == ["", "", ""]
+  tab.click("To the start line")
+  expect text_of(tab, ".yours .reads") == first_name
+  tab.click("Cast off")
+  wait(500ms)
+  expect text_of(tab, "#clock") == "0.5" and tab.stored(:local, "regatta") == damaged
+
+  tab.click("Sound")
+  tab.reload()
+  expect tab.attribute("Sound", "aria-pressed") == "false"
+  expect tab.stored(:local, "regatta.unread") == damaged
+}
+
+test "a save that lacks some parts keeps the others" {
+  tab = open_with(`{"course":"bunting"}`)
+  expect text_of(tab, "#trial-name") == first_name and text_of(tab, ".against b") == "Gilt Parade"
+}
+
+test "a race that's on isn't touched by what another tab saves, whole or damaged" {
+  tab = open_with(whole_save)
+  tab.click("To the start line")
+  tab.click("Cast off")
+  wait(500ms)
+  tab.store(:local, "regatta", each(`{"course":"bunting"}`, `{"rig":{"shops":[]}}`))
+  wait(500ms)
+  expect text_of(tab, "#clock") == "1.0" and tab.count(css(".yours .sign")) == 3
+  expect tab.count(css(".buoy")) == 4 and text_of(tab, ".boat.rival .name") == "Tinker’s Row"
+}
