@@ -1,4 +1,5 @@
 import test_tabs { BrowserTab, css, open_tab, wait }
+import ../rules/alphabet
 import ../speaker { Speaker }
 
 // The real speaker needs Chromium, so a test that has this in its place is much quicker.
@@ -19,9 +20,30 @@ pub fn open_start_line() -> BrowserTab {
 
 pub fn text_of(tab: BrowserTab, selector: Str) -> Text { tab.texts(css(selector)).join(" | ") }
 
+pub fn attribute_of(tab: BrowserTab, selector: Str, name: Str) -> Text {
+  tab.attribute(css(selector), name) else panic("there's no such attribute")
+}
+
+pub fn number_of(tab: BrowserTab, selector: Str, name: Str) -> F64 {
+  attribute_of(tab, selector, name).to_float() else panic("that's not a number")
+}
+
+// The mark that's drawn in each `child` of `parent`, going by its brush strokes.
+pub fn read_marks(tab: BrowserTab, parent: Str, child: Str) -> Text {
+  var marks = ""
+  for place in 1..=tab.count(css("{parent} {child}")) {
+    path = attribute_of(tab, "{parent} :nth-child({place} of {child}) .mark > :first-child", "d")
+    for mark in "ABCDEFGHIJKLMNOPQRSTUVWXYZ&~*>+#@^".chars {
+      if alphabet.glyph(mark).path == path { marks.push_char(mark) }
+    }
+  }
+
+  marks
+}
+
 // The numbers in an element's first transform, such as the 3 and 4 of "translate(3 4)".
 pub fn transform_of(tab: BrowserTab, selector: Str) -> List<F64> {
-  transform = tab.attribute(css(selector), "transform") else panic("there's no transform")
+  transform = attribute_of(tab, selector, "transform")
   inside = (transform.cut('(').1 else "").cut(')').0
   inside.split(' ').list().map(it => it.to_float() else panic("that's not a number"))
 }

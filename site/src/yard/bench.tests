@@ -1,4 +1,5 @@
 import test_tabs { BrowserTab, css, open_tab, wait }
+import ../racing/helpers { attribute_of, number_of, read_marks, text_of, transform_of }
 
 with test_tabs
 
@@ -79,4 +80,74 @@ test "a partial shade is drawn at the mast, and costs its share of the sign's pu
 
   // All 210 cm of it would give 59 µN in this beam.
   expect (pushes(tab, ".tag")[3] - 59 * (210 - width) / 210).abs() <= 2
+}
+
+test "the beam is called blistering only above 120%" {
+  tab = open_yard()
+  for (beam, words) in [
+    ("0", "shadow"), ("90", "far side"), ("100", "Mercury"), ("120", "Mercury"),
+    ("130", "blistering!"),
+  ] {
+    tab.type("Test beam", beam)
+    expect text_of(tab, "output") == "{beam}% · {words}"
+    expect tab.has_text(css(".notebook"), "Thin paint blisters") == (beam == "130")
+  }
+}
+
+test "a sign is drawn on its hook, in its own paints, with its two lines in order" {
+  tab = open_yard()
+  baker = ".stage [data-shop=baker]"
+  expect transform_of(tab, "{baker} .board") == [12.0, 166.0]
+  expect transform_of(tab, ".stage [data-shop=undertaker] .board") == [-242.0, 20.0]
+  expect read_marks(tab, baker, ".painted") == "CRUSTY^BREAD^"
+
+  // It's oxblood on cream.
+  expect attribute_of(tab, "{baker} svg > rect:first-child", "fill") == "#f6e3b6"
+  expect attribute_of(tab, "{baker} :nth-child(1 of .painted) > g", "style")
+    .contains("rgb(109, 23, 32)")
+
+  // The two ears of wheat are equally far from the middle of a board that's 210 wide.
+  initial = transform_of(tab, "{baker} :nth-child(1 of .painted) > g")
+  left_ear = transform_of(tab, "{baker} :nth-child(7 of .painted) > g")
+  right_ear = transform_of(tab, "{baker} :nth-child(13 of .painted) > g")
+  expect initial[1] < 50.0 < left_ear[1] and left_ear[0] < 30.0
+  expect (left_ear[0] + right_ear[0]).is_near(210.0, 1.0)
+}
+
+test "heat, glare and the roll of a tin are drawn on the signs that have them" {
+  tab = open_yard()
+  wait(8s)
+  expect number_of(tab, "[data-shop=undertaker] .heat", "opacity") > 0.2
+  expect number_of(tab, "[data-shop=baker] .heat", "opacity") == 0.0
+
+  // The jeweler's is 240 wide, at the bottom left.
+  expect transform_of(tab, ":nth-child(2 of .glare)") == [-132.0, 362.0]
+
+  // The fishmonger's outer 40 cm are rolled up, and the rest of the face stays where it was.
+  tin = "[data-shop=fishmonger]"
+  expect attribute_of(tab, "{tin} svg", "viewBox") == "40 0 240 100"
+    and number_of(tab, "{tin} svg", "x") == 40.0
+  expect (number_of(tab, "{tin} .roll", "x") + number_of(tab, "{tin} .roll", "width")).is_near(
+    40.0,
+    1e-6,
+  )
+}
+
+test "a tag hangs under its own sign, and gives its push and its heat" {
+  tab = open_yard()
+  tab.store(:local, "regatta", `{"rig":{"shops":[null,null,null,null,"vintner",null]}}`)
+  wait(10s)
+  expect transform_of(tab, ".tag") == [-146.0, 423.0]
+
+  // A black board of its size would give 72 µN and reach 300°. This one reflects 44% of the light.
+  expect text_of(tab, ".tag") == "vintner · 104 µN · 167°"
+}
+
+test "the letters that fly off are those that have left the sign and the name" {
+  tab = open_yard()
+  tab.type("Test beam", "250")
+  wait(5s)
+  tuner = ".stage [data-shop=tuner]"
+  expect read_marks(tab, tuner, ".painted") == "PAN#TUNE#"
+  expect read_marks(tab, tuner, ".scar") == "IOSD" and read_marks(tab, tuner, ".flake") == "IOSD"
 }

@@ -1,4 +1,5 @@
 import test_tabs { BrowserTab, css, open_tab, wait }
+import ../racing/helpers { read_marks }
 
 with test_tabs
 
@@ -118,4 +119,24 @@ test "two tabs work on one rig, and a sign that's in hand in both is still hung 
   two.click("The bottom right hook: florist")
   expect hung(one) == "florist, piano tuner, fishmonger, baker, jeweler, sweep"
   expect hung(two) == hung(one)
+}
+
+test "the pictures in the pile and of the rival's rig are of the signs that they name" {
+  tab = open_tab("/")
+  expect read_marks(tab, "[aria-describedby=facts-dairy]", ".painted") == "~CREAM&~*BUTTER*"
+  expect read_marks(tab, ".rival-rig > :nth-child(1)", ".painted") == "CHIMNEYS~SWEPT~"
+  expect read_marks(tab, ".rival-rig > :nth-child(3)", ".painted") == "BRANDY&WINES"
+}
+
+test "each hook's button lies over the sign that hangs there" {
+  set_time_limit(120s)
+  tab = open_tab("/")
+  for (hook, shop) in [
+    ("top_left", "undertaker"), ("middle_right", "baker"), ("bottom_left", "jeweler"),
+  ] {
+    button = tab.bounding_box(css("#hook-{hook}"))
+    board = tab.bounding_box(css("[data-shop={shop}] .gloom"))
+    expect button.x < board.x + board.width / 2.0 < button.x + button.width
+    expect button.y < board.y + board.height / 2.0 < button.y + button.height
+  }
 }
