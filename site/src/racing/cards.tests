@@ -61,3 +61,21 @@ test "on the chart, a shaded sign drops out of the sail" {
   wait(5s)
   expect tab.attribute(bakers_plank, "height") == "0"
 }
+
+test "your card gives your speed, leans as your sail does, and says when you lead" {
+  tab = open_tab("/")
+  tab.set_frame_rate(4)
+  tab.store(
+    :local,
+    "regatta",
+    `{"rig":{"shops":["fishmonger","dairy","baker","florist","jeweler","laundry"]}}`,
+  )
+  tab.click("To the start line")
+  expect text_of(tab, ".speed") == "42 knots | 42 knots"
+  tab.click("Cast off")
+  wait(2s)
+  expect text_of(tab, ".ship-card h2") == "Your street leads | Coffin Lane"
+  tab.click("Edge-on")
+  wait(2s)
+  expect transform_of(tab, ".ship-card.yours > svg > g") == [-9.9]
+}

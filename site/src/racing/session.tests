@@ -80,3 +80,14 @@ test "leaving the window pauses the race, and lets go of a held key" {
   wait(2s)
   expect tab.is_visible("Sail on") and tab.value("Tiller") == "3"
 }
+
+test "P pauses the race and sails on again, and holding it down does neither twice" {
+  tab = open_start_line()
+  tab.click("Cast off")
+  tab.key_down("p")
+  tab.key_repeat("p")
+  tab.key_up("p")
+  expect tab.is_visible("Sail on")
+  tab.press("p")
+  expect tab.is_visible("Pause") and not tab.is_visible("Sail on")
+}

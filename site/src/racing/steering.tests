@@ -98,6 +98,7 @@ test "the needle shows the sail and not the tiller, and the gold mark shows the 
   tab = open_start_line()
   tab.click("Edge-on")
   expect text_of(tab, "#tilt, #fastest") == "square | 14° left"
+  expect tab.attribute("Tiller", "aria-valuetext") == "edge-on"
   expect (tab.attribute(css(".needle"), "style") else "").contains(" 50%")
   expect (tab.attribute(css(".gold-mark"), "style") else "").contains(" 42.2%")
 }
