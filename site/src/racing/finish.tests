@@ -1,5 +1,7 @@
 import test_tabs { css, open_tab, role, wait }
-import ./helpers { follow_the_mark, open_start_line, text_of, transform_of }
+import ../rules/rig { Rig }
+import ../speaker { Speaker }
+import ./helpers { Listener, follow_the_mark, open_start_line, read_marks, text_of, transform_of }
 
 with test_tabs
 
@@ -28,6 +30,10 @@ test "following the gold mark wins the first race, and what's left of the signs 
   expect text_of(tab, "#your-result .damage") == "{lost} letters lost, 0 fouls"
   expect tab.count(css(".jetsam")) == lost
   expect text_of(tab, "#rival-name").contains("WEPT")
+  expect read_marks(tab, "#nameboard svg:first-child", "g[style]") == name.cut(' ').0
+
+  // The rival sails home unseen, in the time that they always take.
+  expect text_of(tab, "#rival-result .time") == "57.85 s"
 
   tab.click("Back to the yard")
   expect text_of(tab, "#trial-name") == fresh_name
@@ -58,6 +64,35 @@ test "the bell stops a ship that only coasts, and she can race again" {
   expect text_of(tab, "[aria-selected=true]") == "Lamplighter’s Round"
   tab.click("Past ships")
   expect text_of(tab, ".voyages small") == "Sailed Lamplighter’s Round, stopped by the bell"
+}
+
+test "coming second earns a time and no trophy, on the course sailed, whatever another tab does"
+    with Speaker = Listener {} {
+  set_time_limit(180s)
+  tab = open_tab("/")
+  tab.set_frame_rate(4)
+  tab.click("The Sun’s Doorstep")
+  tab.click("Copy their rig")
+  tab.click("To the start line")
+  tab.click("Cast off")
+  tab.store(
+    :local,
+    "regatta",
+    `{"course":"bunting","log":{"voyages":[{"course":"bunting","name":"OLD RIG","ticks":3300,"has_won":false}]}}`,
+  )
+  while tab.count(css("#verdict")) == 0 { follow_the_mark(tab) }
+  expect text_of(tab, "#verdict, #rival-result .time") == "Tinker’s Row wins | 53.68 s"
+  time = text_of(tab, "#your-result .time")
+
+  tab.click("Back to the yard")
+  expect tab.texts(css(".honors")) == ["", time, ""] and tab.count(role(:img, "won")) == 0
+  tab.click("Past ships")
+  expect tab.texts(css(".voyages small"))
+    == ["Sailed The Sun’s Doorstep in {time}", "Sailed Bunting Alley in 55.00 s"]
+}
+
+test "neither street is said to win when the ships are level" {
+  expect verdict(Race(Rig.bare(), :lamplighter)) == "A dead heat!"
 }
 
 test "the register says what it's for before any race" {
