@@ -33,6 +33,10 @@ test "cutting inside a buoy snags its bunting once, on any lap" {
   expect after(circling(bearing, 165.0, 100.0), 1).snags == 0
 }
 
+test "bunting snags a ship that's blown backward through it too" {
+  expect after(circling(300.0, 150.0, -100.0), 1).snags == 1
+}
+
 test "a snag never speeds up a slow ship, or stops her" {
   motion = after(circling(288.0, 150.0, 10.0), 1)
   expect motion.snags == 1 and motion.velocity.length().is_near(10.0, 1e-6)
@@ -41,6 +45,6 @@ test "a snag never speeds up a slow ship, or stops her" {
 test "a ship that dives at Mercury glances off it" {
   diving = Motion { ..circling(200.0, 130.0, 0.0), velocity: Vector.polar(80.0, 350.0) }
   motion = after(diving, 1)
-  expect motion.scrapes == 1 and motion.position.length() > lowest_lane
+  expect motion.scrapes == 1 and motion.mishaps() == 1 and motion.position.length() > lowest_lane
   expect motion.velocity.length().is_near(56.0, 1e-6)
 }

@@ -1,5 +1,6 @@
 // Two ships, one course, and one minute.
 import ./course { Course }
+import ./motion { Motion }
 import ./rig { Rig }
 import ./sail { ticks_a_second }
 import ./ship { Ship }
@@ -33,6 +34,7 @@ spec fn is_timed_by(ship: Ship, ticks: Int) -> Bool {
 pub fn Race.new(rig: Rig, course: Course) -> Race {
   // Neither ship gets a head start.
   claim identical(result.yours.flight, result.rivals.flight)
+  claim identical(result.yours.flight.motion, Motion(course))
   claim result.ticks == 0 and result.course == course
 
   // You sail the rig that you hung, and the rival sails the one that the course lists.

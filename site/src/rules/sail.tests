@@ -108,3 +108,38 @@ test "losing dark letters adds push, and losing bright ones costs it" {
   expect sail.light_on(sail.signs[1]).push() > fresh.light_on(fresh.signs[1]).push()
   expect sail.moment() > fresh.moment()
 }
+
+test "a shaded sign doesn't warm up, glare, or store up scorching for later" {
+  var sail = Sail(Rig.of([:fishmonger, :tuner]))
+  expect sail.glare_from(sail.signs[1]) > 0.1
+  sail.signs[0].curl = full_curl
+  sail.signs[1].heat = 100.0
+  sail.bask(Sunlight { strength: 2.4 })
+  expect sail.glare_from(sail.signs[1]) == 0.0 and sail.signs[1].heat < 100.0
+  expect sail.signs[1].patches.all(it => it.wear() == 0.0)
+  expect sail.signs[0].patches.any(it => it.wear() > 0.0)
+}
+
+test "a sail that catches half the light gets half as hot" {
+  var tilted = Sail(Rig.of([:undertaker]))
+  for _ in 0..120 { tilted.bask(Sunlight { strength: 1.0, facing: 0.5 }) }
+  expect tilted.signs[0].heat.is_near(basked([:undertaker], 1.0, 2).signs[0].heat / 2.0, 1e-9)
+}
+
+test "turning edge-on saves the letters of a sign that's already hot" {
+  var sail = basked([:undertaker], 1.2, 8)
+  for _ in 0..600 { sail.bask(Sunlight { strength: 3.0, facing: 0.0 }) }
+  expect sail.name() == "DECENT FUNERALS"
+}
+
+fn seconds_until_baker_blisters(neighbor: Shop) -> F64 {
+  var sail = Sail(Rig.of([:baker, neighbor])), ticks = 1
+  while sail.bask(Sunlight { strength: 1.4 })?.shop != Shop.baker { ticks += 1 }
+  F64(ticks) / 60.0
+}
+
+test "a sign that's heated by glare loses its letters sooner" {
+  // The baker's is warming toward 186°, or toward 258° beside gold leaf.
+  expect seconds_until_baker_blisters(:laundry).is_near(3.0, 0.1)
+  expect seconds_until_baker_blisters(:jeweler).is_near(2.4, 0.1)
+}
