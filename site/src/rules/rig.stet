@@ -16,6 +16,8 @@ pub table Hook | label: Str     | spar: u8 | side: Side {
 
 pub const hook_count = 6
 
+claim hook_count == 6 and Hook.all.size == 6
+
 // The other hook on the same spar.
 pub fn Hook.across(self) -> Hook {
   claim every other: Hook { (other == result) == (other != self and other.spar == @spar) }
