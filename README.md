@@ -19,19 +19,25 @@ The browser remembers your rig, your best times and your last thirty ships' name
 
 ## The rules that it keeps
 
-The rules are in site/src/rules, which has no vars or views. A proof covers the calls that return, so none says that the page can't panic.
+The rules are in site/src/rules, which has no vars or views. A proof covers the calls that return, so none says that the page can't panic. The numbers under Proved are written out in the claims, so changing a constant can't change them.
 
 | Rule | Proved | Only tested |
 |-|-|-|
-| A sign's push comes from the paint that's showing | A sail's push is the sum, over the lit part of every patch, of its area of lettering and of ground, each weighted by its paint. A blistered letter counts as ground. | That the patches cover each sign exactly. A letter's area, which is estimated from the strokes that are drawn. How much speed a push gives at each tilt and weight. |
-| A shaded sign gives none | Of two signs on a spar, each is lit exactly where the other hasn't swung in front of it, and no ray lights both. A sign with nothing lit catches no light, and a sail that catches none has no thrust. | Pairing each sign with the one across the mast. Heat, glare and curling. |
+| A sign's push comes from the paint that's showing | A sail's push is the sum, over the lit part of every patch, of its area of lettering and of ground, each weighted by its paint. A blistered letter counts as ground. At each tick of a race, a ship is pushed by the light that her sail then catches, and by nothing else. | That the patches cover each sign exactly. A letter's area, which is estimated from the strokes that are drawn. How much speed a push gives at each tilt, weight and distance from the Sun. |
+| A shaded sign gives none | Each sign is lit exactly where the other on its spar hasn't swung in front of it, and no ray lights both. A sign with nothing lit neither pushes nor twists, and a sail that catches no light has no thrust. | Heat, glare, curling, and how far tin swings. |
+| Lost letters shift your balance | At each tick, a ship's balance is worked out afresh from the paint that's showing, with each patch pushing at the middle of its lit part. | How far that balance twists the sail. |
 | Sunlight never pulls | For any paint, tilt and place, the thrust has no part toward the Sun, and applying it never adds velocity toward the Sun. | Mercury's bending of the path, which does turn a ship sunward. |
-| Mercury's shadow leaves everyone coasting | There's no light behind Mercury, and a ship there moves just as a coasting one does, whatever her signs and helm. | That coasting keeps her speed, unless she hits something. |
-| The rival obeys the same rules, with signs you could have picked | Both ships start alike and are moved by one function, given only a helm. No rig has more than six hooks, or a sign twice. The first to finish is ahead, and both can't be. | That the rival is launched with the rig that's shown: copying it and steering as they do is a dead heat. That each rival can be beaten. |
-| Letters blister one at a time, near the Sun | A tick takes one letter at most, and none unless the light is over 120% of Mercury's. | That they do blister, which goes first, that shade saves them, and the name that's left. |
-| It's a one-minute dash | No race runs past 3,600 ticks. | That a second is 60 ticks on any screen. |
+| Mercury's shadow leaves everyone coasting | There's no light behind Mercury, and a ship there moves just as a coasting one does, whatever her signs and helm. | Mercury's size. That coasting keeps her speed, unless she hits something. |
+| The rival obeys the same rules, with signs you could have picked | Both ships start in the same place at the same speed, you with your rig and the rival with the course's. They're moved by one function, given only a helm. Every rig has six hooks, and no sign twice. | That both start with fresh paint: copying their rig and steering as they do is a dead heat. That each rival can be beaten. |
+| Letters blister one at a time, near the Sun | A sail loses one letter at most in any ten ticks in a row, and none in light that's 120% of Mercury's or less. A letter whose middle is shaded stays on. A lost letter never comes back during a race, and no other paint changes. | That they do blister, when, and which goes first. How strong the light is at each place. The name that's left. |
+| It's a one-minute dash | A race ends at tick 3,600, and sooner only if both ships have finished. The first to finish is ahead, a finish on the same tick is level, and if neither has finished, whoever is further round is ahead. | That a second is 60 ticks, at four frames a second or more. Measuring how far round a ship is. |
+| The browser remembers | Entering a voyage keeps the last thirty, newest first. It never loses a trophy or worsens a best time, and leaves the other courses' records alone. | That the page enters the right voyage, and saving and loading it. |
 
-All that the page draws, says and saves is only tested. The tests check which words and notes are sent to the browser, but not how they sound.
+rules/ship.tests checks the step from paint to speed and twist, where the proofs stop. It compares racing ships with a slow model that follows the light a centimeter at a time.
+
+Saved data is checked at run time, as it's read. If any part is damaged, such as a rig with a sign twice or with seven hooks, the page starts as on a first visit, with no best times or names. At its next save, it keeps the text that it couldn't read under "regatta.unread".
+
+All that the page draws, says and saves is only tested. The tests read back its figures, the signs' strokes, and where things are on the chart. They check which words and notes are sent to the browser, but not how they sound, and they don't look at what the style sheets paint or animate.
 
 ## Liberties
 
