@@ -151,3 +151,16 @@ test "the letters that fly off are those that have left the sign and the name" {
   expect read_marks(tab, tuner, ".painted") == "PAN#TUNE#"
   expect read_marks(tab, tuner, ".scar") == "IOSD" and read_marks(tab, tuner, ".flake") == "IOSD"
 }
+
+// A browser plays an element's animation again if it's moved to another place in the document.
+test "the fishmonger's lost letters don't fly off again when the tin swings back" {
+  tab = open_yard()
+  tab.type("Test beam", "250")
+  wait(5s)
+  tab.type("Test beam", "0")
+  later_flakes = css("[data-shop=fishmonger]:has(.flake) ~ * .flake")
+  while_swung = tab.count(later_flakes)
+  expect tab.count(css("[data-shop=fishmonger] .flake")) > 1 and tab.count(css(".shade")) == 1
+  wait(10s)
+  expect tab.count(css(".roll")) == 0 and tab.count(later_flakes) == while_swung
+}
