@@ -1,5 +1,8 @@
+import json
 import test_tabs { BrowserTab, css, open_tab, wait }
 import ../racing/helpers { attribute_of, number_of, read_marks, text_of, transform_of }
+import ../rules/rig { Hook, Rig }
+import ../rules/shops { Shop }
 
 with test_tabs
 
@@ -163,4 +166,26 @@ test "the fishmonger's lost letters don't fly off again when the tin swings back
   expect tab.count(css("[data-shop=fishmonger] .flake")) > 1 and tab.count(css(".shade")) == 1
   wait(10s)
   expect tab.count(css(".roll")) == 0 and tab.count(later_flakes) == while_swung
+}
+
+test "whatever swings, each sign's lost letters keep their place in the document" (
+  hung: [(Shop, Hook); 2],
+  beams: [BeamPercent; 2],
+) {
+  set_time_limit(120s)
+  var rig = Rig.of([:undertaker, :dairy, :fishmonger, :baker, :ironmonger, :sweep])
+  for (shop, hook) in hung { rig.hang(shop, hook) }
+  signs = Hook.all.filter_map(hook => rig.at(hook)).map(shop => "[data-shop={shop.name}]")
+  tab = open_yard()
+  tab.store(:local, "regatta", json.fill(`{"rig":?}`, rig))
+  for beam in [250, beams[0], beams[1]] {
+    tab.type("Test beam", "{beam / 10 * 10}")
+    wait(2s)
+    flakes = signs.map(it => tab.count(css("{it} .flake")))
+    expect flakes.sum() > 0
+    for at, selector in signs {
+      expect tab.count(css("{selector}:has(.flake) ~ * .flake"))
+        == if flakes[at] == 0 { 0 } else { flakes[at + 1..].sum() }
+    }
+  }
 }
