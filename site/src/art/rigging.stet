@@ -31,6 +31,9 @@ pub view Rigging(sail: Sail, brightness: F64, is_rival: Bool = false) {
         <HungSign hung={hung} pose={sail.pose(hung)} brightness={brightness}/>
       }
     }
+
+    // These have a layer of their own, or they'd fly again whenever their sign changed layers.
+    for hung in sail.signs { <Flakes hung={hung} pose={sail.pose(hung)}/> }
   </g>
 }
 
@@ -57,9 +60,11 @@ view Hull() {
   <rect class="enamel" x="-80" y="449" width="160" height="9" rx="4.5"/>
 }
 
+// A sign rises as it swings, which lets us see a little of what it's shading.
+fn top_of(hook: Hook, pose: Pose) -> F64 { F64(sign_y(hook)) - F64(pose.swing) * 0.085 }
+
 view HungSign(hung: Sign, pose: Pose, brightness: F64) {
-  // A sign rises as it swings, which lets us see a little of what it's shading.
-  live top = F64(sign_y(hung.hook)) - F64(pose.swing) * 0.085
+  live top = top_of(hung.hook, pose)
   live glow = ((hung.heat - 170.0) / 260.0).clamp(0.0, 0.9).round_to(2)
   live gloom = (0.7 * (1.0 - min(1.0, brightness).sqrt())).round_to(2)
 
@@ -79,13 +84,18 @@ view HungSign(hung: Sign, pose: Pose, brightness: F64) {
       if hung.curl > 0 {
         <Roll hook={hung.hook} face={pose.face} curl={hung.curl}/>
       }
-      for at, piece in hung.patches key at {
-        if not piece.is_blistered { continue }
-        <g class="flake" style.--drift="{(at * 37) % 90 - 45}px">
-          <PlacedMark shop={hung.shop} mark={piece.mark} span={piece.span} row={piece.row}/>
-        </g>
-      }
     </g>
+  </g>
+}
+
+view Flakes(hung: Sign, pose: Pose) {
+  <g data-shop={hung.shop.name} transform="translate({pose.left} {top_of(hung.hook, pose)})">
+    for at, piece in hung.patches key at {
+      if not piece.is_blistered { continue }
+      <g class="flake" style.--drift="{(at * 37) % 90 - 45}px">
+        <PlacedMark shop={hung.shop} mark={piece.mark} span={piece.span} row={piece.row}/>
+      </g>
+    }
   </g>
 }
 

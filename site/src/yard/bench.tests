@@ -153,6 +153,10 @@ test "the letters that fly off are those that have left the sign and the name" {
   tuner = ".stage [data-shop=tuner]"
   expect read_marks(tab, tuner, ".painted") == "PAN#TUNE#"
   expect read_marks(tab, tuner, ".scar") == "IOSD" and read_marks(tab, tuner, ".flake") == "IOSD"
+
+  // They start from the sign, wherever it has swung to.
+  expect transform_of(tab, "[data-shop=fishmonger]:has(.flake)")
+    == transform_of(tab, "[data-shop=fishmonger] .board")
 }
 
 // A browser plays an element's animation again if it's moved to another place in the document.
