@@ -172,21 +172,21 @@ test "the fishmonger's lost letters don't fly off again when the tin swings back
   expect tab.count(css(".roll")) == 0 and tab.count(later_flakes) == while_swung
 }
 
-test "whatever swings, each sign's lost letters keep their place in the document" (
-  hung: [(Shop, Hook); 2],
-  beams: [BeamPercent; 2],
-) {
+test "as tin swings out and back on any hook, all lost letters keep their place in the document" {
   set_time_limit(120s)
+  tin_hook = Hook.all[each(0..6)]
   var rig = Rig.of([:undertaker, :dairy, :fishmonger, :baker, :ironmonger, :sweep])
-  for (shop, hook) in hung { rig.hang(shop, hook) }
+  rig.hang(:fishmonger, tin_hook)
+  rig.hang(:undertaker, tin_hook.across())
   signs = Hook.all.filter_map(hook => rig.at(hook)).map(shop => "[data-shop={shop.name}]")
   tab = open_yard()
   tab.store(:local, "regatta", json.fill(`{"rig":?}`, rig))
-  for beam in [250, beams[0], beams[1]] {
-    tab.type("Test beam", "{beam / 10 * 10}")
-    wait(2s)
+  for beam in ["250", "0", "100"] {
+    tab.type("Test beam", beam)
+    wait(if beam == "0" { 7s } else { 2s })
     flakes = signs.map(it => tab.count(css("{it} .flake")))
-    expect flakes.sum() > 0
+    expect flakes[Int(tin_hook)] > 0
+    expect (tab.count(css("[data-shop=fishmonger] .roll")) == 0) == (beam == "0")
     for at, selector in signs {
       expect tab.count(css("{selector}:has(.flake) ~ * .flake"))
         == if flakes[at] == 0 { 0 } else { flakes[at + 1..].sum() }
