@@ -140,3 +140,19 @@ test "each hook's button lies over the sign that hangs there" {
     expect button.y < board.y + board.height / 2.0 < button.y + button.height
   }
 }
+
+test "a shaky click or a slow tap on a sign in the pile doesn't take it off the sail" {
+  tab = open_tab("/")
+  if each(true, false) {
+    tab.point_at("The jeweler’s sign", 30.0, 30.0)
+    tab.pointer_down()
+    tab.point_at("The jeweler’s sign", 40.0, 30.0)
+    tab.pointer_up()
+  } else {
+    tab.finger_down("The jeweler’s sign", 30.0, 30.0)
+    wait(600ms)
+    tab.finger_up()
+  }
+
+  expect hung(tab) == first_signs
+}
