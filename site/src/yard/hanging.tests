@@ -156,3 +156,33 @@ test "a shaky click or a slow tap on a sign in the pile doesn't take it off the 
 
   expect hung(tab) == first_signs
 }
+
+const two_signs = `{"rig":{"shops":["jeweler","baker",null,null,null,null]}}`
+
+test "a drag from each kind of place to each changes the rig only as it should" {
+  set_time_limit(120s)
+  (jewelers_hook, bakers_hook) = ("The top left hook: jeweler", "The top right hook: baker")
+  (aloft, spare) = ("The jeweler’s sign", "The sweep’s sign")
+  (from, on_jeweler, on_baker, on_empty_hook, on_pile) = each(
+    (jewelers_hook, "jeweler, baker", "baker, jeweler", "baker, jeweler", "baker"),
+    (aloft, "jeweler, baker", "baker, jeweler", "baker, jeweler", "jeweler, baker"),
+    (spare, "sweep, baker", "jeweler, sweep", "jeweler, baker, sweep", "jeweler, baker"),
+  )
+  tab = open_tab("/")
+  tab.set_frame_rate(4)
+  for (to, expected) in [
+    (jewelers_hook, on_jeweler),
+    (bakers_hook, on_baker),
+    ("The bottom left hook: empty", on_empty_hook),
+    (aloft, on_pile),
+    (spare, on_pile),
+    ("Repaint", "jeweler, baker"),
+  ] {
+    tab.store(:local, "regatta", two_signs)
+    tab.point_at(from, 60.0, 40.0)
+    tab.pointer_down()
+    tab.point_at(to, 20.0, 20.0)
+    tab.pointer_up()
+    expect hung(tab) == expected and tab.count(css(".donated[aria-pressed=true], .carried")) == 0
+  }
+}
