@@ -12,6 +12,7 @@ pub helper hands() {
   // The hook that a dragged sign is over.
   pub var aim: Hook? = none
   var has_dragged = false
+  var is_from_pile = false
 
   live drag = dragging.drag<Shop>(
     on.lift: lift(value),
@@ -23,8 +24,9 @@ pub helper hands() {
   pub live is_dragging = @drag.is_lifted
   pub live pointer = @drag.pointer
 
-  pub fn press(pressed: Shop?, event: PointerEvent) {
+  pub fn press(pressed: Shop?, event: PointerEvent, in_pile: Bool = false) {
     @has_dragged = false
+    @is_from_pile = in_pile
     if pressed is some(shop) { @drag.begin(shop, event.handle) }
   }
 
@@ -63,7 +65,7 @@ pub helper hands() {
     if @held is none { return }
     if hook_under_pointer() is some(hook) {
       choose_hook(hook)
-    } else if is_pointer_over("#street") {
+    } else if is_pointer_over("#street") and not @is_from_pile {
       take_down()
     } else {
       let_go()

@@ -30,7 +30,7 @@ view DonatedSign(shop: Shop, carrier: hands) {
     aria-label="The {shop.label}’s sign"
     aria-describedby="facts-{shop.name}"
     aria-pressed={carrier.held == shop}
-    on.pointerdown={carrier.press(shop, event)}
+    on.pointerdown={carrier.press(shop, event, in_pile: true)}
     on.click={if carrier.is_choice(event) { carrier.pick(shop) }}
   >
     <span class="picture"><Thumbnail shop={shop}/></span>
