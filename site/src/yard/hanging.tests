@@ -186,3 +186,11 @@ test "a drag from each kind of place to each changes the rig only as it should" 
     expect hung(tab) == expected and tab.count(css(".donated[aria-pressed=true], .carried")) == 0
   }
 }
+
+test "after a drag, a sign that's picked by the keyboard can be clicked onto an empty hook" {
+  tab = open_tab("/")
+  tab.drag("The bottom left hook: jeweler", "The dairy’s sign")
+  tab.press_in("The sweep’s sign", "enter")
+  tab.click("The bottom left hook: empty")
+  expect hung(tab) == "undertaker, piano tuner, fishmonger, baker, sweep, florist"
+}
