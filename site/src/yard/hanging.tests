@@ -194,3 +194,23 @@ test "after a drag, a sign that's picked by the keyboard can be clicked onto an 
   tab.click("The bottom left hook: empty")
   expect hung(tab) == "undertaker, piano tuner, fishmonger, baker, sweep, florist"
 }
+
+fn choose(tab: BrowserTab, target: Str, by_key: Bool) {
+  if by_key { tab.press_in(target, "enter") } else { tab.click(target) }
+}
+
+test "a drag leaves nothing behind that upsets any mix of clicks and keys" {
+  set_time_limit(120s)
+  (picks_by_key, puts_by_key) = (each(true, false), each(true, false))
+  tab = open_tab("/")
+  tab.set_frame_rate(4)
+  for from in ["The jeweler’s sign", "The top left hook: jeweler"] {
+    for (hook, occupant) in [("top right", "baker"), ("bottom left", "empty")] {
+      tab.store(:local, "regatta", two_signs)
+      tab.drag("The sweep’s sign", css("h1"))
+      choose(tab, from, picks_by_key)
+      choose(tab, "The {hook} hook: {occupant}", puts_by_key)
+      expect hung(tab) == "baker, jeweler" and tab.is_visible("The {hook} hook: jeweler")
+    }
+  }
+}
