@@ -63,7 +63,7 @@ pub view Hooks(carrier: hands) {
       style.width="{percent(hook_width, stage.width)}%"
       style.height="{percent(sign_height + 2 * hook_margin, stage.height)}%"
       aria-label="The {hook.label} hook: {shop?.label else "empty"}"
-      on.pointerdown={if shop is some(hung) { carrier.press(hung, event) }}
+      on.pointerdown={carrier.press(shop, event)}
       on.click={if carrier.is_choice(event) { carrier.choose_hook(hook) }}
     >
       if shop is none { "Room for a sign" }
