@@ -33,3 +33,34 @@ test "there's no Undo on the start line, where it couldn't change the ship" {
   tab.click("To the start line")
   expect not tab.is_visible("Undo")
 }
+
+type Step = nothing | copy_second | copy_third | hang | other_tab | other_tab_unheard
+
+test "whatever follows a copy, taking any Undo that's offered leaves the last rig built by hand" {
+  tab = open_tab("/")
+  tab.set_frame_rate(4)
+  var built = text_of(tab, "#trial-name")
+  tab.click("Copy their rig")
+  for step in [Step.all[each(0..6)], Step.all[each(0..6)]] {
+    match step {
+      :nothing => {}
+      :copy_second | :copy_third => {
+        tab.click(if step == :copy_second { "The Sun’s Doorstep" } else { "Bunting Alley" })
+        if tab.is_enabled("Copy their rig") { tab.click("Copy their rig") }
+      }
+      :hang => {
+        hang_glazier(tab)
+        built = text_of(tab, "#trial-name")
+      }
+      :other_tab | :other_tab_unheard => {
+        only_baker = `{"rig":{"shops":[null,"baker",null,null,null,null]}}`
+        tab.store(:local, "regatta", only_baker, is_heard: step == :other_tab)
+        built = "CRUSTY BREAD"
+      }
+    }
+  }
+
+  if tab.is_visible("Undo") { tab.click("Undo") }
+  tab.reload()
+  expect text_of(tab, "#trial-name") == built
+}
