@@ -15,6 +15,8 @@ It's a web page of HTML and SVG, written in Stet. Stet's pages are experimental,
 2. **Test.** Turn the beam past 120% to see what will burn, and what that does to your balance. Shade saves a sign's letters. Everything is repainted for the race.
 3. **Race.** You have a minute for three laps. Tilt the sail with ← and →, the tiller, or a drag across the chart. ↓ is edge-on, ↑ is square, and P pauses. The gold ◆ suggests a tilt for speed, and the dots show where you're headed. Going right of the ◆ on the sunny side cuts inside, which is shorter, but touching bunting or Mercury costs speed.
 
+"Copy their rig" hangs the rival's signs. Its Undo brings back your own for ten seconds, or until the rig changes or you leave the yard.
+
 The browser remembers your rig, your best times and your last thirty ships' names.
 
 ## The rules that it keeps

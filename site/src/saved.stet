@@ -27,7 +27,9 @@ pub live has_sound = @slot.value.has_sound
 
 pub fn hang(shop: Shop, hook: Hook) { @slot.change(it => it.rig.hang(shop, hook)) }
 pub fn take_down(shop: Shop) { @slot.change(it => it.rig.take_down(shop)) }
-pub fn set_rig(to: Rig) { @slot.change(it => it.rig = to) }
 pub fn choose_course(to: Course) { @slot.change(it => it.course = to) }
 pub fn log_voyage(voyage: Voyage) { @slot.change(it => it.log.enter(voyage)) }
 pub fn set_sound(is_on: Bool) { @slot.change(it => it.has_sound = is_on) }
+
+// This does nothing if the rig is no longer `seen`, so that it can't erase another tab's work.
+pub fn replace_rig(seen: Rig, to: Rig) { @slot.change(it => if it.rig == seen { it.rig = to }) }

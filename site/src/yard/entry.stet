@@ -7,7 +7,7 @@ import ../figures
 import ../racing/session
 import ../rules/course { Course, Rival }
 import ../rules/logbook { Record }
-import ../rules/rig { Hook }
+import ../rules/rig { Hook, Rig }
 import ../saved
 
 pub view Entry() {
@@ -49,15 +49,30 @@ view Honors(record: Record) {
   </small>
 }
 
-view RivalRig(rival: Rival) {
-  action borrow() {
-    restart if running
+data Loan { own: Rig, lender: Rival }
 
-    before = copy saved.own_rig
-    saved.set_rig(rival.rig)
-    if await toasts.show_with_button("You’ve hung the same signs as {rival.street}.", "Undo") {
-      saved.set_rig(before)
+view RivalRig(rival: Rival) {
+  // The copy that can still be undone. The player's own rig is kept through several in a row.
+  var loan: Loan? = none
+
+  fn borrow() {
+    @loan = Loan { own: @loan?.own else saved.own_rig, lender: rival }
+    saved.replace_rig(saved.own_rig, rival.rig)
+  }
+
+  task offer_undo {
+    restart on @loan, saved.own_rig
+
+    Loan { own, lender } = @loan else return
+    if saved.own_rig == lender.rig
+        and await toasts.show_with_button(
+          "You’ve hung the same signs as {lender.street}.",
+          "Undo",
+        ) {
+      saved.replace_rig(lender.rig, own)
     }
+
+    @loan = none
   }
 
   <div class="against">
