@@ -32,4 +32,6 @@ pub fn log_voyage(voyage: Voyage) { @slot.change(it => it.log.enter(voyage)) }
 pub fn set_sound(is_on: Bool) { @slot.change(it => it.has_sound = is_on) }
 
 // This does nothing if the rig is no longer `seen`, so that it can't erase another tab's work.
-pub fn replace_rig(seen: Rig, to: Rig) { @slot.change(it => if it.rig == seen { it.rig = to }) }
+pub fn replace_rig(seen: Rig, to: Rig) {
+  @slot.change(it => if it.rig == seen { it.rig = to })
+}

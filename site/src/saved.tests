@@ -7,6 +7,8 @@ with test_tabs, Speaker = Listener {}
 const first_name =
   "DECENT FUNERALS PIANOS TUNED FRESH OYSTERS CRUSTY BREAD GOLD RINGS PRETTY FLOWERS"
 
+const warning = "Some of what this browser had saved couldn’t be read, and has been left out."
+
 // Every part of this differs from what a first visit has.
 const whole_save = `{"rig":{"shops":["jeweler",null,null,"sweep",null,"dairy"]},`
   + `"course":"doorstep","has_sound":false,"log":{"voyages":[`
@@ -83,4 +85,12 @@ test "a race that's on isn't touched by what another tab saves, whole or damaged
   wait(500ms)
   expect text_of(tab, "#clock") == "1.0" and tab.count(css(".yours .sign")) == 3
   expect tab.count(css(".buoy")) == 4 and text_of(tab, ".boat.rival .name") == "Tinker’s Row"
+}
+
+test "a damaged rig costs no trophy, best time or past ship, and the player is told" {
+  tab = open_with(whole_save.replace(`"dairy"`, `"butcher"`))
+  expect tab.texts(css(".honors")) == ["", "49.50 s", "55.00 s"]
+  expect tab.count(role(:img, "won")) == 1 and tab.is_visible(warning)
+  tab.click("Past ships")
+  expect tab.count(css(".voyages li")) == 3
 }
