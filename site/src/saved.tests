@@ -1,5 +1,5 @@
 import test_tabs { BrowserTab, css, open_blank_tab, role, wait }
-import ./racing/helpers { Listener, text_of }
+import ./racing/helpers { Listener, attribute_of, text_of }
 import ./speaker { Speaker }
 
 with test_tabs, Speaker = Listener {}
@@ -29,7 +29,7 @@ fn open_with(text: Str) -> BrowserTab {
 test "the page opens with the rig, the course, the sound and the ships that were saved" {
   tab = open_with(whole_save)
   expect text_of(tab, "#trial-name") == "GOLD RINGS CHIMNEYS SWEPT CREAM & BUTTER"
-  expect tab.is_visible("The middle right hook: sweep")
+  expect tab.is_visible("The middle right hook: sweep") and not tab.is_visible(warning)
   expect tab.attribute("Sound", "aria-pressed") == "false"
   expect tab.texts(css(".honors")) == ["", "49.50 s", "55.00 s"]
   expect tab.count(role(:img, "won")) == 1
@@ -43,32 +43,67 @@ test "the page opens with the rig, the course, the sound and the ships that were
   ]
 }
 
-test "on damaged data the page starts afresh, can race and save, and keeps what it couldn't read" {
-  (part, damage) = each(
-    (`"dairy"`, `"jeweler"`),        // A sign twice
-    (`"dairy"`, `"dairy","baker"`),  // Seven hooks
-    (`,"dairy"`, ""),                // Five hooks
-    (`"dairy"`, `"butcher"`),
-    (`"doorstep","has_sound"`, `"venus","has_sound"`),
-    ("2970", "-1"),
-    ("3001", "70000"),
-    ("]}}", ""),
-    (whole_save[..], "null"),
-    (whole_save[..], "[]"),
-  )
-  damaged = whole_save.replace(part, damage)
+// What the page shows of each part of a save.
+fn parts_shown(tab: BrowserTab) -> List<Text> {
+  tab.click("Past ships")
+  ships = text_of(tab, ".voyages b")
+  tab.click("Close")
+  [
+    text_of(tab, "#trial-name"),
+    text_of(tab, ".against b"),
+    attribute_of(tab, "[aria-label=Sound]", "aria-pressed"),
+    ships,
+    tab.texts(css(".honors")).join(","),
+  ]
+}
+
+type Part = rig | course | sound | voyages | records
+
+test "damage costs only the damaged part, and the page can race, save, and keep what it couldn't read" {
+  first_visit: List<Text> = [first_name, "Coffin Lane", "true", "", ",,"]
+  damages: List<(Str, Str, (Part, Str)?)> = [
+    (`"dairy"`, `"jeweler"`, (:rig, first_name)),        // A sign twice
+    (`"dairy"`, `"dairy","baker"`, (:rig, first_name)),  // Seven hooks
+    (`,"dairy"`, "", (:rig, first_name)),                // Five hooks
+    (`"dairy"`, `"butcher"`, (:rig, first_name)),
+    (`"doorstep","has_sound"`, `"venus","has_sound"`, (:course, "Coffin Lane")),
+    (`"has_sound":false`, `"has_sound":7`, (:sound, "true")),
+    ("3001", "70000", (:voyages, "RUSTY BED | OLD RIG")),
+    (`"RUSTY BED"`, "7", (:voyages, "OLD RIG | FUN PAN")),
+    (`"voyages":[`, `"voyages":7,"other":[`, (:voyages, "")),
+    ("2970", "-1", (:records, ",,55.00 s")),
+    (`"bunting","best`, `"venus","best`, (:records, ",49.50 s,")),
+    (`"records":[`, `"records":7,"other":[`, (:records, ",,")),
+    // Nothing can be made of these.
+    ("]}}", "", none),
+    (whole_save[..], "null", none),
+    (whole_save[..], "[]", none),
+  ]
+  (text, damage, loss) = damages[each(0..damages.size)]
+  var expected: List<Text> = [
+    "GOLD RINGS CHIMNEYS SWEPT CREAM & BUTTER",
+    "Tinker’s Row",
+    "false",
+    "RUSTY BED | OLD RIG | FUN PAN",
+    ",49.50 s,55.00 s",
+  ]
+  if loss is some((part, left)) { expected[Int(part)] = left } else { expected = first_visit }
+
+  damaged = whole_save.replace(text, damage)
   tab = open_with(damaged)
-  expect text_of(tab, "#trial-name") == first_name and tab.texts(css(".honors")) == ["", "", ""]
-  tab.click("To the start line")
-  expect text_of(tab, ".yours .reads") == first_name
+  expect parts_shown(tab) == expected and tab.is_visible(warning)
+  tab.press_in("To the start line", "enter")
+  expect text_of(tab, ".yours .reads") == expected[Int(Part.rig)]
   tab.click("Cast off")
   wait(500ms)
   expect text_of(tab, "#clock") == "0.5" and tab.stored(:local, "regatta") == damaged
 
   tab.click("Sound")
   tab.reload()
-  expect tab.attribute("Sound", "aria-pressed") == "false"
-  expect tab.stored(:local, "regatta.unread") == damaged
+  expected[Int(Part.sound)] = if expected[Int(Part.sound)] == "true" { "false" } else { "true" }
+  expect parts_shown(tab) == expected and not tab.is_visible(warning)
+  kept_under = if loss is none { "regatta.unread" } else { "regatta.replaced" }
+  expect tab.stored(:local, kept_under) == damaged
 }
 
 test "a save that lacks some parts keeps the others" {
