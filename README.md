@@ -37,7 +37,7 @@ The rules are in site/src/rules, which has no vars or views. A proof covers the 
 
 rules/ship.tests checks the step from paint to speed and twist, where the proofs stop. It compares racing ships with a slow model that follows the light a centimeter at a time.
 
-Saved data is checked at run time, as it's read. If any part is damaged, such as a rig with a sign twice or with seven hooks, the page starts as on a first visit, with no best times or names. At its next save, it keeps the text that it couldn't read under "regatta.unread".
+Saved data is checked at run time, as it's read. A damaged part, such as a rig with a sign twice or one ship's entry, is left out, and the page says so and keeps the rest. Text that isn't a JSON object is left out altogether. At the next save, the old text is kept under "regatta.replaced", or "regatta.unread" if none of it could be read.
 
 All that the page draws, says and saves is only tested. The tests read back its figures, the signs' strokes, and where things are on the chart. They check which words and notes are sent to the browser, but not how they sound, and they don't look at what the style sheets paint or animate.
 

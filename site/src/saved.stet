@@ -1,8 +1,9 @@
 // What the browser remembers from one visit to the next.
 import json { Json }
 import storage
+import widgets/toasts
 import ./rules/course { Course }
-import ./rules/logbook { Logbook, Voyage }
+import ./rules/logbook { Logbook, Record, Voyage }
 import ./rules/rig { Hook, Rig }
 import ./rules/shops { Shop }
 
@@ -18,7 +19,48 @@ data Saved {
 
 Saved is Json
 
-live slot = storage.slot("regatta", Saved {})
+// Reads each part by itself, so that damage to one doesn't cost the others.
+fn salvage(text: Str) -> Saved? {
+  document = json.parse(text) catch _ { return none }
+  _ = try document.root().as_object()
+  fresh = Saved {}
+  book = document.at("log")
+  Saved {
+    rig: readable<Rig>(document.at("rig")) else fresh.rig,
+    course: Course.from_name(document.at("course").as_text() else "") else fresh.course,
+    log: Logbook.restored(
+      readable_items<Voyage>(book.at("voyages")),
+      readable_items<Record>(book.at("records")),
+    ),
+    has_sound: readable<Bool>(document.at("has_sound")) else fresh.has_sound,
+  }
+}
+
+fn readable<T: Json + Owned>(part: json.Node) -> T? { json.try_decode<T>(part.json()) }
+
+fn readable_items<T: Json + Owned>(list: json.Node) -> List<T> {
+  var kept = List<T>()
+  for item in list.as_list() else return kept {
+    if readable<T>(item) is some(value) { kept.push(value) }
+  }
+
+  kept
+}
+
+live slot = storage.slot("regatta", Saved {}, from_text: salvage)
+
+// This reads the same text all or nothing, and so knows whether any of it is damaged.
+live whole = storage.slot("regatta", Saved {})
+
+task report_damage {
+  run while @whole.is_unreadable
+
+  toasts.show(
+    "Some of what this browser had saved couldn’t be read, and has been left out.",
+    kind: :warning,
+    duration: 15s,
+  )
+}
 
 pub live own_rig = @slot.value.rig
 pub live chosen_course = @slot.value.course
@@ -34,4 +76,8 @@ pub fn set_sound(is_on: Bool) { @slot.change(it => it.has_sound = is_on) }
 // This does nothing if the rig is no longer `seen`, so that it can't erase another tab's work.
 pub fn replace_rig(seen: Rig, to: Rig) {
   @slot.change(it => if it.rig == seen { it.rig = to })
+}
+
+test "nothing is left out of a save that's whole" (save: Saved) {
+  expect salvage(json.encode(save)) == save
 }

@@ -6,14 +6,21 @@ const most_voyages = 30
 
 // `ticks` is none if the bell went first.
 pub data Voyage { course: Course, name: Text, ticks: u16?, has_won: Bool }
+pub Voyage is Json
 
 pub data Record { course: Course, best_ticks: u16? = none, has_won: Bool = false }
+pub Record is Json
 
 // The newest voyage is first. Old ones are dropped, but the records that they set are kept.
 pub type Logbook { pub readonly voyages: List<Voyage> = [], records: List<Record> = [] }
 pub Logbook is Json
 
 pub fn Logbook.new() -> Logbook { Logbook {} }
+
+// A logbook made of the entries that could be read from a save.
+pub fn Logbook.restored(take voyages: List<Voyage>, take records: List<Record>) -> Logbook {
+  Logbook { voyages, records }
+}
 
 pub fn Logbook.record_on(self, course: Course) -> Record {
   claim result.course == course
