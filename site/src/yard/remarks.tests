@@ -29,3 +29,8 @@ test "there's something to say about a quiet rig too" {
   expect said_of([:jeweler], 0.0)[0].starts_with("No light, no push.")
   expect said_of([:jeweler], 1.3)[0].starts_with("Thin paint blisters")
 }
+
+test "a sail that's all on one side isn't called well balanced in a dim beam" {
+  expect said_of([:jeweler], 0.2)
+    == ["The left side pushes harder, so she twists right of the tiller."]
+}
