@@ -1,5 +1,6 @@
-import ../rules/rig { Rig }
+import ../rules/rig { Hook, Rig }
 import ../rules/shops { Shop }
+import ./bench { BeamPercent }
 
 fn said_of(shops: [Shop], strength: F64, ticks: Int = 600) -> List<Text> {
   var sail = Sail(Rig.of(shops))
@@ -33,4 +34,18 @@ test "there's something to say about a quiet rig too" {
 test "a sail that's all on one side isn't called well balanced in a dim beam" {
   expect said_of([:jeweler], 0.2)
     == ["The left side pushes harder, so she twists right of the tiller."]
+}
+
+test "a sail is called well balanced just when she is, both in the beam and at Mercury" (
+  hung: [(Shop, Hook); 8],
+  percent: BeamPercent,
+) {
+  var rig = Rig.bare()
+  for (shop, hook) in hung { rig.hang(shop, hook) }
+  sail = Sail(rig)
+  beam = Sunlight { strength: F64(percent) / 100.0 }
+  is_balanced =
+    [beam, Sunlight { strength: 1.0 }].all(it => Handling.of(sail).twist(it).abs() < 4.0)
+  expect remarks(sail, beam).any(it => it.text.contains("well balanced"))
+    == (is_balanced and percent > 0)
 }
