@@ -24,7 +24,10 @@ pub fn remarks(sail: Sail, sunlight: Sunlight) -> List<Remark> {
   var found = sail.signs.filter_map(it => on_curl(sail, it))
     + sail.signs.filter_map(it => on_shade(sail, it))
     + sail.signs.filter_map(it => on_glare(sail, it))
-  found.push(on_balance(Handling.of(sail).twist(sunlight)))
+
+  // A dim beam can't twist even a lopsided sail, so she's judged in Mercury's daylight at least.
+  judging_light = Sunlight { ..sunlight, strength: max(1.0, sunlight.strength) }
+  found.push(on_balance(Handling.of(sail).twist(judging_light)))
   if sunlight.strength > blistering_strength {
     found.insert(0, Remark {
       topic: :heat,
