@@ -1,4 +1,4 @@
-import test_tabs { css, open_tab, wait }
+import test_tabs { BrowserTab, css, open_tab, wait }
 
 with test_tabs
 
@@ -26,4 +26,35 @@ test "the race keeps time at a screen's full frame rate" {
   tab.click("Cast off")
   wait(3s)
   expect tab.texts(css("#clock")) == ["3.0"]
+}
+
+const longest_name =
+  `{"rig":{"shops":["glazier","undertaker","ironmonger","sweep","florist","dairy"]}}`
+
+fn fits_within(tab: BrowserTab, inner: Str, outer: Str) -> Bool {
+  (part, whole) = (tab.bounding_box(css(inner)), tab.bounding_box(css(outer)))
+  whole.y - 1.0 <= part.y and part.y + part.height <= whole.y + whole.height + 1.0
+}
+
+test "a long name isn't cut off your card on a phone" {
+  set_time_limit(120s)
+  tab = open_tab("/")
+  tab.set_frame_rate(4)
+  tab.resize(360, 640)
+  tab.store(:local, "regatta", longest_name)
+  tab.click("To the start line")
+  expect fits_within(tab, ".yours .reads span", ".yours .reads")
+}
+
+test "on a phone that's held sideways, the finish opens on the verdict and the whole name" {
+  set_time_limit(180s)
+  tab = open_tab("/")
+  tab.set_frame_rate(4)
+  tab.resize(844, 390)
+  tab.store(:local, "regatta", longest_name)
+  tab.click("To the start line")
+  tab.click("Edge-on")
+  tab.click("Cast off")
+  wait(62s)
+  for part in ["#verdict", "#nameboard", ".choices"] { expect fits_within(tab, part, "dialog") }
 }

@@ -49,6 +49,6 @@ view Card(ship: Ship, street: Str, is_leading: Bool, is_rival: Bool = false) {
         <dd class="speed">"{ship.flight.motion.velocity.length().to_fixed(0)} knots"</dd>
       </div>
     </dl>
-    <p class="reads">{ship.sail.name()}</p>
+    <p class="reads"><span>{ship.sail.name()}</span></p>
   </section>
 }

@@ -2,7 +2,6 @@ import json
 import test_tabs { BrowserTab, css, open_tab, wait }
 import ../racing/helpers { attribute_of, number_of, read_marks, text_of, transform_of }
 import ../rules/rig { Hook, Rig }
-import ../rules/shops { Shop }
 
 with test_tabs
 
