@@ -28,6 +28,10 @@ test "the race keeps time at a screen's full frame rate" {
   expect tab.texts(css("#clock")) == ["3.0"]
 }
 
+const windows = [
+  (844, 390), (320, 568), (390, 800), (667, 375), (880, 600), (1280, 800), (1920, 1080),
+]
+
 const longest_name =
   `{"rig":{"shops":["glazier","undertaker","ironmonger","sweep","florist","dairy"]}}`
 
@@ -46,7 +50,7 @@ test "a long name isn't cut off your card on a phone" {
   expect fits_within(tab, ".yours .reads span", ".yours .reads")
 }
 
-test "on a phone that's held sideways, the finish opens on the verdict and the whole name" {
+test "the finish shows the verdict, the whole name and its buttons together, in any window" {
   set_time_limit(180s)
   tab = open_tab("/")
   tab.set_frame_rate(4)
@@ -56,5 +60,25 @@ test "on a phone that's held sideways, the finish opens on the verdict and the w
   tab.click("Edge-on")
   tab.click("Cast off")
   wait(62s)
-  for part in ["#verdict", "#nameboard", ".choices"] { expect fits_within(tab, part, "dialog") }
+  for (width, height) in windows {
+    tab.resize(width, height)
+    for part in ["#verdict", "#nameboard", ".choices"] { expect fits_within(tab, part, "dialog") }
+    expect not tab.bounding_box(css("#nameboard")).overlaps(tab.bounding_box(css(".choices")))
+  }
+}
+
+test "both ships' names show whole on their cards, on every course and in any window" {
+  set_time_limit(120s)
+  tab = open_tab("/")
+  tab.set_frame_rate(4)
+  tab.store(:local, "regatta", longest_name)
+  tab.click(each("Lamplighter’s Round", "The Sun’s Doorstep", "Bunting Alley"))
+  tab.click("To the start line")
+  for (width, height) in windows {
+    tab.resize(width, height)
+    for card in [".ship-card.yours", ".ship-card.rival"] {
+      expect fits_within(tab, "{card} .reads span", "{card} .reads")
+        and fits_within(tab, "{card} .reads", card)
+    }
+  }
 }
