@@ -1,6 +1,6 @@
 .finish { width: min(760px, 100vw - 24px); max-width: none }
 .sheet { display: grid; gap: 14px; text-align: center }
-h2 { font-size: clamp(26px, 6vw, 38px) }
+h2 { font-size: clamp(26px, 6vmin, 38px) }
 
 #nameboard {
   padding: 1em 0.8em;
@@ -10,7 +10,7 @@ h2 { font-size: clamp(26px, 6vw, 38px) }
   outline-offset: -16px;
   background: radial-gradient(#1a6549, #0c3526);
   color: #f3c443;
-  font-size: clamp(19px, 4.6vw, 38px);
+  font-size: clamp(19px, min(4.6vw, 5vh), 38px);
 }
 
 .results { display: grid; grid-template-columns: 1fr 1fr; gap: 12px }
@@ -19,5 +19,16 @@ h2 { font-size: clamp(26px, 6vw, 38px) }
 #rival-result h3, #rival-name { color: var(--rival) }
 .time { font-size: clamp(20px, 5vw, 30px); font-weight: 700 }
 .damage, .aside { color: var(--muted-foreground) }
-.choices { display: flex; flex-wrap: wrap; justify-content: center; gap: 8px }
 #nameboard :global(.lettering) { filter: drop-shadow(2px 2px 0 #04170f) }
+
+/* The focus starts here, and would scroll a short window past the name if these weren't in view. */
+.choices {
+  position: sticky;
+  bottom: 0;
+  display: flex;
+  flex-wrap: wrap;
+  justify-content: center;
+  gap: 8px;
+  background: var(--popover);
+  box-shadow: 0 16px 0 22px var(--popover);
+}
