@@ -97,6 +97,7 @@ pub fn Flight.stepped(
 // What a thrust adds to a ship's velocity.
 fn kick(thrust: Vector, handling: Handling, seconds: Seconds) -> Vector {
   claim if 0.0 <= thrust.x <= strongest_thrust { result.x >= 0.0 }
+  claim if thrust == Vector {} { result == Vector {} }
 
   thrust * (acceleration_a_push * seconds / F64(handling.kilos))
 }

@@ -45,6 +45,12 @@ pub fn Motion.pushed(self, change: Vector) -> Motion {
   proved require change.x >= 0.0
   claim not (result.velocity.x < @velocity.x)
 
+  // A push changes nothing but her velocity, and a push of nothing doesn't change that.
+  claim identical(result, Motion { ..self, velocity: result.velocity })
+  claim if change == Vector {} and @velocity.x.is_finite() and @velocity.y.is_finite() {
+    result.velocity == @velocity
+  }
+
   Motion { ..self, velocity: @velocity + change }
 }
 
