@@ -14,7 +14,7 @@ pub view RaceScreen() {
   live handling = session.contest.yours.handling()
   live fastest = skipper.fastest_tilt(@flight, @handling.light)
   live forecast = @flight.forecast(@handling, tiller.helm, session.contest.course)
-  live advice = coach.advise(@flight, @forecast.last() else @flight.motion, @fastest)
+  live advice = coach.advise(@flight, @forecast[@forecast.size - 1], @fastest)
 
   <main class="race">
     <div class="bridge">

@@ -124,7 +124,7 @@ fn lay_out_line(shop: Shop, line: Line, row: Row) -> List<Patch> {
       row,
       span: rounded(x, x + advance * scale),
       mark,
-      ink: ink.round().to_int_clamped(0, row_height),
+      ink: ink.round().to_int() else panic("a mark has no width"),
       coats: line.coats[at].to_digit(10) else 0,
     })
 
