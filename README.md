@@ -9,6 +9,13 @@ It's a web page of HTML and SVG, written in Stet. Stet's pages are experimental,
     stet prove
     stet release        # writes the site to site/dist
 
+## Questions for the owner
+
+- **Should a ship that's blown backward get another chance?** The page tells her to wait until she comes round, but in every trial she drifted backward until the bell. It could offer a restart instead.
+- **Should a drag take the sign that's in front?** It takes the sign on that hook, so dragging FRESH OYSTERS once it has swung over the baker carries off the baker. If it took the tin, a covered sign could be picked only from the pile.
+- **Should "Copy their rig" keep your own rig for good?** It's gone once the Undo has gone.
+- **Should every ship's name be kept?** The thirty-first drops the oldest. Best times and trophies stay.
+
 ## How to play
 
 1. **Build.** Hang up to six of the twelve signs, by dragging, or by picking a sign and then a hook. Bright paint pushes hardest. Dark paint runs hot, metal leaf glares on its neighbors, and tin beside a hotter sign curls and swings across its spar.
@@ -25,12 +32,12 @@ The rules are in site/src/rules, which has no vars or views. A proof covers the 
 
 | Rule | Proved | Only tested |
 |-|-|-|
-| A sign's push comes from the paint that's showing | A sail's push is the sum, over the lit part of every patch, of its area of lettering and of ground, each weighted by its paint. A blistered letter counts as ground. At each tick of a race, a ship is pushed by the light that her sail then catches, and by nothing else. | That the patches cover each sign exactly. A letter's area, which is estimated from the strokes that are drawn. How much speed a push gives at each tilt, weight and distance from the Sun. |
-| A shaded sign gives none | Each sign is lit exactly where the other on its spar hasn't swung in front of it, and no ray lights both. A sign with nothing lit neither pushes nor twists, and a sail that catches no light has no thrust. | Heat, glare, curling, and how far tin swings. |
+| A sign's push comes from the paint that's showing | A sail's push is the sum, over the lit part of every patch, of its area of lettering and of ground, each weighted by its paint. A blistered letter counts as ground. At each tick of a race, a ship gets one push, from the light that her sail then catches, and then coasts. | That the patches cover each sign exactly. A letter's area, which is estimated from the strokes that are drawn. How much speed a push gives at each tilt, weight and distance from the Sun, and that it gives any. |
+| A shaded sign gives none | Each sign is lit exactly where the other on its spar hasn't swung in front of it, and no ray lights both. A sign with nothing lit neither pushes nor twists, a sail that catches no light has no thrust, and without thrust there's no push. | Heat, glare, curling, and how far tin swings. |
 | Lost letters shift your balance | At each tick, a ship's balance is worked out afresh from the paint that's showing, with each patch pushing at the middle of its lit part. | How far that balance twists the sail. |
 | Sunlight never pulls | For any paint, tilt and place, the thrust has no part toward the Sun, and applying it never adds velocity toward the Sun. | Mercury's bending of the path, which does turn a ship sunward. |
-| Mercury's shadow leaves everyone coasting | There's no light behind Mercury, and a ship there moves just as a coasting one does, whatever her signs and helm. | Mercury's size. That coasting keeps her speed, unless she hits something. |
-| The rival obeys the same rules, with signs you could have picked | Both ships start in the same place at the same speed, you with your rig and the rival with the course's. They're moved by one function, given only a helm. Every rig has six hooks, and no sign twice. | That both start with fresh paint: copying their rig and steering as they do is a dead heat. That each rival can be beaten. |
+| Mercury's shadow leaves everyone coasting | There's no light behind Mercury, and a ship there moves just as a coasting one does, whatever her signs and helm. | Mercury's size, and that there's light everywhere else. That coasting keeps her speed, unless she hits something. |
+| The rival obeys the same rules, with signs you could have picked | Both ships start in the same place at the same speed, you with your rig and the rival with the course's. They're moved by one function, given only a helm. Every rig has six hooks, and no sign twice, which for a saved one is checked as it's read. | That both start with fresh paint: copying their rig and steering as they do is a dead heat. That each rival can be beaten. |
 | Letters blister one at a time, near the Sun | A sail loses one letter at most in any ten ticks in a row, and none in light that's 120% of Mercury's or less. A letter whose middle is shaded stays on. A lost letter never comes back during a race, and no other paint changes. | That they do blister, when, and which goes first. How strong the light is at each place. The name that's left. |
 | It's a one-minute dash | A race ends at tick 3,600, and sooner only if both ships have finished. The first to finish is ahead, a finish on the same tick is level, and if neither has finished, whoever is further round is ahead. | That a second is 60 ticks, at four frames a second or more. Measuring how far round a ship is. |
 | The browser remembers | Entering a voyage keeps the last thirty, newest first. It never loses a trophy or worsens a best time, and leaves the other courses' records alone. | That the page enters the right voyage, and saving and loading it. |
@@ -39,7 +46,7 @@ rules/ship.tests checks the step from paint to speed and twist, where the proofs
 
 Saved data is checked at run time, as it's read. A damaged part, such as a rig with a sign twice or one ship's entry, is left out, and the page says so and keeps the rest. Text that isn't a JSON object is left out altogether. At the next save, the old text is kept under "regatta.replaced", or "regatta.unread" if none of it could be read.
 
-All that the page draws, says and saves is only tested. The tests read back its figures, the signs' strokes, and where things are on the chart. They check which words and notes are sent to the browser, but not how they sound, and they don't look at what the style sheets paint or animate.
+All that the page draws, says and saves is only tested. The tests read back its figures, the signs' strokes, and where things are on the chart. They check which words and notes are sent to the browser, but not how they sound, and they don't look at what the style sheets paint or animate. That a lost letter flies off only once is tested by its keeping its place in the document.
 
 ## Liberties
 
