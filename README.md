@@ -13,8 +13,6 @@ It's a web page of HTML and SVG, written in Stet. Stet's pages are experimental,
 
 - **Should a ship that's blown backward get another chance?** The page tells her to wait until she comes round, but in every trial she drifted backward until the bell. It could offer a restart instead.
 - **Should a drag take the sign that's in front?** It takes the sign on that hook, so dragging FRESH OYSTERS once it has swung over the baker carries off the baker. If it took the tin, a covered sign could be picked only from the pile.
-- **Should "Copy their rig" keep your own rig for good?** It's gone once the Undo has gone.
-- **Should every ship's name be kept?** The thirty-first drops the oldest. Best times and trophies stay.
 
 ## How to play
 
@@ -22,9 +20,7 @@ It's a web page of HTML and SVG, written in Stet. Stet's pages are experimental,
 2. **Test.** Turn the beam past 120% to see what will burn, and what that does to your balance. Shade saves a sign's letters. Everything is repainted for the race.
 3. **Race.** You have a minute for three laps. Tilt the sail with ← and →, the tiller, or a drag across the chart. ↓ is edge-on, ↑ is square, and P pauses. The gold ◆ suggests a tilt for speed, and the dots show where you're headed. Going right of the ◆ on the sunny side cuts inside, which is shorter, but touching bunting or Mercury costs speed.
 
-"Copy their rig" hangs the rival's signs. Its Undo brings back your own for ten seconds, or until the rig changes or you leave the yard.
-
-The browser remembers your rig, your best times and your last thirty ships' names.
+"Copy their rig" hangs the rival's signs. The browser remembers your rig, your best times and your ships' names.
 
 ## The rules that it keeps
 
@@ -47,6 +43,12 @@ rules/ship.tests checks the step from paint to speed and twist, where the proofs
 Saved data is checked at run time, as it's read. A damaged part, such as a rig with a sign twice or one ship's entry, is left out, and the page says so and keeps the rest. Text that isn't a JSON object is left out altogether. At the next save, the old text is kept under "regatta.replaced", or "regatta.unread" if none of it could be read.
 
 All that the page draws, says and saves is only tested. The tests read back its figures, the signs' strokes, and where things are on the chart. They check which words and notes are sent to the browser, but not how they sound, and they don't look at what the style sheets paint or animate. That a lost letter flies off only once is tested by its keeping its place in the document.
+
+### The page's own rules
+
+- **The Undo of "Copy their rig"** brings back your own for ten seconds, or until the rig changes or you leave the yard. After that your own is gone.
+- **Thirty names are kept.** The thirty-first drops the oldest. Best times and trophies stay.
+- **A save that can't be read at all** starts afresh, with a warning.
 
 ## Liberties
 
