@@ -1,5 +1,8 @@
+import test_tabs { wait }
 import ../rules/race { Race }
 import ../rules/rig { Rig }
+import ../speaker { Speaker }
+import ./helpers { Listener, open_start_line, text_of }
 
 test "a skipper who stays square into the light is told when she's blown backward, and not before" {
   var race = Race(Rig.of([:fishmonger, :dairy, :baker, :florist, :jeweler, :laundry]), :lamplighter)
@@ -13,4 +16,15 @@ test "a skipper who stays square into the light is told when she's blown backwar
   furthest = race.yours.flight.motion.rounded
   race.tick(0.0)
   expect 135.0 < race.yours.flight.motion.rounded < furthest
+}
+
+test "with the tiller left at 20° right, she's told why she's going backward, and promised nothing"
+    with test_tabs, Speaker = Listener {} {
+  set_time_limit(120s)
+  tab = open_start_line()
+  tab.type("Tiller", "20")
+  tab.click("Cast off")
+  wait(48s)
+  expect text_of(tab, "#advice")
+    == "Blown backward! Next time, go edge-on when heading into the light."
 }
