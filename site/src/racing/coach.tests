@@ -1,6 +1,8 @@
 import test_tabs { wait }
+import ../rules/course { Course }
 import ../rules/race { Race }
 import ../rules/rig { Rig }
+import ../rules/ship { Ship }
 import ../speaker { Speaker }
 import ./helpers { Listener, open_start_line, text_of }
 
@@ -27,4 +29,31 @@ test "with the tiller left at 20° right, she's told why she's going backward, a
   wait(48s)
   expect text_of(tab, "#advice")
     == "Blown backward! Next time, go edge-on when heading into the light."
+}
+
+test "whenever a ship loses ground, the advice says so, and gives a remedy that would have worked" (
+  course: Course,
+  helms: [Tilt; 3],
+) {
+  set_time_limit(120s)
+  ship = Ship(course.rival().rig, course)
+  handling = ship.handling()
+  var careless = copy ship.flight, heedful = copy ship.flight
+  for step in 0..600 {
+    helm = helms[step / 200]
+    now = careless.motion
+    advice = advise(careless, now, helm).text
+    is_losing_ground = now.coasted(course, 0.01).rounded < now.rounded
+    expect advice.contains("backward") == is_losing_ground
+    if is_losing_ground {
+      expect advice.ends_with("go edge-on when heading into the light.")
+    }
+
+    careless.step(handling, helm, course, 0.1)
+
+    // The light comes from the left.
+    before = heedful.motion
+    heedful.step(handling, if before.velocity.x < 0.0 { -edge_on } else { helm }, course, 0.1)
+    expect heedful.motion.rounded > before.rounded
+  }
 }
