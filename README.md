@@ -11,7 +11,6 @@ It's a web page of HTML and SVG, written in Stet. Stet's pages are experimental,
 
 ## Questions for the owner
 
-- **Should a ship that's blown backward get another chance?** The page tells her to wait until she comes round, but in every trial she drifted backward until the bell. It could offer a restart instead.
 - **Should a drag take the sign that's in front?** It takes the sign on that hook, so dragging FRESH OYSTERS once it has swung over the baker carries off the baker. If it took the tin, a covered sign could be picked only from the pile.
 
 ## How to play
@@ -46,6 +45,7 @@ All that the page draws, says and saves is only tested. The tests read back its 
 
 ### The page's own rules
 
+- **While she's going backward,** the advice says so, promises no recovery, and says to go edge-on next time when heading into the light.
 - **The Undo of "Copy their rig"** brings back your own for ten seconds, or until the rig changes or you leave the yard. After that your own is gone.
 - **Thirty names are kept.** The thirty-first drops the oldest. Best times and trophies stay.
 - **A save that can't be read at all** starts afresh, with a warning.

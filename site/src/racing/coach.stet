@@ -5,7 +5,7 @@ import ../rules/sail { blistering_strength }
 import ../rules/sky { Tilt, edge_on }
 
 pub table Advice | is_urgent: Bool | text: Str {
-  backward       | true            | "Blown backward! Put the needle on the gold mark and wait for her to come round."
+  backward       | true            | "Blown backward! Next time, go edge-on when heading into the light."
   foul_ahead     | true            | "You’re too close in! Tilt left of the gold mark to swing wider."
   coasting       | false           | "Everyone coasts in the shadow. Swing edge-on now, while it’s free."
   beating        | false           | "You’re heading into the light. Stay edge-on, or it will push you back."
