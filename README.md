@@ -35,6 +35,7 @@ The rules are in site/src/rules, which has no vars or views. A proof covers the 
 | The rival obeys the same rules, with signs you could have picked | Both ships start in the same place at the same speed, you with your rig and the rival with the course's. They're moved by one function, given only a helm. Every rig has six hooks, and no sign twice, which for a saved one is checked as it's read. | That both start with fresh paint: copying their rig and steering as they do is a dead heat. That each rival can be beaten. |
 | Letters blister one at a time, near the Sun | A sail loses one letter at most in any ten ticks in a row, and none in light that's 120% of Mercury's or less. A letter whose middle is shaded stays on. A lost letter never comes back during a race, and no other paint changes. | That they do blister, when, and which goes first. How strong the light is at each place. The name that's left. |
 | It's a one-minute dash | A race ends at tick 3,600, and sooner only if both ships have finished. The first to finish is ahead, a finish on the same tick is level, and if neither has finished, whoever is further round is ahead. | That a second is 60 ticks, at four frames a second or more. Measuring how far round a ship is. |
+| A race that's started again is just like a new one | A race keeps the rig and the course that it began with. Starting again saves nothing, and says nothing aloud. | That the page makes the new race from that rig and course, and that it ends as a first race does. That nothing is recorded before a race ends. |
 | The browser remembers | Entering a voyage keeps the last thirty, newest first. It never loses a trophy or worsens a best time, and leaves the other courses' records alone. | That the page enters the right voyage, and saving and loading it. |
 
 rules/ship.tests checks the step from paint to speed and twist, where the proofs stop. It compares racing ships with a slow model that follows the light a centimeter at a time.
@@ -46,6 +47,7 @@ All that the page draws, says and saves is only tested. The tests read back its 
 ### The page's own rules
 
 - **While she's going backward,** the advice says so, promises no recovery, and says to go edge-on next time when heading into the light.
+- **"Start again"** is offered beside that advice, and whenever the race is paused. The race runs on if it's ignored. It returns to the start line with the same rig and course, even if another tab has saved others, and waits for "Cast off". The paint is fresh, the clock is at zero and the tiller is square. The abandoned race isn't recorded, and no name is read out.
 - **The Undo of "Copy their rig"** brings back your own for ten seconds, or until the rig changes or you leave the yard. After that your own is gone.
 - **Thirty names are kept.** The thirty-first drops the oldest. Best times and trophies stay.
 - **A save that can't be read at all** starts afresh, with a warning.

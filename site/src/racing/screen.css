@@ -12,20 +12,22 @@
   background: #171f4d;
 }
 
-#advice {
+/* Its height is fixed, so that nothing that appears in it can move the tiller. */
+.coaching {
   z-index: 1;
-  display: grid;
-  place-content: center;
+  display: flex;
+  flex: none;
+  align-items: center;
+  justify-content: center;
+  gap: clamp(6px, 1.5vw, 16px);
   height: 42px;
-  padding: 0 10px;
+  padding: 0 6px;
   background: #0d1226c0;
-  font-size: clamp(15px, 1.5vw, 18px);
-  font-style: italic;
-  line-height: 1.1;
-  text-align: center;
 }
 
-#advice.urgent { background: #a52f22 }
+.coaching.urgent { background: #a52f22 }
+.coaching button { flex: none; height: 34px; min-height: 0; padding-inline: 8px }
+#advice { font-size: clamp(15px, 1.5vw, 18px); font-style: italic; line-height: 1.1; text-align: center }
 
 /* It's on the night side, so that the ships can be seen waiting at the start. */
 .notice {
@@ -49,5 +51,6 @@
 }
 
 @media (max-width: 600px) {
+  #advice:has(+ button) { font-size: 14px; line-height: 1 }
   .notice { position: relative; inset: 0; width: auto; margin: 8px }
 }

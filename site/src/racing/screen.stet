@@ -19,7 +19,12 @@ pub view RaceScreen() {
   <main class="race">
     <div class="bridge">
       <div class="space">
-        <p id="advice" role="status" class.urgent={@advice.is_urgent}>{@advice.text}</p>
+        <div class="coaching" class.urgent={@advice.is_urgent}>
+          <p id="advice" role="status">{@advice.text}</p>
+          if session.phase == :sailing and @advice == :backward {
+            <button class="primary" on.click={session.start_again()}>"Start again"</button>
+          }
+        </div>
         <Chart race={session.contest} forecast={@forecast} fastest={@fastest}/>
         if session.phase == :ready { <Briefing/> }
         if session.phase == :paused { <Paused/> }
@@ -44,13 +49,23 @@ view Briefing() {
       <li>"For speed, keep the white needle on the " <b>"gold ◆"</b> "."</li>
       <li>"The inside lane is shorter, but pass outside the buoys."</li>
     </ul>
-    <button class="primary grand" autofocus on.click={session.sail_on()}>"Cast off"</button>
+
+    // Enter may still be held down from the button that led here.
+    <button
+      class="primary grand"
+      autofocus
+      on.keydown.enter={if event.repeat { event.prevent_default() }}
+      on.click={session.sail_on()}
+    >
+      "Cast off"
+    </button>
   </section>
 }
 
 view Paused() {
   <section class="panel notice">
     <h2><Lettering text="BACK SOON" hand={:casual}/></h2>
+    <button on.click={session.start_again()}>"Start again"</button>
     <button class="primary grand" autofocus on.click={session.sail_on()}>"Sail on"</button>
   </section>
 }

@@ -5,6 +5,7 @@ import ../rules/race { Race }
 import ../rules/rig { Rig }
 import ../saved
 import ../sounds
+import ../speaker { Speaker }
 import ./tiller
 
 pub type Phase = building | ready | sailing | paused | finished
@@ -12,8 +13,19 @@ pub type Phase = building | ready | sailing | paused | finished
 pub var phase = Phase.building
 pub var contest = Race(Rig.bare(), :lamplighter)
 
-pub fn go_to_start() {
-  @contest = Race(saved.own_rig, saved.chosen_course)
+pub fn go_to_start() { line_up(Race(saved.own_rig, saved.chosen_course)) }
+
+// The rig and the course are this race's own, since another tab may have saved others.
+pub fn start_again() {
+  // The abandoned race changes nothing that's saved, and no name is read out.
+  claim never uses Storage.set
+  claim never uses Speaker.say
+
+  line_up(Race(@contest.rig, @contest.course))
+}
+
+fn line_up(take fresh: Race) {
+  @contest = fresh
   @phase = :ready
   sounds.hush()
   tiller.release_keys()

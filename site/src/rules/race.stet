@@ -14,7 +14,9 @@ const ticks_between_thoughts = 20
 
 pub type Standing = ahead | behind | level
 
+// `rig` is the one that you entered.
 pub type Race {
+  pub readonly rig: Rig,
   pub readonly course: Course,
   pub readonly yours: Ship,
   pub readonly rivals: Ship,
@@ -35,12 +37,12 @@ pub fn Race.new(rig: Rig, course: Course) -> Race {
   // Neither ship gets a head start.
   claim identical(result.yours.flight, result.rivals.flight)
   claim identical(result.yours.flight.motion, Motion(course))
-  claim result.ticks == 0 and result.course == course
+  claim result.ticks == 0 and result.course == course and identical(result.rig, rig)
 
   // You sail the rig that you hung, and the rival sails the one that the course lists.
   claim result.yours.sail.is_hung_as(rig) and result.rivals.sail.is_hung_as(course.rival().rig)
 
-  Race { course, yours: Ship(rig, course), rivals: Ship(course.rival().rig, course) }
+  Race { rig, course, yours: Ship(rig, course), rivals: Ship(course.rival().rig, course) }
 }
 
 pub fn Race.is_over(self) -> Bool {
@@ -58,7 +60,7 @@ pub fn Race.tick(edit self, helm: Tilt) {
   }
 
   claim if old @is_over() { identical(self, old self) } else { @ticks == old @ticks + 1 }
-  claim @course == old @course
+  claim @course == old @course and identical(@rig, old @rig)
 
   if @is_over() { return }
   if @ticks % ticks_between_thoughts == 0 {

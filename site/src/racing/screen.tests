@@ -1,0 +1,98 @@
+import test_tabs { BrowserTab, css, wait }
+import ../speaker { Speaker }
+import ./helpers { Listener, follow_the_mark, open_start_line, text_of }
+
+with test_tabs, Speaker = Listener {}
+
+fn past_ships(tab: BrowserTab) -> List<Text> {
+  tab.click("Past ships")
+  entries = tab.texts(css(".voyages li"))
+  tab.click("Close")
+  entries
+}
+
+test "a ship that's blown backward can start again, and that race is neither recorded nor named" {
+  set_time_limit(120s)
+  tab = open_start_line()
+  start_line = tab.screen()
+  tab.type("Tiller", "20")
+  tab.click("Cast off")
+  wait(40s)
+  expect not tab.is_visible("Start again")
+  wait(8s)
+  expect tab.count(css(".yours .scar")) > 0 and tab.count(css(".rival .scar")) > 0
+  if each(true, false) { tab.click("Start again") } else { tab.press_in("Start again", "space") }
+  wait(15s)
+  expect text_of(tab, "#clock") == "0.0" and tab.count(css(".scar, .jetsam")) == 0
+  expect tab.screen() == start_line and tab.is_focused("Cast off")
+  expect Speaker.say.calls.is_empty()
+  tab.click("Back to the yard")
+  expect past_ships(tab).is_empty()
+  tab.reload()
+  expect past_ships(tab).is_empty()
+}
+
+test "if the offer to start again is ignored, the race runs on to the bell and is recorded" {
+  set_time_limit(120s)
+  tab = open_start_line()
+  tab.type("Tiller", "20")
+  tab.click("Cast off")
+  wait(48s)
+  for button in ["Pause", "Sail on"] {
+    tab.click(button)
+    expect tab.count("Start again") == 1
+  }
+
+  wait(13s)
+  expect text_of(tab, "#clock, #verdict") == "60.0 | Coffin Lane wins"
+  expect tab.count(css("button", text: "Start again")) == 0
+  tab.click("Back to the yard")
+  expect past_ships(tab).size == 1
+}
+
+fn sail_to_the_end(tab: BrowserTab) -> Text {
+  tab.press("enter")
+  while tab.count(css("#verdict")) == 0 { follow_the_mark(tab) }
+  text_of(tab, ".reads, #verdict, .results")
+}
+
+test "a paused race that's started again by the keyboard ends just as a first race does" {
+  set_time_limit(240s)
+  tab = open_start_line()
+  first_result = sail_to_the_end(tab)
+  tab.reload()
+  tab.click("To the start line")
+  first_save = tab.stored(:local, "regatta")
+  tab.press("enter")
+  tab.key_down("right")
+  wait(10s)
+  for key in ["p", "shift+tab", "enter"] { tab.press(key) }
+  expect text_of(tab, "#clock") == "0.0" and tab.stored(:local, "regatta") == first_save
+  expect sail_to_the_end(tab) == first_result
+  tab.click("Back to the yard")
+  entries = past_ships(tab)
+  expect entries.size == 2 and entries[0] == entries[1]
+}
+
+test "starting again keeps this race's rig and course, whatever another tab has saved" {
+  tab = open_start_line()
+  start_line = tab.screen()
+  tab.click("Cast off")
+  wait(2s)
+  other = `{"rig":{"shops":["sweep",null,null,null,null,null]},"course":"bunting"}`
+  tab.store(:local, "regatta", other)
+  tab.click("Pause")
+  tab.click("Start again")
+  expect tab.screen() == start_line and tab.stored(:local, "regatta") == other
+}
+
+test "holding Enter down on Start again doesn't cast off as well" {
+  tab = open_start_line()
+  tab.click("Cast off")
+  tab.click("Pause")
+  tab.focus("Start again")
+  tab.key_down("enter")
+  tab.key_repeat("enter")
+  tab.key_up("enter")
+  expect tab.is_focused("Cast off")
+}
