@@ -214,3 +214,52 @@ test "a drag leaves nothing behind that upsets any mix of clicks and keys" {
     }
   }
 }
+
+// The first rig, once the fishmonger has swung over the baker.
+fn open_swung_yard() -> BrowserTab {
+  tab = open_tab("/")
+  tab.set_frame_rate(4)
+  wait(6s)
+  tab
+}
+
+// A spot on the sail, as shares of the way across and down something that's drawn there.
+fn spot_on(tab: BrowserTab, selector: Str, across: F64 = 0.5, down: F64 = 0.5) -> (F64, F64) {
+  (part, whole) = (tab.bounding_box(css(selector)), tab.bounding_box(css(".stage")))
+  (part.x + part.width * across - whole.x, part.y + part.height * down - whole.y)
+}
+
+fn point_at(tab: BrowserTab, spot: (F64, F64)) { tab.point_at(css(".stage"), spot.0, spot.1) }
+
+fn drag(tab: BrowserTab, from: (F64, F64), to: (F64, F64)) {
+  point_at(tab, from)
+  tab.pointer_down()
+  point_at(tab, to)
+  tab.pointer_up()
+}
+
+const oysters = "[data-shop=fishmonger] .gloom"
+
+test "dragging FRESH OYSTERS, once it has swung over the baker, carries off the fishmonger" {
+  tab = open_swung_yard()
+  drag(tab, spot_on(tab, oysters), spot_on(tab, "#hook-top_right"))
+  expect hung(tab) == "undertaker, fishmonger, piano tuner, baker, jeweler, florist"
+}
+
+test "dragging the strip of BREAD that shows below the tin carries off the baker" {
+  tab = open_swung_yard()
+  drag(tab, spot_on(tab, "[data-shop=baker] .shade", down: 0.88), spot_on(tab, "#hook-top_right"))
+  expect hung(tab) == "undertaker, baker, fishmonger, piano tuner, jeweler, florist"
+}
+
+test "a sign that's put down on a swung tin goes to the hook that's behind it" {
+  tab = open_swung_yard()
+  is_dragged = each(true, false)
+  tab.point_at("The laundry’s sign", 60.0, 40.0)
+  tab.pointer_down()
+  if not is_dragged { tab.pointer_up() }
+  point_at(tab, spot_on(tab, oysters))
+  if not is_dragged { tab.pointer_down() }
+  tab.pointer_up()
+  expect hung(tab) == "undertaker, piano tuner, fishmonger, laundry, jeweler, florist"
+}
