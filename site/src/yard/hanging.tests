@@ -1,5 +1,7 @@
+import json
 import test_tabs { BrowserTab, css, open_tab, wait }
-import ../racing/helpers { read_marks }
+import ../racing/helpers { number_of, read_marks, transform_of }
+import ../rules/rig { Hook, Rig }
 
 with test_tabs
 
@@ -262,4 +264,122 @@ test "a sign that's put down on a swung tin goes to the hook that's behind it" {
   if not is_dragged { tab.pointer_down() }
   tab.pointer_up()
   expect hung(tab) == "undertaker, piano tuner, fishmonger, laundry, jeweler, florist"
+}
+
+// The spot that's this many centimeters right of the mast and below the top spar.
+fn spot_at(tab: BrowserTab, x: F64, y: F64) -> (F64, F64) {
+  dip = x * transform_of(tab, ".stage [transform^=skewY]")[0].to_radians().tan()
+  scale = tab.bounding_box(css(".stage")).width / F64(stage.width)
+  ((x - F64(stage.left)) * scale, (y + dip - F64(stage.top)) * scale)
+}
+
+fn in_hand(tab: BrowserTab) -> Text { tab.texts(css(".donated[aria-pressed=true] b")).join(", ") }
+
+type Grasp = click | tap | drag
+
+// Tries to pick something up, says what came, and puts it back.
+fn grasp(tab: BrowserTab, spot: (F64, F64), how: Grasp) -> Text {
+  if how == :tap {
+    tab.finger_down(css(".stage"), spot.0, spot.1)
+    tab.finger_up()
+  } else {
+    point_at(tab, spot)
+    tab.pointer_down()
+    if how == :drag { point_at(tab, (spot.0, spot.1 + 40.0)) } else { tab.pointer_up() }
+  }
+
+  taken = in_hand(tab)
+  tab.press("escape")
+  if how == :drag { tab.pointer_up() }
+  taken
+}
+
+test "a click, a tap or a drag takes the sign in front, however far tin has swung from either side" {
+  set_time_limit(120s)
+  how = each(Grasp.click, Grasp.tap, Grasp.drag)
+  (hook, beam, width) = each(
+    (Hook.middle_left, "100", 1280),
+    (Hook.top_right, "250", 360),
+    (Hook.bottom_left, "60", 360),
+    (Hook.middle_right, "50", 1280),
+  )
+  var rig = Rig.bare()
+  rig.hang(:fishmonger, hook)
+  rig.hang(:baker, hook.across())
+  rig.hang(:undertaker, Hook.all[if hook.spar == 0 { Int(hook) + 2 } else { Int(hook) - 2 }])
+  tab = open_tab("/")
+  tab.set_frame_rate(4)
+  tab.resize(width, 800)
+  tab.store(:local, "regatta", json.fill(`{"rig":?}`, rig))
+  tab.type("Test beam", beam)
+  wait(7s)
+
+  corner = transform_of(tab, "[data-shop=fishmonger] .board")
+  (left, top) = (corner[0] + number_of(tab, oysters, "x"), corner[1])
+  right = left + number_of(tab, oysters, "width")
+  (onward, front, back) = if hook.side == :left { (1.0, right, left) } else { (-1.0, left, right) }
+  rest = F64(sign_y(hook))
+  expect front * onward > 40.0
+  for (x, y, expected) in [
+    // The tin's corners, of which the upper ones are above any hook, then its roll and the mast.
+    (left + 2.0, top, "fishmonger"),
+    (right - 2.0, top, "fishmonger"),
+    (left + 2.0, top + 98.0, "fishmonger"),
+    (right - 2.0, top + 98.0, "fishmonger"),
+    (back - 8.0 * onward, top + 2.0, "fishmonger"),
+    (0.0, top + 50.0, "fishmonger"),
+
+    // The baker's lower edge, and his far end until the tin's 4 cm frame reaches it.
+    (30.0 * onward, rest + 100.0, "baker"),
+    (
+      215.0 * onward,
+      rest + 50.0,
+      if front * onward + 4.0 > 215.0 { "fishmonger" } else { "baker" },
+    ),
+
+    // Where no sign is drawn: on each of the two hooks, and in the undertaker's glow.
+    (-270.0 * onward, rest + 50.0, "fishmonger"),
+    (270.0 * onward, rest + 50.0, "baker"),
+    (-240.0 * onward, transform_of(tab, "[data-shop=undertaker] .board")[1] - 22.0, ""),
+  ] {
+    // A browser nudges a finger that just misses a button onto it.
+    if how == :tap and expected == "" { continue }
+    expect "{x}, {y}: {grasp(tab, spot_at(tab, x, y), how)}" == "{x}, {y}: {expected}"
+  }
+
+  expect tab.is_visible("The {hook.label} hook: fishmonger")
+}
+
+test "the sign that was pressed is picked up, even if tin swings across before the button is let go" {
+  tab = open_tab("/")
+  tab.set_frame_rate(4)
+  for (beam, expected) in [("100", "baker"), ("0", "fishmonger")] {
+    point_at(tab, spot_on(tab, "#hook-middle_right"))
+    tab.type("Test beam", beam)
+    tab.pointer_down()
+    wait(6s)
+    tab.pointer_up()
+    expect in_hand(tab) == expected
+    tab.press("escape")
+  }
+}
+
+test "a shaky click or a slow tap doesn't move a swung tin to the hook behind it, but a drag does" {
+  tab = open_swung_yard()
+  (x, y) = spot_on(tab, oysters)
+  drag(tab, (x, y), (x + 10.0, y))
+  expect hung(tab) == first_signs
+  tab.finger_down(css(".stage"), x, y)
+  wait(600ms)
+  tab.finger_up()
+  expect hung(tab) == first_signs
+  drag(tab, (x, y), (x + 20.0, y))
+  expect hung(tab) == "undertaker, piano tuner, baker, fishmonger, jeweler, florist"
+}
+
+test "the keyboard takes a hook's own sign, whatever is in front and was last pressed" {
+  tab = open_swung_yard()
+  _ = grasp(tab, spot_on(tab, oysters), :click)
+  tab.press_in("The middle right hook: baker", each("enter", "space"))
+  expect in_hand(tab) == "baker"
 }
