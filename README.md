@@ -9,10 +9,6 @@ It's a web page of HTML and SVG, written in Stet. Stet's pages are experimental,
     stet prove
     stet release        # writes the site to site/dist
 
-## Questions for the owner
-
-- **Should a drag take the sign that's in front?** It takes the sign on that hook, so dragging FRESH OYSTERS once it has swung over the baker carries off the baker. If it took the tin, a covered sign could be picked only from the pile.
-
 ## How to play
 
 1. **Build.** Hang up to six of the twelve signs, by dragging, or by picking a sign and then a hook. Bright paint pushes hardest. Dark paint runs hot, metal leaf glares on its neighbors, and tin beside a hotter sign curls and swings across its spar.
@@ -48,6 +44,8 @@ All that the page draws, says and saves is only tested. The tests read back its 
 
 - **While she's going backward,** the advice says so, promises no recovery, and says to go edge-on next time when heading into the light.
 - **"Start again"** is offered beside that advice, and whenever the race is paused. The race runs on if it's ignored. It returns to the start line with the same rig and course, even if another tab has saved others, and waits for "Cast off". The paint is fresh, the clock is at zero and the tiller is square. The abandoned race isn't recorded, and no name is read out.
+- **The sign that you press on is the sign that you pick up.** A drag, click or tap takes the sign that's drawn in front at that spot, as the press begins. Its frame and its roll count, and its glow, ropes and tag don't. A covered sign is taken by the part that still shows, or from the pile. Where no sign is drawn, a hook gives its own sign.
+- **Putting a sign down goes by the hook,** and so does the keyboard. A drag that never goes more than 12 pixels moves nothing, so a shaky click or a slow tap can't hang a swung tin on the hook behind it.
 - **The Undo of "Copy their rig"** brings back your own for ten seconds, or until the rig changes or you leave the yard. After that your own is gone.
 - **Thirty names are kept.** The thirty-first drops the oldest. Best times and trophies stay.
 - **A save that can't be read at all** starts afresh, with a warning.

@@ -11,7 +11,8 @@
 .pennant, .tub { fill: #cf3a28 }
 .rival .pennant, .rival .tub { fill: #35a99c }
 
-.heat { fill: url(#embers) }
+/* A sign's glow reaches over its neighbors, and is no part of it to press on. */
+.heat { fill: url(#embers); pointer-events: none }
 .gloom { fill: #070a1c }
 .shade { fill: #070a1c; opacity: 0.68 }
 .roll { fill: url(#roll) }

@@ -1,7 +1,9 @@
 // Draws a whole sail as the Sun sees it. The mast is at x = 0, and a unit is a centimeter.
+import browser
 import ../rules/patch { Span, sign_height }
 import ../rules/rig { Hook }
 import ../rules/sail { Sail }
+import ../rules/shops { Shop }
 import ../rules/sign { Pose, Sign }
 import ./signboard { Board, PlacedMark }
 
@@ -35,6 +37,14 @@ pub view Rigging(sail: Sail, brightness: F64, is_rival: Bool = false) {
     // These have a layer of their own, or they'd fly again whenever their sign changed layers.
     for hung in sail.signs { <Flakes hung={hung} pose={sail.pose(hung)}/> }
   </g>
+}
+
+// Whose sign is in front, under the pointer. The browser is asked, so this can't disagree with the
+// picture, however that's skewed or scaled.
+pub fn shop_drawn_at(pointer: PointerEvent) -> Shop? {
+  parts = document.elements_from_point(pointer.client_x, pointer.client_y)
+  front = try parts.first_where(part => part.closest(".board") is not none)
+  Shop.from_name(try front.closest(".sign")?.get_attribute("data-shop"))
 }
 
 // The mast is a lamppost, and the hull is somebody's bath.

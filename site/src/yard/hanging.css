@@ -48,6 +48,14 @@
   rotate: 5deg;
 }
 
+.between-hooks {
+  position: absolute;
+  inset: 0;
+  outline: none;
+  user-select: none;
+  -webkit-tap-highlight-color: transparent;
+}
+
 .hook {
   position: absolute;
   display: grid;

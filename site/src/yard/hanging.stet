@@ -1,5 +1,5 @@
 // The controls for hanging signs: the street's pile, the hooks, and the sign that's being carried.
-import ../art/rigging { sign_y }
+import ../art/rigging { shop_drawn_at, sign_y }
 import ../art/signboard { Thumbnail }
 import ../figures
 import ../rules/patch { sign_height }
@@ -50,6 +50,15 @@ const hook_margin = 3
 
 // These lie over the stage's picture.
 pub view Hooks(carrier: hands) {
+  // Tin reaches past the hooks' buttons: above them, beyond them and across the mast. This takes
+  // the focus when it's pressed, so that the yard hears Escape.
+  <div
+    class="between-hooks"
+    role="presentation"
+    tabindex="-1"
+    on.pointerdown={carrier.press(shop_drawn_at(event), event)}
+    on.click={carrier.click_sail(none, event)}
+  ></div>
   for hook in Hook.all {
     left = if hook.side == :left { -hook_width - 3 } else { 3 }
     shop = saved.own_rig.at(hook)
@@ -63,8 +72,8 @@ pub view Hooks(carrier: hands) {
       style.width="{percent(hook_width, stage.width)}%"
       style.height="{percent(sign_height + 2 * hook_margin, stage.height)}%"
       aria-label="The {hook.label} hook: {shop?.label else "empty"}"
-      on.pointerdown={carrier.press(shop, event)}
-      on.click={if carrier.is_choice(event) { carrier.choose_hook(hook) }}
+      on.pointerdown={carrier.press(shop_drawn_at(event) else shop, event)}
+      on.click={carrier.click_sail(hook, event)}
     >
       if shop is none { "Room for a sign" }
     </button>
