@@ -71,7 +71,11 @@ view Hull() {
 }
 
 // A sign rises as it swings, which lets us see a little of what it's shading.
-fn top_of(hook: Hook, pose: Pose) -> F64 { F64(sign_y(hook)) - F64(pose.swing) * 0.085 }
+pub const rise_a_thousand = 85
+
+fn top_of(hook: Hook, pose: Pose) -> F64 {
+  F64(sign_y(hook)) - F64(pose.swing * rise_a_thousand) / 1000.0
+}
 
 view HungSign(hung: Sign, pose: Pose, brightness: F64) {
   live top = top_of(hung.hook, pose)

@@ -1,9 +1,10 @@
 // The sail in the test beam, with a tag on each sign.
-import ../art/rigging { Rigging, spar_y }
+import ../art/rigging { Rigging }
 import ../art/scenery { Street }
 import ../figures
 import ../rules/sail { Sail }
-import ../rules/sign { Sign }
+import ../rules/sign { Pose, Sign }
+import ./tags
 
 // The picture's viewBox.
 pub const left = -340
@@ -17,17 +18,21 @@ pub view Stage(sail: Sail, beam: F64, skew: F64) {
     <g transform="skewY({skew})">
       <Rigging sail={sail} brightness={beam}/>
       for hung in sail.signs {
-        <Tag hung={hung} push={figures.force(sail.light_on(hung).push(), strength: beam)}/>
+        <Tag
+          hung={hung}
+          pose={sail.pose(hung)}
+          push={figures.force(sail.light_on(hung).push(), strength: beam)}
+        />
       }
     </g>
   </svg>
 }
 
 // A tag stays by its sign's hook, even if the sign swings away.
-view Tag(hung: Sign, push: Str) {
-  live x = if hung.hook.side == :left { -146 } else { 146 }
+view Tag(hung: Sign, pose: Pose, push: Str) {
+  live middle = tags.middle(hung.hook, pose)
 
-  <g class="tag" transform="translate({@x} {spar_y(hung.hook) + 131})">
+  <g class="tag" transform="translate({@middle.x} {@middle.y})">
     <rect x="-92" y="-10" width="184" height="20" rx="10"/>
     <text y="5">
       <tspan class="owner">"{hung.shop.label} · "</tspan>"{push} · {hung.heat.to_fixed(0)}°"
