@@ -19,7 +19,7 @@ It's a web page of HTML and SVG, written in Stet. Stet's pages are experimental,
 
 ## The rules that it keeps
 
-The rules are in site/src/rules, which has no vars or views. A proof covers the calls that return, so none says that the page can't panic. The numbers under Proved are written out in the claims, so changing a constant can't change them.
+The rules are in site/src/rules, which has no vars or views, and the tags' are in site/src/yard/tags.stet. A proof covers the calls that return, so none says that the page can't panic. The numbers under Proved are written out in the claims, so changing a constant can't change them.
 
 | Rule | Proved | Only tested |
 |-|-|-|
@@ -32,6 +32,7 @@ The rules are in site/src/rules, which has no vars or views. A proof covers the 
 | Letters blister one at a time, near the Sun | A sail loses one letter at most in any ten ticks in a row, and none in light that's 120% of Mercury's or less. A letter whose middle is shaded stays on. A lost letter never comes back during a race, and no other paint changes. | That they do blister, when, and which goes first. How strong the light is at each place. The name that's left. |
 | It's a one-minute dash | A race ends at tick 3,600, and sooner only if both ships have finished. The first to finish is ahead, a finish on the same tick is level, and if neither has finished, whoever is further round is ahead. | That a second is 60 ticks, at four frames a second or more. Measuring how far round a ship is. |
 | A race that's started again is just like a new one | A race keeps the rig and the course that it began with. Starting again saves nothing, and says nothing aloud. | That the page makes the new race from that rig and course, and that it ends as a first race does. That nothing is recorded before a race ends. |
+| Each tag belongs to its own sign | At any swing, the place worked out for a tag touches its own sign, sticks out past neither end of it, and overlaps no other tag's. It's over another sign's face only if its own sign has swung along that spar. | That tags are drawn in those places, at no more than that size, and in their signs' paints. |
 | The browser remembers | Entering a voyage keeps the last thirty, newest first. It never loses a trophy or worsens a best time, and leaves the other courses' records alone. | That the page enters the right voyage, and saving and loading it. |
 
 rules/ship.tests checks the step from paint to speed and twist, where the proofs stop. It compares racing ships with a slow model that follows the light a centimeter at a time.

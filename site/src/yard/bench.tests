@@ -139,7 +139,11 @@ test "a tag hangs under its own sign, and gives its push and its heat" {
   tab = open_yard()
   tab.store(:local, "regatta", `{"rig":{"shops":[null,null,null,null,"vintner",null]}}`)
   wait(10s)
-  expect transform_of(tab, ".tag") == [-146.0, 423.0]
+
+  // The board is 240 wide, ends 12 short of the mast, and its lower edge is at 412.
+  expect transform_of(tab, ".tag") == [-132.0, 422.0]
+  expect attribute_of(tab, ".tag rect", "fill") == "#6d1720"
+    and attribute_of(tab, ".tag text", "fill") == "#f3c443"
 
   // A black board of its size would give 72 µN and reach 300°. This one reflects 44% of the light.
   expect text_of(tab, ".tag") == "vintner · 104 µN · 167°"

@@ -1,6 +1,7 @@
 // The sail in the test beam, with a tag on each sign.
 import ../art/rigging { Rigging }
 import ../art/scenery { Street }
+import ../art/signboard { color }
 import ../figures
 import ../rules/sail { Sail }
 import ../rules/sign { Pose, Sign }
@@ -28,13 +29,21 @@ pub view Stage(sail: Sail, beam: F64, skew: F64) {
   </svg>
 }
 
-// A tag stays by its sign's hook, even if the sign swings away.
+// A tag is in its sign's own paints, which tell whose it is even where there's no room for a name.
 view Tag(hung: Sign, pose: Pose, push: Str) {
   live middle = tags.middle(hung.hook, pose)
 
   <g class="tag" transform="translate({@middle.x} {@middle.y})">
-    <rect x="-92" y="-10" width="184" height="20" rx="10"/>
-    <text y="5">
+    <rect
+      x={-tags.width / 2}
+      y="-10"
+      width={tags.width}
+      height="20"
+      rx="10"
+      fill={color(hung.shop.ground)}
+      stroke={color(hung.shop.lettering)}
+    />
+    <text y="5" fill={color(hung.shop.lettering)}>
       <tspan class="owner">"{hung.shop.label} · "</tspan>"{push} · {hung.heat.to_fixed(0)}°"
     </text>
   </g>

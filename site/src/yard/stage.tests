@@ -12,7 +12,25 @@ test "the fishmonger's tag goes with its tin, and leaves the baker's showing" {
   tab.set_frame_rate(4)
   tab.resize(each(360, 1280), 800)
   wait(6s)
-  tags = tab.bounding_boxes(css(".tag rect"))
-  expect middle_is_on(tags[2], tab.bounding_box(css("[data-shop=fishmonger] .gloom")))
-  expect not tags[2].overlaps(tags[3]) and tab.texts(css(".tag"))[3].contains("0 µN")
+  boxes = tab.bounding_boxes(css(".tag rect"))
+  expect middle_is_on(boxes[2], tab.bounding_box(css("[data-shop=fishmonger] .gloom")))
+  expect not boxes[2].overlaps(boxes[3]) and tab.texts(css(".tag"))[3].contains("0 µN")
+}
+
+test "a tag holds its words, and takes no more room than it's proved to have" {
+  tab = open_tab("/")
+  tab.set_frame_rate(4)
+  tab.resize(each(360, 1280), 800)
+  tab.type("Test beam", "250")
+  wait(3s)
+  words = tab.bounding_boxes(css(".tag text"))
+
+  // With no light there's no twist, so the tags are level.
+  tab.type("Test beam", "0")
+  scale = tab.bounding_box(css(".stage")).width / F64(width)
+  for at, tag in tab.bounding_boxes(css(".tag rect")) {
+    expect words[at].width < tag.width
+    expect (tag.width / scale).round() <= F64(tags.width)
+      and (tag.height / scale).round() <= F64(tags.height)
+  }
 }

@@ -11,8 +11,15 @@ pub const height = 24
 
 pub data Middle { x: Int, y: Int }
 
-pub fn middle(hook: Hook, _pose: Pose) -> Middle {
-  Middle { x: if hook.side == :left { -146 } else { 146 }, y: sign_y(hook) + sign_height + 11 }
+// A tag hangs from the middle of its sign's lower edge. As tin swings, its tag climbs onto it,
+// which leaves room below for what shows of the sign behind, and for that one's tag.
+pub fn middle(hook: Hook, pose: Pose) -> Middle {
+  onto_tin = pose.swing * rise_a_thousand / 1000 + 16
+  climb = min(pose.swing / 2, max(height, onto_tin))
+  Middle {
+    x: pose.left + (pose.face.from + pose.face.to) / 2,
+    y: sign_y(hook) + sign_height + 10 - climb,
+  }
 }
 
 spec fn tag_of(sail: Sail, hung: Sign) -> Middle { middle(hung.hook, sail.pose(hung)) }
