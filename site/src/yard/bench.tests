@@ -146,7 +146,7 @@ test "a tag hangs under its own sign, and gives its push and its heat" {
     and attribute_of(tab, ".tag text", "fill") == "#f3c443"
 
   // A black board of its size would give 72 µN and reach 300°. This one reflects 44% of the light.
-  expect text_of(tab, ".tag") == "vintner · 104 µN · 167°"
+  expect text_of(tab, ".tag") == "vintner · 104 µN · 167°C"
 }
 
 test "the letters that fly off are those that have left the sign and the name" {

@@ -44,7 +44,7 @@ view Tag(hung: Sign, pose: Pose, push: Str) {
       stroke={color(hung.shop.lettering)}
     />
     <text y="5" fill={color(hung.shop.lettering)}>
-      <tspan class="owner">"{hung.shop.label} · "</tspan>"{push} · {hung.heat.to_fixed(0)}°"
+      <tspan class="owner">"{hung.shop.label} · "</tspan>"{push} · {hung.heat.to_fixed(0)}°C"
     </text>
   </g>
 }

@@ -15,6 +15,7 @@ test "the fishmonger's tag goes with its tin, and leaves the baker's showing" {
   boxes = tab.bounding_boxes(css(".tag rect"))
   expect middle_is_on(boxes[2], tab.bounding_box(css("[data-shop=fishmonger] .gloom")))
   expect not boxes[2].overlaps(boxes[3]) and tab.texts(css(".tag"))[3].contains("0 µN")
+  expect tab.texts(css(".tag")).count(it => it.ends_with("°C")) == 6
 }
 
 test "a tag holds its words, and takes no more room than it's proved to have" {
