@@ -1,4 +1,4 @@
-import test_tabs { BrowserTab, css, open_tab, wait }
+import test_tabs { BoundingBox, BrowserTab, css, open_tab, wait }
 import ../rules/alphabet
 import ../speaker { Speaker }
 
@@ -52,4 +52,9 @@ pub fn transform_of(tab: BrowserTab, selector: Str) -> List<F64> {
 pub fn follow_the_mark(tab: BrowserTab) {
   tab.type("Tiller", transform_of(tab, ".diamond")[0].to_fixed(0))
   wait(500ms)
+}
+
+pub fn is_inside(part: BoundingBox, whole: BoundingBox) -> Bool {
+  0.0 <= part.x - whole.x <= whole.width - part.width
+    and 0.0 <= part.y - whole.y <= whole.height - part.height
 }

@@ -1,6 +1,6 @@
-import test_tabs { BrowserTab, css, wait }
+import test_tabs { BoundingBox, BrowserTab, css, wait }
 import ../speaker { Speaker }
-import ./helpers { Listener, follow_the_mark, open_start_line, text_of }
+import ./helpers { Listener, follow_the_mark, is_inside, open_start_line, text_of }
 
 with test_tabs, Speaker = Listener {}
 
@@ -95,4 +95,15 @@ test "holding Enter down on Start again doesn't cast off as well" {
   tab.key_repeat("enter")
   tab.key_up("enter")
   expect tab.is_focused("Cast off")
+}
+
+fn shows_whole(tab: BrowserTab, target: Str, width: Int, height: Int) -> Bool {
+  window = BoundingBox { x: 0.0, y: 0.0, width: F64(width), height: F64(height) }
+  is_inside(tab.bounding_box(target), window)
+}
+
+test "on a small phone, Cast off and the tiller show without scrolling" {
+  tab = open_start_line()
+  tab.resize(360, 640)
+  expect shows_whole(tab, "Cast off", 360, 640) and shows_whole(tab, "Tiller", 360, 640)
 }
