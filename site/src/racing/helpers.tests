@@ -58,3 +58,19 @@ pub fn is_inside(part: BoundingBox, whole: BoundingBox) -> Bool {
   0.0 <= part.x - whole.x <= whole.width - part.width
     and 0.0 <= part.y - whole.y <= whole.height - part.height
 }
+
+// From the smallest that the start line has to fit, with some on each side of each change of
+// layout.
+pub const start_line_windows = [
+  (360, 640), (390, 844), (480, 640), (600, 640), (601, 640), (768, 1024), (860, 640), (861, 640),
+  (1280, 640), (1280, 720), (1920, 1080),
+]
+
+pub fn open_each_start_line() -> BrowserTab {
+  tab = open_tab("/")
+  tab.set_frame_rate(4)
+  tab.resize(360, 640)
+  tab.click(each("Lamplighter’s Round", "The Sun’s Doorstep", "Bunting Alley"))
+  tab.click("To the start line")
+  tab
+}

@@ -1,6 +1,9 @@
 import test_tabs { BoundingBox, BrowserTab, css, wait }
 import ../speaker { Speaker }
-import ./helpers { Listener, follow_the_mark, is_inside, open_start_line, text_of }
+import ./helpers {
+  Listener, follow_the_mark, is_inside, open_each_start_line, open_start_line, start_line_windows,
+  text_of,
+}
 
 with test_tabs, Speaker = Listener {}
 
@@ -106,4 +109,44 @@ test "on a small phone, Cast off and the tiller show without scrolling" {
   tab = open_start_line()
   tab.resize(360, 640)
   expect shows_whole(tab, "Cast off", 360, 640) and shows_whole(tab, "Tiller", 360, 640)
+}
+
+test "the briefing, the pause and the tiller show whole, on every course and in any window" {
+  set_time_limit(120s)
+  tab = open_each_start_line()
+  for button in ["Cast off", "Sail on"] {
+    for (width, height) in start_line_windows {
+      tab.resize(width, height)
+      for part in [".notice", ".tiller"] {
+        expect shows_whole(tab, css(part), width, height)
+          and not tab.overflows_horizontally(css(part))
+      }
+
+      notice = tab.bounding_box(css(".notice"))
+      expect tab.bounding_boxes(css(".notice > *")).all(it => is_inside(it, notice))
+      expect not notice.overlaps(tab.bounding_box(css(".tiller")))
+    }
+
+    tab.click(button)
+    tab.click("Pause")
+  }
+}
+
+test "on a small phone, Start again shows whole, and neither covers nor moves the tiller" {
+  set_time_limit(120s)
+  tab = open_start_line()
+  tab.resize(360, 640)
+  tab.type("Tiller", "20")
+  tab.click("Cast off")
+  steering = tab.bounding_box(css(".tiller"))
+  wait(48s)
+  (advice, offer) = (tab.bounding_box(css("#advice")), tab.bounding_box("Start again"))
+  bar = tab.bounding_box(css(".coaching"))
+  expect is_inside(advice, bar) and is_inside(offer, bar) and not offer.overlaps(advice)
+  for is_paused in [false, true] {
+    if is_paused { tab.click("Pause") }
+    expect shows_whole(tab, "Start again", 360, 640)
+    expect tab.bounding_box(css(".tiller")) == steering
+    expect not tab.bounding_box("Start again").overlaps(steering)
+  }
 }
