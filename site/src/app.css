@@ -1,4 +1,5 @@
 .regatta {
+  --header-height: 64px;
   max-width: 1560px;
   margin: 0 auto;
   padding: 0 16px 16px;
@@ -8,7 +9,7 @@ header {
   display: flex;
   align-items: center;
   gap: 1.4vw;
-  min-height: 64px;
+  min-height: var(--header-height);
 }
 
 h1 {
@@ -23,4 +24,8 @@ nav { display: flex; gap: 4px; margin-left: auto }
 
 @media (max-width: 1080px) {
   .motto { display: none }
+}
+
+@media (max-width: 600px) {
+  .regatta { --header-height: 52px }
 }

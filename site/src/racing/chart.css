@@ -1,8 +1,14 @@
+.chart {
+  container-type: size;
+  width: min(100%, max(480px, (100dvh - 232px) * 1.324));
+  aspect-ratio: 980 / 740;
+  margin: auto;
+}
+
 svg {
   display: block;
-  width: min(100%, max(480px, (100dvh - 232px) * 1.324));
-  height: auto;
-  margin: auto;
+  width: 100cqw;
+  height: 100cqh;
   overflow: visible;
   cursor: ew-resize;
   touch-action: pan-y;

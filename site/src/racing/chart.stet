@@ -16,24 +16,28 @@ const degrees_across_chart = 360.0
 pub view Chart(race: Race, forecast: [Motion], fastest: Tilt) {
   var is_dragging = false
 
-  <svg
-    viewBox="-520 -370 980 740"
-    role="img"
-    aria-label="The course round Mercury"
-    on.pointerdown={@is_dragging = event.button == 0}
-    on.pointermove={if @is_dragging { tiller.nudge(event.dx / event.width * degrees_across_chart) }}
-    on.pointerup={@is_dragging = false}
-    on.pointercancel={@is_dragging = false}
-  >
-    <Heavens course={race.course}/>
-    <text id="clock" y="10">{figures.seconds(race.yours.ticks, places: 1)}</text>
-    <text id="lap" y="40">"Lap {race.yours.lap(race.course)} of {race.course.laps}"</text>
-    for at, lost in race.yours.jetsam key at { <LostLetter lost={lost} number={at}/> }
-    <Boat ship={race.rivals} name={race.course.rival().street} is_rival/>
-    <Forecast now={race.yours.flight.motion} dots={forecast}/>
-    <Dial flight={race.yours.flight} fastest={fastest}/>
-    <Boat ship={race.yours} name="You"/>
-  </svg>
+  <div class="chart">
+    <svg
+      viewBox="-520 -370 980 740"
+      role="img"
+      aria-label="The course round Mercury"
+      on.pointerdown={@is_dragging = event.button == 0}
+      on.pointermove={
+        if @is_dragging { tiller.nudge(event.dx / event.width * degrees_across_chart) }
+      }
+      on.pointerup={@is_dragging = false}
+      on.pointercancel={@is_dragging = false}
+    >
+      <Heavens course={race.course}/>
+      <text id="clock" y="10">{figures.seconds(race.yours.ticks, places: 1)}</text>
+      <text id="lap" y="40">"Lap {race.yours.lap(race.course)} of {race.course.laps}"</text>
+      for at, lost in race.yours.jetsam key at { <LostLetter lost={lost} number={at}/> }
+      <Boat ship={race.rivals} name={race.course.rival().street} is_rival/>
+      <Forecast now={race.yours.flight.motion} dots={forecast}/>
+      <Dial flight={race.yours.flight} fastest={fastest}/>
+      <Boat ship={race.yours} name="You"/>
+    </svg>
+  </div>
 }
 
 view Boat(ship: Ship, name: Str, is_rival: Bool = false) {

@@ -1,10 +1,16 @@
 .race { display: grid; grid-template-columns: minmax(0, 2.3fr) minmax(300px, 1fr); gap: 12px }
-.bridge { display: flex; flex-direction: column; gap: 12px; min-width: 0 }
+
+/* All of it fits under the header, in a window that's 640 high or more. The chart gives way. */
+.bridge {
+  display: grid;
+  grid-template: minmax(250px, 1fr) auto / minmax(0, 1fr);
+  gap: 12px;
+  max-height: calc(max(100dvh, 640px) - var(--header-height) - 4px);
+}
 
 .space {
-  position: relative;
   display: flex;
-  flex: 1;
+  grid-area: 1 / 1;
   flex-direction: column;
   overflow: clip;
   border: 1px solid var(--border);
@@ -31,12 +37,13 @@
 
 /* It's on the night side, so that the ships can be seen waiting at the start. */
 .notice {
-  position: absolute;
-  right: 16px;
-  bottom: 16px;
+  z-index: 1;
   display: grid;
+  grid-area: 1 / 1;
+  place-self: end;
   gap: 10px;
   width: 310px;
+  margin: 16px;
   padding: 16px;
   box-shadow: 0 10px 30px #0008;
 }
@@ -52,5 +59,21 @@
 
 @media (max-width: 600px) {
   #advice:has(+ button) { font-size: 14px; line-height: 1 }
-  .notice { position: relative; inset: 0; width: auto; margin: 8px }
+  .bridge { gap: 6px }
+
+  /* It would hide most of so small a chart, so it goes below the tiller. */
+  .notice {
+    grid-area: 3 / 1;
+    grid-template-columns: 1fr auto;
+    align-items: center;
+    gap: 4px 8px;
+    width: 100%;
+    margin: 0;
+    padding: 6px 8px;
+  }
+
+  .notice h2 { font-size: 18px; text-align: left }
+  .notice button.grand { grid-area: 1 / 2; min-height: 40px }
+  .notice ul, .notice button { grid-column: 1 / -1 }
+  .notice ul { gap: 1px; padding-left: 16px; font-size: 14px; line-height: 1.15 }
 }

@@ -26,9 +26,9 @@ pub view RaceScreen() {
           }
         </div>
         <Chart race={session.contest} forecast={@forecast} fastest={@fastest}/>
-        if session.phase == :ready { <Briefing/> }
-        if session.phase == :paused { <Paused/> }
       </div>
+      if session.phase == :ready { <Briefing/> }
+      if session.phase == :paused { <Paused/> }
       <TillerPanel tilt={@flight.tilt} fastest={@fastest}/>
     </div>
     <Cards race={session.contest}/>

@@ -33,7 +33,7 @@ input::-moz-range-thumb { width: 20px; height: 20px; border: 3px solid #fff; bor
 .dot.fouled { fill: #ff4d33; opacity: 1 }
 
 @media (max-width: 600px) {
-  .tiller { flex-wrap: wrap; gap: 6px }
+  .tiller { flex-wrap: wrap; gap: 2px 6px; padding-block: 6px }
   .track { flex-basis: 100%; order: -1 }
   .tiller button { flex: 1 }
   kbd { display: none }
