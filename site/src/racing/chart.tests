@@ -79,3 +79,12 @@ test "the letters that are left on the chart are those that she lost, where she 
     .join("")
   expect left_behind.size > 2 and left_behind.bytes.sorted() == scars.bytes.sorted()
 }
+
+// The box round a line of type is about 1.15 times the type's size.
+const eleven_pixel_line = 12.6
+
+test "on a small phone, your ship's label is at least eleven pixels in size" {
+  tab = open_start_line()
+  tab.resize(360, 640)
+  expect tab.bounding_box(css(".yours .name")).height >= eleven_pixel_line
+}
