@@ -1,7 +1,8 @@
 import test_tabs { becomes_true, css, wait }
 import ../speaker { Speaker }
 import ./helpers {
-  Listener, attribute_of, number_of, open_start_line, read_marks, text_of, transform_of,
+  Listener, attribute_of, is_inside, number_of, open_each_start_line, open_start_line, read_marks,
+  start_line_windows, text_of, transform_of,
 }
 
 with test_tabs, Speaker = Listener {}
@@ -87,4 +88,30 @@ test "on a small phone, your ship's label is at least eleven pixels in size" {
   tab = open_start_line()
   tab.resize(360, 640)
   expect tab.bounding_box(css(".yours .name")).height >= eleven_pixel_line
+}
+
+test "every word on the chart is eleven pixels or more, whole and clear of the rest, in any window" {
+  set_time_limit(120s)
+  tab = open_each_start_line()
+  for (width, height) in start_line_windows[..] + [(320, 568), (844, 390)] {
+    tab.resize(width, height)
+    edges = tab.bounding_box(css(".chart"))
+    words = tab.bounding_boxes(css(".chart text"))
+    expect words.size == 6
+    for at, word in words {
+      expect word.height >= eleven_pixel_line and is_inside(word, edges)
+      expect not words[..at].any(it => it.overlaps(word))
+    }
+  }
+}
+
+test "the chart's words are eleven pixels or more under way too, and so is the cry of a foul" {
+  set_time_limit(120s)
+  tab = open_start_line()
+  tab.resize(360, 640)
+  tab.type("Tiller", "20")
+  tab.click("Cast off")
+  expect becomes_true(48s, () => tab.count(css(".mishap")) == 1)
+  words = tab.bounding_boxes(css(".chart text"))
+  expect words.size == 7 and words.all(it => it.height >= eleven_pixel_line)
 }
