@@ -49,6 +49,7 @@ All that the page draws, says and saves is only tested. The tests read back its 
 - **Putting a sign down goes by the hook,** and so does the keyboard. A drag that never goes more than 12 pixels moves nothing, so a shaky click or a slow tap can't hang a swung tin on the hook behind it.
 - **Heat is given in °C,** and a bare ° is always an angle.
 - **At 360 by 640 and larger,** the briefing, "Cast off" and the tiller show whole without scrolling. On a phone the briefing and the pause go below the tiller, and the chart shrinks if they need the room. The "Start again" beside the advice neither covers nor moves the tiller.
+- **The chart's words** are at least eleven pixels on the screen, and its edge cuts off none at the start line.
 - **The Undo of "Copy their rig"** brings back your own for ten seconds, or until the rig changes or you leave the yard. After that your own is gone.
 - **Thirty names are kept.** The thirty-first drops the oldest. Best times and trophies stay.
 - **A save that can't be read at all** starts afresh, with a warning.

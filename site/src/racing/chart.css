@@ -6,6 +6,9 @@
 }
 
 svg {
+  /* Words are in the chart's units, so they take more as it shrinks. That keeps them at about 12
+     pixels on the screen, down to a chart 205 high, which is the least that the bridge leaves. */
+  --word-size: max(18px, 61px - 8.7cqh);
   display: block;
   width: 100cqw;
   height: 100cqh;
@@ -17,7 +20,7 @@ svg {
 
 text { fill: var(--foreground); text-anchor: middle }
 #clock { font-size: 52px; font-weight: 700 }
-#lap { font-size: 22px }
+#lap { font-size: max(22px, var(--word-size)) }
 
 .boat { color: #ff7a5e }
 .boat.rival { color: var(--rival); opacity: 0.85 }
@@ -26,10 +29,10 @@ text { fill: var(--foreground); text-anchor: middle }
 .stays { fill: none; stroke: currentColor; stroke-width: 1.2 }
 .tub { fill: currentColor; stroke: #fff; stroke-width: 1.5 }
 .plank { stroke: #e9dcba; stroke-width: 0.7 }
-.name, .mishap { font-size: 18px; font-weight: 700; stroke: #0d1226; stroke-width: 3; paint-order: stroke }
+.name, .mishap { font-size: var(--word-size); font-weight: 700; stroke: #0d1226; stroke-width: calc(var(--word-size) / 6); paint-order: stroke }
 .name { text-anchor: end }
 .rival .name { fill: var(--rival) }
-.mishap { fill: var(--alarm); font-size: 26px; opacity: 0; animation: linger 2s }
+.mishap { fill: var(--alarm); font-size: max(26px, var(--word-size)); opacity: 0; animation: linger 2s }
 .jetsam { color: #ffd9a0; opacity: 0.42; animation: linger 2.5s }
 
 @keyframes linger {

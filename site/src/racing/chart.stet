@@ -29,8 +29,10 @@ pub view Chart(race: Race, forecast: [Motion], fastest: Tilt) {
       on.pointercancel={@is_dragging = false}
     >
       <Heavens course={race.course}/>
-      <text id="clock" y="10">{figures.seconds(race.yours.ticks, places: 1)}</text>
-      <text id="lap" y="40">"Lap {race.yours.lap(race.course)} of {race.course.laps}"</text>
+      <text id="clock" y="2">{figures.seconds(race.yours.ticks, places: 1)}</text>
+      <text id="lap" y="18" dy="1em">
+        "Lap {race.yours.lap(race.course)} of {race.course.laps}"
+      </text>
       for at, lost in race.yours.jetsam key at { <LostLetter lost={lost} number={at}/> }
       <Boat ship={race.rivals} name={race.course.rival().street} is_rival/>
       <Forecast now={race.yours.flight.motion} dots={forecast}/>

@@ -3,7 +3,7 @@
 .shadow { fill: #060818; opacity: 0.88 }
 .rock { fill: #a8978a }
 .crater { fill: #85756d; stroke: #c4b3a3; stroke-width: 1.5 }
-.legend { fill: #9198c4; font-size: 18px; font-style: italic; text-anchor: end }
+.legend { fill: #9198c4; font-size: var(--word-size); font-style: italic; text-anchor: end }
 .legend.hot { fill: #ffb08a }
 .blister-line { stroke: #ff9a66; stroke-dasharray: 2 8; stroke-width: 1.5; opacity: 0.55 }
 .finish-line { stroke: #f5ebd3; stroke-width: 6; stroke-dasharray: 6; opacity: 0.7 }
