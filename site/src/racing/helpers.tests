@@ -1,4 +1,4 @@
-import test_tabs { BoundingBox, BrowserTab, css, open_tab, wait }
+import test_tabs { BoundingBox, BrowserTab, css, open_blank_tab, open_tab, wait }
 import ../rules/alphabet
 import ../speaker { Speaker }
 
@@ -66,8 +66,11 @@ pub const start_line_windows = [
   (1280, 640), (1280, 720), (1920, 1080),
 ]
 
+// It has a touch screen, on which controls take the most room.
 pub fn open_each_start_line() -> BrowserTab {
-  tab = open_tab("/")
+  tab = open_blank_tab()
+  tab.add_touch_screen()
+  tab.visit("/")
   tab.set_frame_rate(4)
   tab.resize(360, 640)
   tab.click(each("Lamplighter’s Round", "The Sun’s Doorstep", "Bunting Alley"))
