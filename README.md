@@ -11,9 +11,9 @@ It's a web page of HTML and SVG, written in Stet. Stet's pages are experimental,
 
 ## How to play
 
-1. **Build.** Hang up to six of the twelve signs, by dragging, or by picking a sign and then a hook. Bright paint pushes hardest. Dark paint runs hot, metal leaf glares on its neighbors, and tin beside a hotter sign curls and swings across its spar.
+1. **Build.** Hang up to six of the twelve signs, by dragging, or by picking a sign and then a hook. Each one's tag gives its push and its heat. Bright paint pushes hardest. Dark paint runs hot, metal leaf glares on its neighbors, and tin beside a hotter sign curls and swings across its spar.
 2. **Test.** Turn the beam past 120% to see what will burn, and what that does to your balance. Shade saves a sign's letters. Everything is repainted for the race.
-3. **Race.** You have a minute for three laps. Tilt the sail with ← and →, the tiller, or a drag across the chart. ↓ is edge-on, ↑ is square, and P pauses. The gold ◆ suggests a tilt for speed, and the dots show where you're headed. Going right of the ◆ on the sunny side cuts inside, which is shorter, but touching bunting or Mercury costs speed.
+3. **Race.** You have a minute for three laps. Tilt the sail with ← and →, the tiller, or a drag across the chart. ↓ is edge-on, ↑ is square, and P pauses, which lets you start again. The gold ◆ suggests a tilt for speed, and the dots show where you're headed. Going right of the ◆ on the sunny side cuts inside, which is shorter, but touching bunting or Mercury costs speed.
 
 "Copy their rig" hangs the rival's signs. The browser remembers your rig, your best times and your ships' names.
 
@@ -39,7 +39,7 @@ rules/ship.tests checks the step from paint to speed and twist, where the proofs
 
 Saved data is checked at run time, as it's read. A damaged part, such as a rig with a sign twice or one ship's entry, is left out, and the page says so and keeps the rest. Text that isn't a JSON object is left out altogether. At the next save, the old text is kept under "regatta.replaced", or "regatta.unread" if none of it could be read.
 
-All that the page draws, says and saves is only tested. The tests read back its figures, the signs' strokes, and where things are on the chart. They check which words and notes are sent to the browser, but not how they sound, and they don't look at what the style sheets paint or animate. That a lost letter flies off only once is tested by its keeping its place in the document.
+Beyond that table, all that the page draws, says and saves is only tested. So is which sign a press picks up, which the browser finds from the picture. The tests read back its figures, the signs' strokes, and where things are on the chart. They check which words and notes are sent to the browser, but not how they sound, and they don't look at what the style sheets paint or animate. That a lost letter flies off only once is tested by its keeping its place in the document.
 
 ### The page's own rules
 
