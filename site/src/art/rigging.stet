@@ -11,7 +11,7 @@ const spar_spacing = 146
 const rope_length = 20
 const spar_reach = 306
 
-pub fn spar_y(hook: Hook) -> Int { Int(hook.spar) * spar_spacing }
+fn spar_y(hook: Hook) -> Int { Int(hook.spar) * spar_spacing }
 pub fn sign_y(hook: Hook) -> Int { spar_y(hook) + rope_length }
 
 // `brightness` is how much light is falling on the sail, where 1 is Mercury's daylight.
