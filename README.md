@@ -13,9 +13,18 @@ It's a web page of HTML and SVG, written in Stet. Stet's pages are experimental,
 
 1. **Build.** Hang up to six of the twelve signs, by dragging, or by picking a sign and then a hook. Each one's tag gives its push and its heat. Bright paint pushes hardest. Dark paint runs hot, metal leaf glares on its neighbors, and tin beside a hotter sign curls and swings across its spar.
 2. **Test.** Turn the beam past 120% to see what will burn, and what that does to your balance. Shade saves a sign's letters. Everything is repainted for the race.
-3. **Race.** You have a minute for three laps. Tilt the sail with ← and →, the tiller, or a drag across the chart. ↓ is edge-on, ↑ is square, and P pauses, which lets you start again. The gold ◆ suggests a tilt for speed, and the dots show where you're headed. Going right of the ◆ on the sunny side cuts inside, which is shorter, but touching bunting or Mercury costs speed.
+3. **Dab.** At the signwriter's bench, varnish the letters that you want to keep, and thin those that you want to lose. The forecast there shows what will burn, and the name that's left.
+4. **Race.** You have a minute for three laps. Tilt the sail with ← and →, the tiller, or a drag across the chart. ↓ is edge-on, ↑ is square, and P pauses, which lets you start again. The gold ◆ suggests a tilt for speed, and the dots show where you're headed. Going right of the ◆ on the sunny side cuts inside, which is shorter, but touching bunting or Mercury costs speed.
 
-"Copy their rig" hangs the rival's signs. The browser remembers your rig, your best times and your ships' names.
+Win with one of the course's prize names in your ship's name, and you earn its rosette.
+
+| Course | Prize names |
+|-|-|
+| Lamplighter's Round | SEA LADY; RED SEA |
+| The Sun's Doorstep | SILVER RAY; FERAL PET |
+| Bunting Alley | DRY OLD RIG; FRESH OYSTERS PIANOS TUNED |
+
+"Copy their rig" hangs the rival's signs, with their dabs in place of yours. The browser remembers your rig and its dabs, your best times, your rosettes and your ships' names.
 
 ## The rules that it keeps
 
@@ -41,6 +50,18 @@ Saved data is checked at run time, as it's read. A damaged part, such as a rig w
 
 Beyond that table, all that the page draws, says and saves is only tested. So is which sign a press picks up, which the browser finds from the picture. The tests read back its figures, the signs' strokes, and where things are on the chart. They check which words and notes are sent to the browser, but not how they sound, and they don't look at what the style sheets paint or animate. That a lost letter flies off only once is tested by its keeping its place in the document.
 
+### Dabs, the forecast and rosettes
+
+- **A letter is plain, varnished or thinned,** and "&" is a letter. A varnished one never blisters, and a thinned one has a single coat. Neither dab changes its push, heat or weight. Ornaments take nothing.
+- **A sail has eight dabs.** A ninth is refused, with the reason. Changing a dab's kind is free, and wiping one gives it back.
+- **Dabs belong to the rig.** They go with their sign from hook to hook, and come back to you when it leaves the sail. Changing one repaints the sail in the beam. They last through "Repaint", races and reloads, and "Start again" uses that race's own.
+- **Saved dabs that are damaged, or break these rules,** are all dropped, with the warning. The signs and the rosettes stay.
+- **Gilt Parade** thins all of FRESH, and varnishes the G of GOLD and the N and S of RINGS. The other streets use no dabs.
+- **The forecast sails the chosen course with the needle on the gold mark.** At every tick the tiller goes to the mark, less the sail's twist. It gives each doomed letter's lap, the name, the time or the laps at the bell, and the push and twist of the fresh and the finished sail, both uncurled and square at 100%.
+- **The forecast follows any change within a second.** Until then it shows nothing of the earlier one. It records nothing.
+- **A rosette takes a win on its own course,** with the prize name in your ship's name as whole words, together and in order. A loss or a dead heat earns none. Each is earned once and kept for good, and past ships earn none in hindsight.
+- **At 360 by 640,** each letter at the bench is at least 24 pixels each way.
+
 ### The page's own rules
 
 - **While she's going backward,** the advice says so, promises no recovery, and says to go edge-on next time when heading into the light.
@@ -49,9 +70,10 @@ Beyond that table, all that the page draws, says and saves is only tested. So is
 - **Putting a sign down goes by the hook,** and so does the keyboard. A drag that never goes more than 12 pixels moves nothing, so a shaky click or a slow tap can't hang a swung tin on the hook behind it.
 - **Heat is given in °C,** and a bare ° is always an angle.
 - **At 360 by 640 and larger,** the briefing, "Cast off" and the tiller show whole without scrolling. On a phone the briefing and the pause go below the tiller, and the chart shrinks if they need the room. The "Start again" beside the advice neither covers nor moves the tiller.
+- **A tag keeps off its own sign's letters,** and each ship's label on the chart keeps off the other ship.
 - **The chart's words** are at least eleven pixels on the screen, and its edge cuts off none at the start line.
-- **The Undo of "Copy their rig"** brings back your own for ten seconds, or until the rig changes or you leave the yard. After that your own is gone.
-- **Thirty names are kept.** The thirty-first drops the oldest. Best times and trophies stay.
+- **The Undo of "Copy their rig"** brings back your own, dabs and all, for ten seconds, or until the rig changes or you leave the yard. After that your own is gone.
+- **Thirty names are kept.** The thirty-first drops the oldest. Best times, trophies and rosettes stay.
 - **A save that can't be read at all** starts afresh, with a warning.
 
 ## Liberties
