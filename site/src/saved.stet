@@ -26,7 +26,7 @@ fn salvage(text: Str) -> Saved? {
   fresh = Saved {}
   book = document.at("log")
   Saved {
-    rig: readable<Rig>(document.at("rig")) else fresh.rig,
+    rig: salvage_rig(document.at("rig")) else fresh.rig,
     course: Course.from_name(document.at("course").as_text() else "") else fresh.course,
     log: Logbook.restored(
       readable_items<Voyage>(book.at("voyages")),
@@ -34,6 +34,12 @@ fn salvage(text: Str) -> Saved? {
     ),
     has_sound: readable<Bool>(document.at("has_sound")) else fresh.has_sound,
   }
+}
+
+// Dabs that are damaged or break the rules are all dropped, and the signs are kept.
+fn salvage_rig(part: json.Node) -> Rig? {
+  if readable<Rig>(part) is some(rig) { return rig }
+  json.try_decode<Rig>(`{"shops":` + part.at("shops").json() + "}")
 }
 
 fn readable<T: Json + Owned>(part: json.Node) -> T? { json.try_decode<T>(part.json()) }

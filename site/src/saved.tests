@@ -129,3 +129,46 @@ test "a damaged rig costs no trophy, best time or past ship, and the player is t
   tab.click("Past ships")
   expect tab.count(css(".voyages li")) == 3
 }
+
+// The G of GOLD is varnished, and the ampersand of CREAM & BUTTER is thinned.
+const two_dabs =
+  `[[{"shop":"jeweler","place":2},"varnished"],[{"shop":"dairy","place":8},"thinned"]]`
+
+fn with_dabs(dabs: Str) -> Text { whole_save.replace(`"dairy"]`, `"dairy"],"dabs":` + dabs) }
+
+test "saved dabs are read onto the letters that they were saved from" {
+  save = salvage(with_dabs(two_dabs)) else panic("it's unreadable")
+  plain = salvage(whole_save) else panic("it's unreadable")
+  expect plain.rig.dabs_left() == 8
+  expect save.rig
+    == plain.rig.dabbed(:jeweler, "GOLD", "G", :varnished).dabbed(:dairy, "&", "&", :thinned)
+}
+
+fn thinned_on_sweep(places: [Int]) -> Text {
+  "[{places.map(it => json.fill(`[{"shop":"sweep","place":?},"thinned"]`, it)).join(",")}]"
+}
+
+test "dabs that are damaged or break the rules are all dropped, with the warning, and nothing else is" {
+  damaged = with_dabs(
+    each(
+      thinned_on_sweep([1, 2, 3, 4, 5, 6, 7, 8, 12]),  // Nine
+      thinned_on_sweep([1, 11]),                       // An ornament
+      thinned_on_sweep([1, 0]),                        // A margin
+      thinned_on_sweep([1, -1]),
+      thinned_on_sweep([1, 99]),
+      thinned_on_sweep([1, 1]),
+      two_dabs.replace("jeweler", "baker"),  // A sign that's not aloft
+      two_dabs.replace("varnished", "gilded"),
+      Text("7"),
+    )
+  )
+  expect salvage(damaged) == salvage(whole_save)
+  tab = open_with(damaged)
+  expect tab.is_visible(warning)
+  expect text_of(tab, "#trial-name") == "GOLD RINGS CHIMNEYS SWEPT CREAM & BUTTER"
+}
+
+test "a save with eight dabs is whole" {
+  tab = open_with(with_dabs(thinned_on_sweep([1, 2, 3, 4, 5, 6, 7, 8])))
+  expect not tab.is_visible(warning)
+}

@@ -41,3 +41,9 @@ test "an M carries more paint than an I" {
   expect (m.mark, i.mark) == ('M', 'I')
   expect m.ink * m.span.width() > 3 * i.ink * i.span.width()
 }
+
+test "a shop's marks are those of its patches, place for place" {
+  for shop in Shop.all {
+    expect lay_out(shop).map(it => "{it.mark}").join("") == shop.marks()
+  }
+}

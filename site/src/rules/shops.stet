@@ -45,3 +45,10 @@ pub fn Shop.lines(self) -> (Line, Line) {
   (upper, upper_coats, lower, lower_coats) = wording(self)
   (Line { text: upper, coats: upper_coats }, Line { text: lower, coats: lower_coats })
 }
+
+// One mark for each patch of the sign. Both lines have a margin at either end. Saved dabs go by
+// their places in this.
+pub fn Shop.marks(self) -> Text {
+  (upper, _, lower, _) = wording(self)
+  " {upper}  {lower} "
+}
