@@ -28,6 +28,11 @@ pub fn Course.buoys(self) -> List<Buoy> {
 // `lane` is how far from Mercury the rival's skipper likes to sail.
 pub data Rival { street: Text, rig: Rig, lane: F64 }
 
+const gilt_parade_rig = Rig.of([:fishmonger, :ironmonger, :jeweler, :laundry, :florist, :sweep])
+  .dabbed(:fishmonger, "FRESH", "FRESH", :thinned)
+  .dabbed(:jeweler, "GOLD", "G", :varnished)
+  .dabbed(:jeweler, "RINGS", "NS", :varnished)
+
 pub fn Course.rival(self) -> Rival {
   match self {
     :lamplighter => Rival {
@@ -40,10 +45,6 @@ pub fn Course.rival(self) -> Rival {
       rig: Rig.of([:ironmonger, :dairy, :florist, :baker, :vintner, :laundry]),
       lane: 280.0,
     }
-    :bunting => Rival {
-      street: "Gilt Parade",
-      rig: Rig.of([:fishmonger, :ironmonger, :jeweler, :laundry, :florist, :sweep]),
-      lane: 235.0,
-    }
+    :bunting => Rival { street: "Gilt Parade", rig: gilt_parade_rig, lane: 235.0 }
   }
 }

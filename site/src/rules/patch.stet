@@ -1,5 +1,6 @@
 // A sign's face is two rows of patches, which cover it exactly. Each patch holds one mark at most.
 import ./alphabet
+import ./dabs { Dab, Letter }
 import ./paint { Light, push_of }
 import ./shops { Line, Shop }
 
@@ -35,6 +36,7 @@ pub data Patch {
   mark: Char = ' ',
   ink: Ink = 0,
   coats: Int = 0,
+  dab: Dab? = none,
   scorch: F64 = 0.0,
   is_blistered: Bool = false,
 }
@@ -59,11 +61,18 @@ pub spec fn Patch.is_painted_as(self, other: Patch) -> Bool {
     and @mark == other.mark
     and @ink == other.ink
     and @coats == other.coats
+    and @dab == other.dab
 }
 
 // A letter is ready to blister when this reaches 1. Twice the coats last four times as long.
 pub fn Patch.wear(self) -> F64 {
-  if @coats == 0 { 0.0 } else { @scorch / F64(@coats * @coats) }
+  claim if @dab == Dab.varnished { result == 0.0 }
+
+  match @dab {
+    some(:varnished) => 0.0
+    some(:thinned) => @scorch  // It has a single coat.
+    none => if @coats == 0 { 0.0 } else { @scorch / F64(@coats * @coats) }
+  }
 }
 
 // How much of a patch's width is in the light.
@@ -109,6 +118,17 @@ pub fn Patch.doubled_moment(self, shop: Shop, lit: Span, left: Int) -> Int {
 pub fn lay_out(shop: Shop) -> List<Patch> {
   (upper, lower) = shop.lines()
   lay_out_line(shop, upper, :upper) + lay_out_line(shop, lower, :lower)
+}
+
+// The same, with those of a rig's dabs that are on this shop's sign.
+pub fn lay_out_dabbed(shop: Shop, dabs: Map<Letter, Dab>) -> List<Patch> {
+  claim every place, piece in result {
+    piece.dab == dabs.get(Letter { shop, place }) and not piece.is_blistered
+  }
+
+  var patches = lay_out(shop)
+  for place in 0..patches.size { patches[place].dab = dabs.get(Letter { shop, place }) }
+  patches
 }
 
 fn lay_out_line(shop: Shop, line: Line, row: Row) -> List<Patch> {

@@ -16,13 +16,14 @@ fn race_in_lane(rig: Rig, course: Course, lane: F64) -> Race {
   race
 }
 
-test "hanging the rival's signs and steering as they do is a dead heat, with the same name" {
+test "hanging and dabbing the rival's signs and steering as they do is a dead heat, with the same name" {
   course = each(Course.lamplighter, Course.doorstep, Course.bunting)
   var rig = Rig.bare()
   for hook in Hook.all {
     if course.rival().rig.at(hook) is some(shop) { rig.hang(shop, hook) }
   }
 
+  for letter, kind in course.rival().rig.dabs { expect rig.dab(letter, kind) }
   race = race_in_lane(rig, course, course.rival().lane)
   expect race.standing() == :level and race.yours == race.rivals
 
@@ -81,10 +82,22 @@ test "the first rig, steered for one lane, comes home in the same time and with 
   (course, ticks, rival_ticks, rival_name) = each(
     (Course.lamplighter, 3231, 3471, "HIMES WEPT DECENT FUN BAD WINE PAN TUNE PET FOE RUSTY BEAD"),
     (Course.doorstep, 3225, 3221, "HAM & NAILS RAM BUTTER PET FOE RUSTY BED BAD WINE TEA LADY"),
-    (Course.bunting, 3225, 3015, "FRESH YES HAM & NAILS OLD RIGS TEA LADY PET FOE HE WEPT"),
+    (Course.bunting, 3225, 3002, "YES HAM & NAILS GOLD RINGS TEA LADY PET FOE HE WEPT"),
   )
   race = race_in_lane(rig, course, 240.0)
   expect race.yours.ticks == ticks and race.rivals.ticks == rival_ticks
   expect race.yours.sail.name() == "DENT FUN PAN TUNE FRESH YES CRUSTY BREAD OLD RIGS PET FOE"
   expect race.rivals.sail.name() == rival_name
+}
+
+test "without its dabs, Gilt Parade's rig comes home as it did before there were any" {
+  var rig = Course.bunting.rival().rig
+  rig.wipe_all()
+  ship = race_in_lane(rig, :bunting, Course.bunting.rival().lane).yours
+  expect ship.ticks == 3015
+  expect ship.sail.name() == "FRESH YES HAM & NAILS OLD RIGS TEA LADY PET FOE HE WEPT"
+}
+
+test "only Gilt Parade uses dabs" {
+  expect Course.all.map(it => it.rival().rig.dabs.size) == [0, 0, 8]
 }

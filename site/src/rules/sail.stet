@@ -52,7 +52,9 @@ pub spec fn Sail.is_hung_as(self, rig: Rig) -> Bool {
 pub fn Sail.new(rig: Rig) -> Sail {
   claim result.is_hung_as(rig)
 
-  Sail { signs: Hook.all.filter_map(hook => rig.at(hook).map(shop => Sign(shop, hook))) }
+  Sail {
+    signs: Hook.all.filter_map(hook => rig.at(hook).map(shop => Sign(shop, hook, dabs: rig.dabs))),
+  }
 }
 
 pub fn Sail.at(self, hook: Hook) -> read Sign? { @signs.first_where(it => it.hook == hook) }

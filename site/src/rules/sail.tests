@@ -1,3 +1,4 @@
+import ./helpers { first_rig, first_rig_dabbed, sea_rig }
 import ./shops { Shop }
 
 fn basked(shops: [Shop], strength: F64, seconds: Int) -> Sail {
@@ -142,4 +143,35 @@ test "a sign that's heated by glare loses its letters sooner" {
   // The baker's is warming toward 186°, or toward 258° beside gold leaf.
   expect seconds_until_baker_blisters(:laundry).is_near(3.0, 0.1)
   expect seconds_until_baker_blisters(:jeweler).is_near(2.4, 0.1)
+}
+
+test "a varnished G outlasts its sign, a thinned L goes early, and a thinned B in shade stays" {
+  var sail = Sail(first_rig_dabbed())
+  leave(edit sail, 1.0, 6)
+  leave(edit sail, 1.2, 10)
+  expect sail.name() == Sail(first_rig()).name()
+  leave(edit sail, 2.5, 20)
+  expect sail.name() == "CRUSTY BREAD GOD RIG"
+  leave(edit sail, 2.5, 25)
+  expect sail.name() == "CRUSTY BREAD G"
+}
+
+test "a thinned letter wears just as the G of GOLD does, and thinning that G changes nothing" {
+  var sail = Sail(Rig.of([:jeweler]).dabbed(:jeweler, "GOLD", "D", :thinned))
+  leave(edit sail, 1.3, 2)
+  gold = sail.signs[0].patches[2..6]
+  expect gold[0].wear() > 0.0 and gold[3].wear() == gold[0].wear()
+  expect names_while_burning(Sail(Rig.of([:jeweler]).dabbed(:jeweler, "GOLD", "G", :thinned)))
+    == names_while_burning(Sail(Rig.of([:jeweler])))
+}
+
+test "until a letter goes, dabs change no push, heat, weight or balance" {
+  var plain_rig = sea_rig()
+  plain_rig.wipe_all()
+  var dabbed = Sail(sea_rig()), plain = Sail(plain_rig)
+  leave(edit dabbed, 1.2, 5)
+  leave(edit plain, 1.2, 5)
+  expect (dabbed.light(), dabbed.kilos(), dabbed.moment())
+    == (plain.light(), plain.kilos(), plain.moment())
+  expect dabbed.signs.map(it => it.heat) == plain.signs.map(it => it.heat)
 }

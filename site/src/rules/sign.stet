@@ -1,6 +1,9 @@
 // One sign on its hook: where it has swung to, which part of it is lit, and how hard that pushes.
+import ./dabs { Dab, Letter }
 import ./paint { Light, push_of }
-import ./patch { Patch, Span, lay_out, row_height, showing_push, showing_turn, showing_width }
+import ./patch {
+  Patch, Span, lay_out_dabbed, row_height, showing_push, showing_turn, showing_width,
+}
 import ./rig { Hook }
 import ./shops { Shop }
 
@@ -18,7 +21,9 @@ pub type Curl = Int where 0 <= it <= full_curl
 pub data Sign { key shop: Shop, hook: Hook, patches: List<Patch>, heat: F64 = 0.0, curl: Curl = 0 }
   where curl == 0 or shop.material == :tin
 
-pub fn Sign.new(shop: Shop, hook: Hook) -> Sign { Sign { shop, hook, patches: lay_out(shop) } }
+pub fn Sign.new(shop: Shop, hook: Hook, dabs: Map<Letter, Dab> = Map()) -> Sign {
+  Sign { shop, hook, patches: lay_out_dabbed(shop, dabs) }
+}
 
 // `left` is where the sign's left edge is, from the mast, and `swing` is how far it has moved.
 // `face` is the part that isn't rolled up, and `lit` is the part of that which isn't in shade.
