@@ -1,4 +1,5 @@
 // A rig in the sunlight. Its signs warm up, glare at each other, curl and lose their letters.
+import ./dabs { Dab, Letter }
 import ./paint { Light, push_of }
 import ./patch { sign_height }
 import ./rig { Hook, Rig }
@@ -40,7 +41,7 @@ pub type Sail { pub readonly signs: List<Sign>, ticks_to_next_blister: Int = 0 }
   }
 
 // A letter that has come off.
-pub data Flake { shop: Shop, mark: Char }
+pub data Flake { shop: Shop, place: Int, mark: Char }
 
 // The sail has all of the rig's signs, on the same hooks, and no others.
 pub spec fn Sail.is_hung_as(self, rig: Rig) -> Bool {
@@ -129,6 +130,12 @@ spec fn Sail.reads_as(self, other: Sail) -> Bool {
   @signs.size == other.signs.size and every at, hung in @signs { hung.reads_as(other.signs[at]) }
 }
 
+// The same paint, with all of the tin rolled flat again.
+pub fn Sail.uncurled(take self) -> Sail {
+  for edit hung in @signs { hung.curl = 0 }
+  self
+}
+
 // The ship's name is whatever her signs still say.
 pub fn Sail.name(self) -> Text {
   words = @signs.flat_map(it => it.words())
@@ -148,7 +155,7 @@ pub fn Sail.bask(edit self, sunlight: Sunlight) -> ignorable Flake? {
     every p, piece in hung.patches {
       if piece.is_blistered != (old self).signs[s].patches[p].is_blistered {
         (old self).signs[s].patches[p].is_exposed(@pose(hung).lit)
-          and result == Flake { shop: hung.shop, mark: piece.mark }
+          and result == Flake { shop: hung.shop, place: p, mark: piece.mark }
       }
     }
   }
@@ -170,7 +177,7 @@ pub fn Sail.bask(edit self, sunlight: Sunlight) -> ignorable Flake? {
   (sign_at, patch_at) = try @ripest_letter()
   @ticks_to_next_blister = ticks_between_blisters
   @signs[sign_at].patches[patch_at].is_blistered = true
-  Flake { shop: @signs[sign_at].shop, mark: @signs[sign_at].patches[patch_at].mark }
+  Flake { shop: @signs[sign_at].shop, place: patch_at, mark: @signs[sign_at].patches[patch_at].mark }
 }
 
 // `bask`, in a form that a claim can call.

@@ -7,8 +7,8 @@ import ./sail { Flake, Sail, tick_seconds }
 import ./sky { Tilt }
 import ./vector { Vector }
 
-// A letter that's been left behind in space.
-pub data Jetsam { flake: Flake, position: Vector }
+// A letter that's been left behind in space, and the lap on which it went.
+pub data Jetsam { flake: Flake, position: Vector, lap: Int }
 
 // `ticks` is how long she has sailed, so it stops at the finish.
 pub type Ship {
@@ -63,7 +63,7 @@ pub fn Ship.sailed(take self, helm: Tilt, course: Course) -> Ship {
 
   if @has_finished { return self }
   if @sail.bask(@flight.sunlight()) is some(flake) {
-    @jetsam.push(Jetsam { flake, position: @flight.motion.position })
+    @jetsam.push(Jetsam { flake, position: @flight.motion.position, lap: @lap(course) })
   }
 
   handling = @handling()

@@ -14,6 +14,12 @@ const lane_width = 40.0
 // The tilt that adds the most speed along the course.
 pub fn fastest_tilt(flight: Flight, light: Light) -> Tilt { best_tilt(flight, light, 0.0) }
 
+// The helm that keeps the needle on the gold mark. The needle shows the sail, and not the tiller,
+// so this allows for her twist.
+pub fn helm_for_mark(flight: Flight, handling: Handling) -> Tilt {
+  sky.nearest_tilt(fastest_tilt(flight, handling.light) - handling.twist(flight.sunlight()))
+}
+
 // The helm that drives a ship on while holding her near a lane, allowing for her twist.
 pub fn helm_for_lane(flight: Flight, handling: Handling, lane: F64) -> Tilt {
   motion = flight.motion
