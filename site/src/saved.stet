@@ -4,6 +4,7 @@ import storage
 import widgets/toasts
 import ./rules/course { Course }
 import ./rules/logbook { Logbook, Record, Voyage }
+import ./rules/prizes { Prize }
 import ./rules/rig { Hook, Rig }
 import ./rules/shops { Shop }
 
@@ -31,6 +32,7 @@ fn salvage(text: Str) -> Saved? {
     log: Logbook.restored(
       readable_items<Voyage>(book.at("voyages")),
       readable_items<Record>(book.at("records")),
+      readable_items<Prize>(book.at("rosettes")),
     ),
     has_sound: readable<Bool>(document.at("has_sound")) else fresh.has_sound,
   }

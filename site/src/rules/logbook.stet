@@ -1,6 +1,7 @@
 // The player's record on each course, and the ships that they've brought home.
 import json { Json }
 import ./course { Course }
+import ./prizes { Prize, prizes_in }
 
 const most_voyages = 30
 
@@ -11,16 +12,27 @@ pub Voyage is Json
 pub data Record { course: Course, best_ticks: u16? = none, has_won: Bool = false }
 pub Record is Json
 
-// The newest voyage is first. Old ones are dropped, but the records that they set are kept.
-pub type Logbook { pub readonly voyages: List<Voyage> = [], records: List<Record> = [] }
+// The newest voyage is first. Old ones are dropped, but their records and rosettes are kept.
+pub type Logbook {
+  pub readonly voyages: List<Voyage> = [],
+  records: List<Record> = [],
+  rosettes: List<Prize> = [],
+}
+
 pub Logbook is Json
 
 pub fn Logbook.new() -> Logbook { Logbook {} }
 
 // A logbook made of the entries that could be read from a save.
-pub fn Logbook.restored(take voyages: List<Voyage>, take records: List<Record>) -> Logbook {
-  Logbook { voyages, records }
+pub fn Logbook.restored(
+  take voyages: List<Voyage>,
+  take records: List<Record>,
+  take rosettes: List<Prize>,
+) -> Logbook {
+  Logbook { voyages, records, rosettes }
 }
+
+pub fn Logbook.holds(self, prize: Prize) -> Bool { @rosettes.has(prize) }
 
 pub fn Logbook.record_on(self, course: Course) -> Record {
   claim result.course == course
@@ -43,6 +55,19 @@ pub fn Logbook.enter(edit self, take voyage: Voyage) {
 
   claim every course: Course {
     course == old voyage.course or @record_on(course) == old @record_on(course)
+  }
+
+  // A rosette comes only from this voyage, as a win on its own course, and is never lost.
+  claim every prize: Prize {
+    @holds(prize)
+      == (old @holds(prize)
+        or (old voyage.has_won
+          and prize.course == old voyage.course
+          and prize.is_in(old voyage.name)))
+  }
+
+  if voyage.has_won {
+    @rosettes += prizes_in(voyage.name, voyage.course).filter(it => not @holds(it))
   }
 
   var record = @record_on(voyage.course)
@@ -69,4 +94,29 @@ test "a record is the best of every voyage on its course, however old" (
   expect book.record_on(course).best_ticks == sailed.filter_map(it => it.ticks).min()
   expect book.record_on(course).has_won == sailed.any(it => it.has_won)
   expect book.voyages.size == 30 and book.voyages[0].name == "31"
+}
+
+test "a win earns each of its own course's rosettes once, and they outlast thirty more voyages" {
+  var book = Logbook()
+  name = "RUSTY RED SEA LADY DRY OLD RIGS"
+  book.enter(Voyage { course: :lamplighter, name, ticks: none, has_won: false })
+  book.enter(Voyage { course: :doorstep, name, ticks: 3000, has_won: true })
+  book.enter(Voyage { course: :bunting, name, ticks: 3000, has_won: true })
+  expect book.rosettes.is_empty()
+  for _ in 0..2 {
+    book.enter(Voyage { course: :lamplighter, name, ticks: 3000, has_won: true })
+  }
+
+  for _ in 0..30 {
+    book.enter(Voyage { course: :lamplighter, name: "OLD RIG", ticks: none, has_won: false })
+  }
+
+  expect book.rosettes == [:sea_lady, :red_sea]
+}
+
+test "a past ship earns no rosette in hindsight, even when another is entered" {
+  past = Voyage { course: :lamplighter, name: "SEA LADY", ticks: 3000, has_won: true }
+  var book = Logbook.restored([past], [], [])
+  book.enter(Voyage { ..past, name: "TEA LADY" })
+  expect book.rosettes.is_empty()
 }

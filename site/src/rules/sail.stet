@@ -1,5 +1,4 @@
 // A rig in the sunlight. Its signs warm up, glare at each other, curl and lose their letters.
-import ./dabs { Dab, Letter }
 import ./paint { Light, push_of }
 import ./patch { sign_height }
 import ./rig { Hook, Rig }
@@ -177,7 +176,11 @@ pub fn Sail.bask(edit self, sunlight: Sunlight) -> ignorable Flake? {
   (sign_at, patch_at) = try @ripest_letter()
   @ticks_to_next_blister = ticks_between_blisters
   @signs[sign_at].patches[patch_at].is_blistered = true
-  Flake { shop: @signs[sign_at].shop, place: patch_at, mark: @signs[sign_at].patches[patch_at].mark }
+  Flake {
+    shop: @signs[sign_at].shop,
+    place: patch_at,
+    mark: @signs[sign_at].patches[patch_at].mark,
+  }
 }
 
 // `bask`, in a form that a claim can call.
