@@ -107,7 +107,13 @@ view Flakes(hung: Sign, pose: Pose) {
     for at, piece in hung.patches key at {
       if not piece.is_blistered { continue }
       <g class="flake" style.--drift="{(at * 37) % 90 - 45}px">
-        <PlacedMark shop={hung.shop} mark={piece.mark} span={piece.span} row={piece.row}/>
+        <PlacedMark
+          shop={hung.shop}
+          mark={piece.mark}
+          span={piece.span}
+          row={piece.row}
+          dab={piece.dab}
+        />
       </g>
     }
   </g>

@@ -1,6 +1,7 @@
 // Draws one sign from the same patches that the rules add up.
+import ../rules/dabs { Dab, Letter }
 import ../rules/paint { Paint }
-import ../rules/patch { Patch, Span, lay_out, letter_scale, sign_height }
+import ../rules/patch { Patch, Span, lay_out_dabbed, letter_scale, sign_height }
 import ../rules/shops { Material, Shop }
 import ./lettering { Mark }
 
@@ -64,9 +65,13 @@ pub view Varnishes() {
 }
 
 // A freshly painted sign by itself. All are drawn to one scale, so a narrow sign looks narrow.
-pub view Thumbnail(shop: Shop) {
+pub view Thumbnail(shop: Shop, dabs: Map<Letter, Dab>) {
   <svg class="thumbnail" viewBox="{Int(shop.width) / 2 - 146} -6 292 112" aria-hidden="true">
-    <Board shop={shop} patches={lay_out(shop)} face={Span { from: 0, to: shop.width }}/>
+    <Board
+      shop={shop}
+      patches={lay_out_dabbed(shop, dabs)}
+      face={Span { from: 0, to: shop.width }}
+    />
   </svg>
 }
 
@@ -91,21 +96,28 @@ pub view Board(shop: Shop, patches: [Patch], face: Span) {
     for at, piece in patches key at {
       if piece.mark == ' ' { continue }
       <g class={if piece.is_blistered { "scar" } else { "painted" }}>
-        <PlacedMark shop={shop} mark={piece.mark} span={piece.span} row={piece.row}/>
+        <PlacedMark
+          shop={shop}
+          mark={piece.mark}
+          span={piece.span}
+          row={piece.row}
+          dab={piece.dab}
+        />
       </g>
     }
   </svg>
 }
 
-pub view PlacedMark(shop: Shop, mark: Char, span: Span, row: patch.Row) {
+pub view PlacedMark(shop: Shop, mark: Char, span: Span, row: patch.Row, dab: Dab?) {
   live x = F64(span.from + span.to) / 2.0
   live y = if row == :upper { 28 } else { 73 }
   live stretch = F64(span.width()) / shop.hand.advance(mark)
 
   <g
     style.color={color(shop.lettering)}
+    style.--ground={color(shop.ground)}
     transform="translate({@x} {@y}) scale({@stretch} {letter_scale})"
   >
-    <Mark mark={mark} hand={shop.hand}/>
+    <Mark mark={mark} hand={shop.hand} dab={dab}/>
   </g>
 }

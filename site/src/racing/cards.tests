@@ -1,5 +1,6 @@
 import test_tabs { becomes_true, css, open_tab, wait }
-import ./helpers { open_start_line, text_of, transform_of }
+import ../rules/helpers as rigs { sea_rig }
+import ./helpers { open_start_line, open_yard_with, read_dabs, text_of, transform_of }
 
 with test_tabs
 
@@ -78,4 +79,18 @@ test "your card gives your speed, leans as your sail does, and says when you lea
   tab.click("Edge-on")
   wait(2s)
   expect transform_of(tab, ".ship-card.yours > svg > g") == [-9.9]
+}
+
+test "both cards show their ships' dabs, and starting again keeps this race's own" {
+  tab = open_yard_with(sea_rig())
+  tab.click("Bunting Alley")
+  tab.click("To the start line")
+  tab.click("Cast off")
+  tab.store(:local, "regatta", `{"rig":{"shops":[null,null,"baker","laundry",null,null]}}`)
+  tab.click("Pause")
+  tab.click("Start again")
+  expect read_dabs(tab, ".yours [data-shop=baker]") == "bRa"
+    and read_dabs(tab, ".yours [data-shop=laundry]") == "Stnr"
+  expect read_dabs(tab, ".rival [data-shop=fishmonger]") == "fresh"
+    and read_dabs(tab, ".rival [data-shop=jeweler]") == "GNS"
 }

@@ -1,5 +1,7 @@
+import json
 import test_tabs { BoundingBox, BrowserTab, css, open_blank_tab, open_tab, wait }
 import ../rules/alphabet
+import ../rules/rig { Rig }
 import ../speaker { Speaker }
 
 // The real speaker needs Chromium, so a test that has this in its place is much quicker.
@@ -18,6 +20,14 @@ pub fn open_start_line() -> BrowserTab {
   tab
 }
 
+pub fn open_yard_with(rig: Rig) -> BrowserTab {
+  tab = open_blank_tab()
+  tab.store(:local, "regatta", json.fill(`{"rig":?}`, rig))
+  tab.set_frame_rate(4)
+  tab.visit("/")
+  tab
+}
+
 pub fn text_of(tab: BrowserTab, selector: Str) -> Text { tab.texts(css(selector)).join(" | ") }
 
 pub fn attribute_of(tab: BrowserTab, selector: Str, name: Str) -> Text {
@@ -32,10 +42,30 @@ pub fn number_of(tab: BrowserTab, selector: Str, name: Str) -> F64 {
 pub fn read_marks(tab: BrowserTab, parent: Str, child: Str) -> Text {
   var marks = ""
   for place in 1..=tab.count(css("{parent} {child}")) {
-    path = attribute_of(tab, "{parent} :nth-child({place} of {child}) .mark > :first-child", "d")
-    for mark in "ABCDEFGHIJKLMNOPQRSTUVWXYZ&~*>+#@^".chars {
-      if alphabet.glyph(mark).path == path { marks.push_char(mark) }
-    }
+    marks.add(mark_drawn_in(tab, "{parent} :nth-child({place} of {child})"))
+  }
+
+  marks
+}
+
+pub fn mark_drawn_in(tab: BrowserTab, selector: Str) -> Text {
+  path = attribute_of(tab, "{selector} .strokes", "d")
+  for mark in "ABCDEFGHIJKLMNOPQRSTUVWXYZ&~*>+#@^".chars {
+    if alphabet.glyph(mark).path == path { return "{mark}" }
+  }
+
+  ""
+}
+
+// The dabbed letters that are drawn on the one sign inside `parent`. Varnished ones are in
+// capitals, and thinned ones in lower case.
+pub fn read_dabs(tab: BrowserTab, parent: Str) -> Text {
+  var marks = ""
+  for place in 1..=tab.count(css("{parent} .painted [data-dab]")) {
+    letter = "{parent} :nth-child({place} of .painted:has([data-dab]))"
+    mark = mark_drawn_in(tab, letter)
+    if tab.count(css("{letter} .glint")) == 1 { marks.add(mark) }
+    if tab.count(css("{letter} .streak")) == 1 { marks.add(mark.lower_ascii()) }
   }
 
   marks

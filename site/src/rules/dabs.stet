@@ -20,3 +20,22 @@ pub fn Letter.exists(self) -> Bool {
   mark = @shop.marks().bytes.get(@place) else return false
   alphabet.is_letter(Char(mark))
 }
+
+pub fn Letter.mark(self) -> Char { Char(@shop.marks()[@place]) }
+
+pub fn spell(letters: [Letter]) -> Text { letters.map(it => "{it.mark()}").join("") }
+
+// The letters of each word on a shop's sign, in reading order.
+pub fn words_of(shop: Shop) -> List<List<Letter>> {
+  var words = List<List<Letter>>()
+  for place in 0..shop.marks().size {
+    letter = Letter { shop, place }
+    if not letter.exists() { continue }
+    if not (Letter { shop, place: place - 1 }).exists() { words.push([]) }
+    words[words.size - 1].push(letter)
+  }
+
+  words
+}
+
+expect words_of(:dairy).map(spell) == ["CREAM", "&", "BUTTER"]

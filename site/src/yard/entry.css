@@ -24,4 +24,5 @@
 .against { display: flex; align-items: baseline; justify-content: space-between }
 .against b { color: var(--rival) }
 .rival-rig { display: grid; grid-template-columns: 110px 110px; justify-content: center; gap: 2px }
+.rival-dabs { min-height: 2.4em; color: var(--muted-foreground); font-size: 13px; line-height: 1.2; text-align: center }
 .honors, .honors span { display: flex; align-items: center; gap: 5px; color: inherit }

@@ -6,6 +6,7 @@ import ../art/signboard { Thumbnail }
 import ../figures
 import ../racing/session
 import ../rules/course { Course, Rival }
+import ../rules/dabs { Dab, spell, words_of }
 import ../rules/logbook { Record }
 import ../rules/rig { Hook, Rig }
 import ../saved
@@ -84,7 +85,35 @@ view RivalRig(rival: Rival) {
   <div class="rival-rig">
     for hook in Hook.all {
       shop = rival.rig.at(hook) else continue
-      <span role="img" aria-label="{hook.label}: {shop.label}"><Thumbnail shop={shop}/></span>
+      <span role="img" aria-label="{hook.label}: {shop.label}">
+        <Thumbnail shop={shop} dabs={rival.rig.dabs}/>
+      </span>
     }
   </div>
+  <p class="rival-dabs">{describe_dabs(rival.rig)}</p>
+}
+
+// The pictures are small, so the dabs are put in words too.
+fn describe_dabs(rig: Rig) -> Text {
+  if rig.dabs.is_empty() { return "They use no dabs." }
+  sentences = [Dab.thinned, Dab.varnished].filter_map(kind => {
+    var phrases = List<Text>()
+    for shop in Hook.all.filter_map(hook => rig.at(hook)) {
+      for letters in words_of(shop) {
+        word = spell(letters)
+        dabbed = spell(letters.filter(it => rig.dabs.get(it) == kind))
+        if dabbed.is_empty() { continue }
+        marks = dabbed.bytes.map(it => "{Char(it)}").join(" and ")
+        phrases.push(if dabbed == word { "all of {word}" } else { "{marks} of {word}" })
+      }
+    }
+
+    if phrases.is_empty() {
+      none
+    } else {
+      "{if kind == :thinned { "Thinned" } else { "Varnished" }}: {phrases.join(", ")}."
+    }
+  })
+
+  sentences.join(" ")
 }

@@ -1,5 +1,6 @@
 import test_tabs { BrowserTab, css, open_tab }
-import ../racing/helpers { text_of }
+import ../racing/helpers { open_yard_with, read_dabs, text_of }
+import ../rules/helpers as rigs { sea_rig }
 
 with test_tabs
 
@@ -63,4 +64,50 @@ test "whatever follows a copy, taking any Undo that's offered leaves the last ri
   if tab.is_visible("Undo") { tab.click("Undo") }
   tab.reload()
   expect text_of(tab, "#trial-name") == built
+}
+
+test "Gilt Parade's dabs are drawn on its signs, and put in words" {
+  tab = open_tab("/")
+  expect text_of(tab, ".rival-dabs") == "They use no dabs." and tab.count(css("[data-dab]")) == 0
+  tab.click("Bunting Alley")
+  expect read_dabs(tab, ".rival-rig > :nth-child(1)") == "fresh"
+  expect read_dabs(tab, ".rival-rig > :nth-child(3)") == "GNS"
+  expect text_of(tab, ".rival-dabs")
+    == "Thinned: all of FRESH. Varnished: G of GOLD, N and S of RINGS."
+}
+
+fn dabs_in_beam(tab: BrowserTab) -> List<Text> {
+  ["fishmonger", "jeweler", "baker", "laundry"].map(
+    shop => read_dabs(tab, ".stage [data-shop={shop}]")
+  )
+}
+
+test "copying Gilt Parade's rig replaces your dabs with theirs, and Undo brings back yours" {
+  tab = open_yard_with(sea_rig())
+  expect read_dabs(tab, "[aria-describedby=facts-baker]") == "bRa"
+  tab.click("Bunting Alley")
+  tab.click("Copy their rig")
+  expect dabs_in_beam(tab) == ["fresh", "GNS", "", ""] and tab.is_disabled("Copy their rig")
+  tab.click("Undo")
+  expect dabs_in_beam(tab) == ["r", "", "bRa", "Stnr"]
+}
+
+test "a rival's rig can be copied when only the dabs differ" {
+  var plain = Course.bunting.rival().rig
+  plain.wipe_all()
+  (title, own, before, after) = each(
+    ("Bunting Alley", plain, 0, 8),
+    (
+      "Lamplighter’s Round",
+      Course.lamplighter.rival().rig.dabbed(:baker, "BREAD", "B", :thinned),
+      1,
+      0,
+    ),
+  )
+  tab = open_yard_with(own)
+  tab.click(title)
+  tab.click("Copy their rig")
+  expect tab.count(css(".stage [data-dab]")) == after
+  tab.click("Undo")
+  expect tab.count(css(".stage [data-dab]")) == before
 }

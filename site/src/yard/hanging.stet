@@ -33,7 +33,7 @@ view DonatedSign(shop: Shop, carrier: hands) {
     on.pointerdown={carrier.press(shop, event, in_pile: true)}
     on.click={if carrier.is_choice(event) { carrier.pick(shop) }}
   >
-    <span class="picture"><Thumbnail shop={shop}/></span>
+    <span class="picture"><Thumbnail shop={shop} dabs={saved.own_rig.dabs}/></span>
     <span id="facts-{shop.name}" class="facts">
       <span><b>{shop.label}</b>", {shop.material.name} "</span>
       <span>
@@ -102,7 +102,7 @@ pub view Prompt(carrier: hands) {
 pub view CarriedSign(carrier: hands) {
   if carrier.is_dragging and carrier.held is some(shop) {
     <div class="carried" style.left="{carrier.pointer.x}px" style.top="{carrier.pointer.y}px">
-      <Thumbnail shop={shop}/>
+      <Thumbnail shop={shop} dabs={saved.own_rig.dabs}/>
     </div>
   }
 }
