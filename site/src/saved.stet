@@ -3,6 +3,7 @@ import json { Json }
 import storage
 import widgets/toasts
 import ./rules/course { Course }
+import ./rules/dabs { Dab, Letter }
 import ./rules/logbook { Logbook, Record, Voyage }
 import ./rules/prizes { Prize }
 import ./rules/rig { Hook, Rig }
@@ -77,9 +78,14 @@ pub live has_sound = @slot.value.has_sound
 
 pub fn hang(shop: Shop, hook: Hook) { @slot.change(it => it.rig.hang(shop, hook)) }
 pub fn take_down(shop: Shop) { @slot.change(it => it.rig.take_down(shop)) }
+pub fn wipe(letter: Letter) { @slot.change(it => it.rig.wipe(letter)) }
+pub fn wipe_all() { @slot.change(it => it.rig.wipe_all()) }
 pub fn choose_course(to: Course) { @slot.change(it => it.course = to) }
 pub fn log_voyage(voyage: Voyage) { @slot.change(it => it.log.enter(voyage)) }
 pub fn set_sound(is_on: Bool) { @slot.change(it => it.has_sound = is_on) }
+
+// Returns false if it's refused.
+pub fn dab(letter: Letter, kind: Dab) -> Bool { @slot.change(it => it.rig.dab(letter, kind)) }
 
 // This does nothing if the rig is no longer `seen`, so that it can't erase another tab's work.
 pub fn replace_rig(seen: Rig, to: Rig) {

@@ -8,7 +8,7 @@
 .mark.square { stroke-linecap: square }
 .mark.butt { stroke-linecap: butt }
 
-.varnish { fill: #ffb3384d; stroke-width: 4 }
+.varnish { fill: #ffb3384d; stroke: #bd7a14; stroke-width: 4 }
 .glint { fill: #fff; stroke: #6b4300; stroke-width: 3 }
 .streak { stroke: var(--ground); stroke-linecap: butt }
 .runs { stroke-width: 5; stroke-linecap: round }

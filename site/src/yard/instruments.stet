@@ -1,4 +1,5 @@
 // The beam's control, and what it measures.
+import icons { Icon }
 import ../figures
 import ../rules/flight { Handling }
 import ../rules/sail { blistering_strength }
@@ -22,6 +23,9 @@ pub view Instruments(trial: bench) {
       />
       <output for="beam">"{trial.percent}% · {describe_beam(@strength)}"</output>
       <button class="small" on.click={trial.repaint()}>"Repaint"</button>
+      <button class="small" on.click={go_to_bench()}>
+        "Dab letters" <Icon name={icons.arrow_down}/>
+      </button>
     </div>
     <dl>
       <Reading name="Push" amount={figures.force(@handling.light.push(), strength: @strength)}/>
@@ -33,6 +37,11 @@ pub view Instruments(trial: bench) {
       <span class="eyebrow">"She reads "</span><span id="trial-name">{trial.sail.name()}</span>
     </p>
   </section>
+}
+
+fn go_to_bench() {
+  Window.focus("bench")
+  Window.scroll_to("bench")
 }
 
 view Reading(name: Str, amount: Str) {

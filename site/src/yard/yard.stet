@@ -7,6 +7,7 @@ import ./hands { hands }
 import ./hanging { CarriedSign, DonatedSigns, Hooks, Prompt }
 import ./instruments { Instruments }
 import ./notebook { Notebook }
+import ./signwriter { SignwritersBench }
 import ./stage { Stage }
 
 pub view Yard() {
@@ -36,6 +37,7 @@ pub view Yard() {
       <Notebook trial={@trial}/>
       <Entry/>
     </div>
+    <SignwritersBench/>
     <CarriedSign carrier={@carrier}/>
   </main>
 }
