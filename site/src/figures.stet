@@ -1,6 +1,8 @@
 // How the rules' numbers are put to the player.
+import ./rules/course { Course }
 import ./rules/flight { Handling }
 import ./rules/sail { Sunlight, tick_seconds }
+import ./rules/ship { Ship }
 import ./rules/sky { Tilt, edge_on }
 
 // Mercury's daylight presses on a black square meter with about 30 micronewtons.
@@ -29,6 +31,15 @@ pub fn tilt(degrees: Tilt) -> Text {
 
 // Two places are enough to tell any two ticks apart.
 pub fn seconds(ticks: Int, places: u8 = 2) -> Text { (F64(ticks) * tick_seconds).to_fixed(places) }
+
+// A ship's time, or how far she had come at the bell.
+pub fn time_or_laps(ship: Ship, course: Course) -> Text {
+  if ship.has_finished { return "{seconds(ship.ticks)} s" }
+
+  // It's rounded down, so that a ship that didn't finish is never shown with all of her laps.
+  laps = (max(0.0, ship.flight.motion.rounded) / 36.0).floor() / 10.0
+  "{laps.to_fixed(1)} of {course.laps} laps"
+}
 
 fn angle(degrees: F64, zero: Str) -> Text {
   if degrees.abs() < 0.5 { return zero }

@@ -47,17 +47,9 @@ fn verdict(race: Race) -> Text {
 }
 
 view Score(ship: Ship, course: Course) {
-  // It's rounded down, so that a ship that didn't finish is never shown with all of her laps.
-  live laps = (max(0.0, ship.flight.motion.rounded) / 36.0).floor() / 10.0
   live letters = ship.jetsam.size.with_noun("letter", "letters")
   live fouls = ship.flight.motion.mishaps().with_noun("foul", "fouls")
 
-  <p class="time">
-    if ship.has_finished {
-      "{figures.seconds(ship.ticks)} s"
-    } else {
-      "{@laps.to_fixed(1)} of {course.laps} laps"
-    }
-  </p>
+  <p class="time">{figures.time_or_laps(ship, course)}</p>
   <p class="damage">"{@letters} lost, {@fouls}"</p>
 }

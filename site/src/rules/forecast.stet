@@ -13,7 +13,11 @@ pub type Forecast { pub readonly rig: Rig, pub readonly course: Course, pub read
 // The ships pass through each other, so the rival needn't be sailed too.
 pub fn Forecast.new(rig: Rig, course: Course) -> Forecast {
   var ship = Ship(rig, course)
-  for _ in 0..bell_ticks { ship = ship.sailed(helm_on_the_mark(ship), course) }
+  while not ship.has_finished and ship.ticks < bell_ticks {
+    helm = helm_on_the_mark(ship)
+    ship = ship.sailed(helm, course)
+  }
+
   Forecast { rig, course, ship }
 }
 
@@ -25,6 +29,8 @@ pub fn race_on_the_mark(rig: Rig, course: Course) -> Race {
   while not race.is_over() { race.tick(helm_on_the_mark(race.yours)) }
   race
 }
+
+pub fn Forecast.is_for(self, rig: Rig, course: Course) -> Bool { @rig == rig and @course == course }
 
 // It's none for a letter that will last.
 pub fn Forecast.lap_of_loss(self, letter: Letter) -> Int? {

@@ -3,10 +3,12 @@ import widgets/list_keys
 import ../art/lettering { Mark }
 import ../art/signboard { color }
 import ../rules/dabs { Dab, Letter, spell, words_of }
+import ../rules/forecast { Forecast }
 import ../rules/patch { Row, lay_out }
 import ../rules/rig { Hook, Rig }
 import ../rules/shops { Shop }
 import ../saved
+import ./outlook { Outlook, outlook }
 
 table Brush | label: Str | shortcut: Str | dab: Dab?        | hint: Str {
   varnish   | "Varnish"  | "v"           | some(:varnished) | "Press a letter, and it will never blister."
@@ -16,6 +18,7 @@ table Brush | label: Str | shortcut: Str | dab: Dab?        | hint: Str {
 
 pub view SignwritersBench() {
   var brush = Brush.varnish
+  live ahead = outlook(saved.own_rig, saved.chosen_course)
 
   // A refusal stays up until the rig or the brush changes.
   var refused_on: Rig? = none
@@ -59,6 +62,7 @@ pub view SignwritersBench() {
             key={shop}
             shop={shop}
             rig={saved.own_rig}
+            forecast={@ahead.current}
             on.touch={touch(value)}
             on.take_up={take_up(value)}
           />
@@ -68,6 +72,7 @@ pub view SignwritersBench() {
         "By keyboard, Tab goes from sign to sign, and ← → along one. V varnishes, T thins and W wipes."
       </p>
     </div>
+    <Outlook rig={saved.own_rig} course={saved.chosen_course} forecast={@ahead.current}/>
   </section>
 }
 
@@ -78,7 +83,7 @@ view Sample(dab: Dab?) {
 }
 
 // One sign's letters. They're all one width here, so that an I is as easy to press as an M.
-view Trestle(shop: Shop, rig: Rig, on.touch: Letter, on.take_up: Brush) {
+view Trestle(shop: Shop, rig: Rig, forecast: Forecast?, on.touch: Letter, on.take_up: Brush) {
   live patches = lay_out(shop)
   live letters = words_of(shop).flat_map(word => word)
 
@@ -110,12 +115,15 @@ view Trestle(shop: Shop, rig: Rig, on.touch: Letter, on.take_up: Brush) {
           piece = @patches[letter.place]
           if piece.row != row { continue }
           dab = rig.dabs.get(letter)
+          lap = forecast?.lap_of_loss(letter)
           <button
             id="letter-{shop.name}-{letter.place}"
             class="plain letter"
+            class.doomed={lap is not none}
             class.ampersand={piece.mark == '&'}
             tabindex={if at == @current { 0 } else { -1 }}
             aria-label="{describe(letter)}: {dab?.name else "plain"}"
+            aria-describedby={if lap is none { none } else { "doom-{shop.name}-{letter.place}" }}
             on.focus={@current = at}
             on.keydown={key_down(event, at)}
             on.click={on.touch(letter)}
@@ -123,6 +131,9 @@ view Trestle(shop: Shop, rig: Rig, on.touch: Letter, on.take_up: Brush) {
             <svg viewBox="-46 -80 92 160" preserveAspectRatio="none" aria-hidden="true">
               <Mark mark={piece.mark} hand={shop.hand} dab={dab}/>
             </svg>
+            if lap is some(number) {
+              <span id="doom-{shop.name}-{letter.place}" class="doom">"lap {number}"</span>
+            }
           </button>
         }
       </div>
