@@ -172,3 +172,54 @@ test "a save with eight dabs is whole" {
   tab = open_with(with_dabs(thinned_on_sweep([1, 2, 3, 4, 5, 6, 7, 8])))
   expect not tab.is_visible(warning)
 }
+
+fn with_rosettes(save: Str, rosettes: Str) -> Text {
+  save.replace(`"records":`, `"rosettes":` + rosettes + `,"records":`)
+}
+
+// The prize names of every course, as they're shown where it's chosen. The bench has to agree.
+fn prizes_shown(tab: BrowserTab) -> List<Text> {
+  var shown = List<Text>()
+  for course in Course.all {
+    tab.click(css("[role=tab]", showing: course.title))
+    expect text_of(tab, "#bench .prizes li") == text_of(tab, ".entry .prizes li")
+    shown += tab.texts(css(".entry .prizes li"))
+  }
+
+  shown
+}
+
+test "a save from before there were dabs loads whole, and its past ships earn no rosettes" {
+  tab = open_with(whole_save.replace("FUN PAN", "SILVER RAY"))
+  expect parts_shown(tab) == [
+    "GOLD RINGS CHIMNEYS SWEPT CREAM & BUTTER",
+    "Tinker’s Row",
+    "false",
+    "RUSTY BED | OLD RIG | SILVER RAY",
+    ",49.50 s,55.00 s",
+  ]
+  expect text_of(tab, "#dabs-left") == "8 dabs left" and tab.count(role(:img, "won")) == 1
+  expect not tab.is_visible(warning)
+  expect prizes_shown(tab) == [
+    "SEA LADY to win", "RED SEA to win", "SILVER RAY to win", "FERAL PET to win",
+    "DRY OLD RIG to win", "FRESH OYSTERS PIANOS TUNED to win",
+  ]
+}
+
+test "nine dabs, a damaged record or another's damaged rosette costs no rosette, then or later" {
+  nine = with_dabs(thinned_on_sweep([1, 2, 3, 4, 5, 6, 7, 8, 12]))
+  tab = open_with(
+    each(
+      with_rosettes(nine, `["red_sea","feral_pet"]`),
+      with_rosettes(whole_save.replace("2970", "-1"), `["red_sea","feral_pet"]`),
+      with_rosettes(whole_save, `["red_sea","blue_moon","feral_pet"]`),
+    )
+  )
+  expect tab.is_visible(warning) and text_of(tab, "#dabs-left") == "8 dabs left"
+  expect text_of(tab, "#trial-name") == "GOLD RINGS CHIMNEYS SWEPT CREAM & BUTTER"
+  for _ in 0..2 {
+    expect prizes_shown(tab).filter(it => it.ends_with("held"))
+      == ["RED SEA held", "FERAL PET held"]
+    tab.reload()
+  }
+}

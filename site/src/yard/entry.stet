@@ -10,6 +10,7 @@ import ../rules/dabs { Dab, spell, words_of }
 import ../rules/logbook { Record }
 import ../rules/rig { Hook, Rig }
 import ../saved
+import ./prize_list { PrizeList }
 
 pub view Entry() {
   <section class="panel entry" aria-labelledby="entry-title">
@@ -28,6 +29,7 @@ pub view Entry() {
     </tabs.Tabs>
     <tabs.Panel id="courses" class="details">
       <p class="blurb">{saved.chosen_course.blurb}</p>
+      <PrizeList course={saved.chosen_course}/>
       <RivalRig rival={saved.chosen_course.rival()}/>
     </tabs.Panel>
     <button

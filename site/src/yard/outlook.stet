@@ -4,8 +4,10 @@ import ../figures
 import ../rules/course { Course }
 import ../rules/flight { Handling }
 import ../rules/forecast { Forecast }
+import ../rules/prizes { prizes_in }
 import ../rules/rig { Rig }
 import ../rules/sail { Sail, Sunlight }
+import ./prize_list { PrizeList }
 
 pub helper outlook(rig: Rig, course: Course) {
   var latest: Forecast? = none
@@ -48,16 +50,27 @@ pub view Outlook(rig: Rig, course: Course, forecast: Forecast?) {
         <p class="waiting">"Working it out…"</p>
       }
     </div>
+    <h3>"Prize names"</h3>
+    <p class="small-print">"Win with one in your ship’s name, and its rosette is yours."</p>
+    <PrizeList course={course}/>
   </section>
 }
 
 view Findings(forecast: Forecast) {
   live fresh = Handling.of(Sail(forecast.rig))
   live finished = Handling.of(forecast.ship.sail.uncurled())
+  live prizes = prizes_in(forecast.ship.sail.name(), forecast.course).map(it => Text(it.words))
 
   daylight = Sunlight { strength: 1.0 }
 
   <p id="forecast-name">{forecast.ship.sail.name()}</p>
+  <p id="forecast-prizes">
+    if @prizes.is_empty() {
+      "No prize name is in it."
+    } else {
+      "It has " <b>{@prizes.join(" and ")}</b> "."
+    }
+  </p>
   <p id="forecast-time">
     if forecast.ship.has_finished { "Home in " } else { "At the bell, " }
     <b>{figures.time_or_laps(forecast.ship, forecast.course)}</b>

@@ -125,3 +125,14 @@ test "after any change the old forecast is gone at once, and only the latest rig
   )
   expect text_of(tab, "#forecast-name, #forecast-time") == expected
 }
+
+test "the forecast says which of this course's prize names are in its name, and awards none" {
+  tab = open_yard_with(sea_rig())
+  wait(1s)
+  expect text_of(tab, "#forecast-prizes") == "It has SEA LADY and RED SEA."
+  expect text_of(tab, "#bench .prizes li") == "SEA LADY to win | RED SEA to win"
+  tab.click("The Sun’s Doorstep")
+  wait(1s)
+  expect text_of(tab, "#forecast-name").contains("RED SEA LADY")
+  expect text_of(tab, "#forecast-prizes") == "No prize name is in it."
+}

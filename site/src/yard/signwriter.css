@@ -48,7 +48,7 @@
 .letter:hover { background: color-mix(in srgb, currentColor 14%, transparent) }
 .letter:focus-visible { outline: 3px solid currentColor; outline-offset: -2px }
 
-.doomed { box-shadow: inset 0 0 0 1.5px #b4471c }
+.doomed { box-shadow: inset 0 0 0 1.5px color-mix(in srgb, currentColor 55%, transparent) }
 
 .doom {
   position: absolute;
