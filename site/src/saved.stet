@@ -81,8 +81,10 @@ pub fn take_down(shop: Shop) { @slot.change(it => it.rig.take_down(shop)) }
 pub fn wipe(letter: Letter) { @slot.change(it => it.rig.wipe(letter)) }
 pub fn wipe_all() { @slot.change(it => it.rig.wipe_all()) }
 pub fn choose_course(to: Course) { @slot.change(it => it.course = to) }
-pub fn log_voyage(voyage: Voyage) { @slot.change(it => it.log.enter(voyage)) }
 pub fn set_sound(is_on: Bool) { @slot.change(it => it.has_sound = is_on) }
+
+// Returns the rosettes that it earned.
+pub fn log_voyage(voyage: Voyage) -> List<Prize> { @slot.change(it => it.log.enter(voyage)) }
 
 // Returns false if it's refused.
 pub fn dab(letter: Letter, kind: Dab) -> Bool { @slot.change(it => it.rig.dab(letter, kind)) }

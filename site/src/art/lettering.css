@@ -25,8 +25,11 @@ svg {
   overflow: visible;
 }
 
+.picked { color: #fff }
+.underline { fill: none; stroke: #ff8266; stroke-width: 13; stroke-linecap: round }
+
 @media (prefers-reduced-motion: no-preference) {
-  .wet path { animation: brush-on 0.5s calc(var(--turn) * 45ms) backwards }
+  .wet .mark path { animation: brush-on 0.5s calc(var(--turn) * 45ms) backwards }
 }
 
 @keyframes brush-on {

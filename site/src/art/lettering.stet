@@ -50,28 +50,41 @@ view Thinner(glyph: alphabet.Glyph, pen: F64) {
 }
 
 // Words as tall as the font size, which wrap like text. With `is_wet`, they're brushed on a letter
-// at a time.
-pub view Lettering(text: Str, hand: Hand, is_wet: Bool = false) {
+// at a time. The words at the positions in `picked` are picked out.
+pub view Lettering(text: Str, hand: Hand, is_wet: Bool = false, picked: [Int] = []) {
   live words = text.split(' ').list().map(word => Text(word))
 
   <span class="lettering" class.wet={is_wet} role="img" aria-label={text}>
     for at, word in @words key at {
-      <Word word={word} hand={hand} letters_before={@words[..at].sum(it => it.size)}/>
+      <Word
+        word={word}
+        hand={hand}
+        letters_before={@words[..at].sum(it => it.size)}
+        is_picked={picked.has(at)}
+      />
     }
   </span>
 }
 
-view Word(word: Str, hand: Hand, letters_before: Int) {
+view Word(word: Str, hand: Hand, letters_before: Int, is_picked: Bool) {
   // The alphabet is drawn narrow and then stretched, which thickens its uprights as a flat brush
   // would.
   live width = hand.line_width(word)
 
-  <svg viewBox="0 -80 {@width} 160" preserveAspectRatio="none" style.width="{@width / 105.0}em">
+  <svg
+    class.picked={is_picked}
+    viewBox="0 -80 {@width} 160"
+    preserveAspectRatio="none"
+    style.width="{@width / 105.0}em"
+  >
     for at, byte in word.bytes key at {
       middle = hand.line_width(word.first_bytes(at)) + hand.advance(Char(byte)) / 2.0
       <g transform="translate({middle} 0)" style.--turn={letters_before + at}>
         <Mark mark={Char(byte)} hand={hand}/>
       </g>
+    }
+    if is_picked {
+      <path class="underline" d="M 4 94 Q {@width / 2.0} 82 {@width - 14.0} 92"/>
     }
   </svg>
 }

@@ -13,6 +13,26 @@ h2 { font-size: clamp(26px, 6vmin, 38px) }
   font-size: clamp(19px, min(4.6vw, 5vh), 38px);
 }
 
+/* These are pinned over the board's lower edge. */
+#rosettes { z-index: 1; display: flex; flex-wrap: wrap; justify-content: center; gap: 4px 10px; margin: -28px 0 0; padding: 0; list-style: none }
+
+#rosettes li {
+  display: flex;
+  align-items: center;
+  gap: 6px;
+  min-height: 26px;
+  margin: 0;
+  padding: 0 10px;
+  border-radius: 4px;
+  background: #f6e3b6;
+  color: #4d0f0a;
+  font-size: 14px;
+  line-height: 1.1;
+}
+
+#rosettes small { flex: none; color: inherit; font-style: italic }
+.ribbon { display: flex; margin: -6px 0 -12px -18px; font-size: 44px; rotate: -8deg }
+
 .results { display: grid; grid-template-columns: 1fr 1fr; gap: 12px }
 .results section { padding: 10px; border-radius: 10px; background: var(--background) }
 #your-result h3 { color: var(--gold) }
@@ -25,6 +45,7 @@ h2 { font-size: clamp(26px, 6vmin, 38px) }
 .choices {
   position: sticky;
   bottom: 0;
+  z-index: 2;
   display: flex;
   flex-wrap: wrap;
   justify-content: center;

@@ -1,8 +1,10 @@
 // The result, and the naming of the ships.
 import widgets/dialog
 import ../art/lettering { Lettering }
+import ../art/rosette { Rosette }
 import ../figures
 import ../rules/course { Course }
+import ../rules/prizes { prize_words, prizes_in }
 import ../rules/race { Race }
 import ../rules/ship { Ship }
 import ../sounds
@@ -13,7 +15,11 @@ pub view Finish(race: Race) {
     <div class="sheet">
       <h2 id="verdict">{verdict(race)}</h2>
       <p class="eyebrow">"The Sun names your ship"</p>
-      <div id="nameboard"><Lettering text={race.yours.sail.name()} hand={:casual} is_wet/></div>
+      <NameBoard
+        name={race.yours.sail.name()}
+        course={race.course}
+        has_won={race.standing() == :ahead}
+      />
       <div class="results">
         <section id="your-result">
           <h3>"Your street"</h3>
@@ -36,6 +42,31 @@ pub view Finish(race: Race) {
       </div>
     </div>
   </dialog.AlertDialog>
+}
+
+view NameBoard(name: Str, course: Course, has_won: Bool) {
+  live prizes = prizes_in(name, course)
+
+  <div id="nameboard">
+    <Lettering text={name} hand={:casual} picked={prize_words(name, course)} is_wet/>
+  </div>
+  if not @prizes.is_empty() {
+    <ul id="rosettes" aria-label="Rosettes">
+      if has_won {
+        for prize in @prizes {
+          <li>
+            <span class="ribbon"><Rosette is_won/></span>
+            <b>"{prize.words} "</b>
+            <small>
+              if session.new_rosettes.has(prize) { "new!" } else { "already held" }
+            </small>
+          </li>
+        }
+      } else {
+        <li>"A prize name earns its rosette only with a win."</li>
+      }
+    </ul>
+  }
 }
 
 fn verdict(race: Race) -> Text {

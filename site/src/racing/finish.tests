@@ -1,7 +1,10 @@
-import test_tabs { css, open_tab, role, wait }
+import test_tabs { BrowserTab, css, open_tab, role, wait }
+import ../rules/helpers as rigs { sea_rig }
 import ../rules/rig { Rig }
 import ../speaker { Speaker }
-import ./helpers { Listener, follow_the_mark, open_start_line, read_marks, text_of, transform_of }
+import ./helpers {
+  Listener, follow_the_mark, open_start_line, open_yard_with, read_marks, text_of, transform_of,
+}
 
 with test_tabs
 
@@ -99,4 +102,79 @@ test "the register says what it's for before any race" {
   tab = open_tab("/")
   tab.click("Past ships")
   expect tab.is_visible("Sail a race, and your ship’s name will be entered here.")
+}
+
+fn words_picked_out(tab: BrowserTab) -> Text {
+  List
+    .filled_by(tab.count(css("#nameboard .picked")), at => {
+      read_marks(tab, "#nameboard :nth-child({at + 1} of .picked)", "g[style]")
+    })
+    .join(" ")
+}
+
+fn sail_by_the_mark(tab: BrowserTab) {
+  tab.click("Cast off")
+  while tab.count(css("#verdict")) == 0 { follow_the_mark(tab) }
+}
+
+test "the sea rig wins both of the first course's rosettes, once, and they're kept"
+    with Speaker = Listener {} {
+  set_time_limit(240s)
+  tab = open_yard_with(sea_rig())
+  tab.click("To the start line")
+  sail_by_the_mark(tab)
+  expect text_of(tab, "#verdict") == "Your street wins!"
+  expect tab.name_of(css("#nameboard .lettering")).contains("RUSTY RED SEA LADY")
+  expect words_picked_out(tab) == "RED SEA LADY"
+  expect text_of(tab, "#rosettes li") == "SEA LADY new! | RED SEA new!"
+  expect tab.count(css("#rosettes .rosette.won")) == 2
+
+  tab.click("Race again")
+  sail_by_the_mark(tab)
+  expect text_of(tab, "#rosettes li") == "SEA LADY already held | RED SEA already held"
+  tab.click("Back to the yard")
+  tab.reload()
+  expect text_of(tab, ".entry .prizes li") == "SEA LADY held | RED SEA held"
+  expect text_of(tab, "#dabs-left") == "0 dabs left"
+}
+
+test "with the tiller left square the sea rig has both prize names, but loses, and earns none"
+    with Speaker = Listener {} {
+  set_time_limit(180s)
+  tab = open_yard_with(sea_rig())
+  tab.click("To the start line")
+  tab.click("Cast off")
+  wait(61s)
+  expect text_of(tab, "#verdict") == "Coffin Lane wins" and words_picked_out(tab) == "RED SEA LADY"
+  expect text_of(tab, "#rosettes") == "A prize name earns its rosette only with a win."
+  expect tab.count(css(".rosette")) == 0
+  tab.click("Back to the yard")
+  expect text_of(tab, ".entry .prizes li") == "SEA LADY to win | RED SEA to win"
+}
+
+test "a win with another course's prize names picks out nothing, and earns nothing"
+    with Speaker = Listener {} {
+  set_time_limit(180s)
+  tab = open_yard_with(sea_rig())
+  tab.click("The Sun’s Doorstep")
+  tab.click("To the start line")
+  sail_by_the_mark(tab)
+  expect text_of(tab, "#verdict") == "Your street wins!"
+  expect tab.name_of(css("#nameboard .lettering")).contains("RED SEA LADY")
+  expect tab.count(css(".picked, #rosettes")) == 0
+  tab.click("Back to the yard")
+  tab.click("Lamplighter’s Round")
+  expect text_of(tab, ".entry .prizes li") == "SEA LADY to win | RED SEA to win"
+}
+
+test "Gilt Parade comes home with the letters that it varnished, and without those that it thinned"
+    with Speaker = Listener {} {
+  set_time_limit(180s)
+  tab = open_yard_with(Rig.of([:sweep]))
+  tab.click("Bunting Alley")
+  tab.click("To the start line")
+  tab.click("Cast off")
+  wait(61s)
+  expect text_of(tab, "#rival-result .time, #rival-name")
+    == "50.03 s | YES HAM & NAILS GOLD RINGS TEA LADY PET FOE HE WEPT"
 }

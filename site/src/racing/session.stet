@@ -1,6 +1,7 @@
 // The race that's on, and the loop that runs it.
 import ../frames { FrameClock }
 import ../rules/logbook { Voyage }
+import ../rules/prizes { Prize }
 import ../rules/race { Race }
 import ../rules/rig { Rig }
 import ../saved
@@ -12,6 +13,9 @@ pub type Phase = building | ready | sailing | paused | finished
 
 pub var phase = Phase.building
 pub var contest = Race(Rig.bare(), :lamplighter)
+
+// Those that the last race to finish earned, and that weren't held before it.
+pub var new_rosettes: List<Prize> = []
 
 pub fn go_to_start() { line_up(Race(saved.own_rig, saved.chosen_course)) }
 
@@ -84,7 +88,7 @@ fn finish() {
   while not @contest.is_over() { @contest.tick(tiller.helm) }
   @phase = :finished
   ship = @contest.yours
-  saved.log_voyage(Voyage {
+  @new_rosettes = saved.log_voyage(Voyage {
     course: @contest.course,
     name: ship.sail.name(),
     ticks: if ship.has_finished { u16(ship.ticks) } else { none },

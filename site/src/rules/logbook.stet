@@ -40,7 +40,8 @@ pub fn Logbook.record_on(self, course: Course) -> Record {
   @records.first_where(it => it.course == course) else Record { course }
 }
 
-pub fn Logbook.enter(edit self, take voyage: Voyage) {
+// Returns the rosettes that the voyage has earned.
+pub fn Logbook.enter(edit self, take voyage: Voyage) -> ignorable List<Prize> {
   // The last thirty are kept.
   claim @voyages == [old voyage] + (old @voyages)[..min(29, old @voyages.size)]
 
@@ -66,9 +67,13 @@ pub fn Logbook.enter(edit self, take voyage: Voyage) {
           and prize.is_in(old voyage.name)))
   }
 
-  if voyage.has_won {
-    @rosettes += prizes_in(voyage.name, voyage.course).filter(it => not @holds(it))
+  // None is earned twice.
+  claim every prize: Prize {
+    result.has(prize) == (@holds(prize) and not old @holds(prize))
   }
+
+  earned = prizes_in(voyage.name, voyage.course).filter(it => voyage.has_won and not @holds(it))
+  @rosettes += earned
 
   var record = @record_on(voyage.course)
   record.has_won = record.has_won or voyage.has_won
@@ -78,6 +83,7 @@ pub fn Logbook.enter(edit self, take voyage: Voyage) {
 
   @voyages.insert(0, voyage)
   @voyages.truncate(most_voyages)
+  earned
 }
 
 test "a record is the best of every voyage on its course, however old" (
