@@ -7,7 +7,8 @@ import ../rules/shops { Shop }
 import ../rules/sign { Pose, Sign }
 import ./signboard { Board, PlacedMark }
 
-const spar_spacing = 146
+// Between two signs there's room for two tags, even when the lower one is tin that has risen.
+const spar_spacing = 160
 const rope_length = 20
 const spar_reach = 306
 
@@ -51,23 +52,25 @@ pub fn shop_drawn_at(pointer: PointerEvent) -> Shop? {
 view Hull() {
   <path
     class="stay"
-    d="M 0 -52 L -{spar_reach} 0 V 292 L -70 452 M 0 -52 L {spar_reach} 0 V 292 L 70 452"
+    d="M 0 -52 L -{spar_reach} 0 V 320 L -70 480 M 0 -52 L {spar_reach} 0 V 320 L 70 480"
   />
   <path class="pennant" d="M 3 -66 Q 30 -74 52 -62 T 104 -60 Q 78 -44 54 -48 T 3 -44 Z"/>
-  <path class="mast" d="M 0 -64 V 452"/>
+  <path class="mast" d="M 0 -64 V 480"/>
   <circle class="brass" cy="-70" r="7"/>
   for spar in 0..3 {
     y = spar * spar_spacing
     <path class="spar" d="M -{spar_reach} {y} H {spar_reach}"/>
     for x in [-spar_reach, 0, spar_reach] { <circle class="brass" cx={x} cy={y} r="6"/> }
   }
-  <circle class="face" cx="-36" cy="443" r="10"/>
-  <path class="hat" d="M -51 438 h 30 v -4 h -6 v -15 h -18 v 15 h -6 Z"/>
-  <circle class="face" cx="36" cy="443" r="10"/>
-  <path class="enamel" d="M 27 437 v -7 a 7 7 0 0 1 2 -11 a 9 9 0 0 1 14 0 a 7 7 0 0 1 2 11 v 7 Z"/>
-  <path class="foot" d="M -46 484 q -2 10 -12 12 M 46 484 q 2 10 12 12"/>
-  <path class="tub" d="M -72 454 H 72 Q 70 488 38 488 H -38 Q -70 488 -72 454 Z"/>
-  <rect class="enamel" x="-80" y="449" width="160" height="9" rx="4.5"/>
+  <g transform="translate(0 28)">
+    <circle class="face" cx="-36" cy="443" r="10"/>
+    <path class="hat" d="M -51 438 h 30 v -4 h -6 v -15 h -18 v 15 h -6 Z"/>
+    <circle class="face" cx="36" cy="443" r="10"/>
+    <path class="enamel" d="M 27 437 v -7 a 7 7 0 0 1 2 -11 a 9 9 0 0 1 14 0 a 7 7 0 0 1 2 11 v 7 Z"/>
+    <path class="foot" d="M -46 484 q -2 10 -12 12 M 46 484 q 2 10 12 12"/>
+    <path class="tub" d="M -72 454 H 72 Q 70 488 38 488 H -38 Q -70 488 -72 454 Z"/>
+    <rect class="enamel" x="-80" y="449" width="160" height="9" rx="4.5"/>
+  </g>
 }
 
 // A sign rises as it swings, which lets us see a little of what it's shading.

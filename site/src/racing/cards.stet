@@ -33,7 +33,7 @@ view Card(ship: Ship, street: Str, is_leading: Bool, is_rival: Bool = false) {
     <h2>
       {street} if is_leading { <span class="lead">" leads"</span> }
     </h2>
-    <svg viewBox="-320 -86 640 590" aria-hidden="true">
+    <svg viewBox="-320 -86 640 618" aria-hidden="true">
       <g transform="skewY({@skew}) scale({@squash} 1)">
         <Rigging
           sail={ship.sail}

@@ -99,7 +99,7 @@ test "the beam is called blistering only above 120%" {
 test "a sign is drawn on its hook, in its own paints, with its two lines in order" {
   tab = open_yard()
   baker = ".stage [data-shop=baker]"
-  expect transform_of(tab, "{baker} .board") == [12.0, 166.0]
+  expect transform_of(tab, "{baker} .board") == [12.0, 180.0]
   expect transform_of(tab, ".stage [data-shop=undertaker] .board") == [-242.0, 20.0]
   expect read_marks(tab, baker, ".painted") == "CRUSTY^BREAD^"
 
@@ -123,7 +123,7 @@ test "heat, glare and the roll of a tin are drawn on the signs that have them" {
   expect number_of(tab, "[data-shop=baker] .heat", "opacity") == 0.0
 
   // The jeweler's is 240 wide, at the bottom left.
-  expect transform_of(tab, ":nth-child(2 of .glare)") == [-132.0, 362.0]
+  expect transform_of(tab, ":nth-child(2 of .glare)") == [-132.0, 390.0]
 
   // The fishmonger's outer 40 cm are rolled up, and the rest of the face stays where it was.
   tin = "[data-shop=fishmonger]"
@@ -140,8 +140,8 @@ test "a tag hangs under its own sign, and gives its push and its heat" {
   tab.store(:local, "regatta", `{"rig":{"shops":[null,null,null,null,"vintner",null]}}`)
   wait(10s)
 
-  // The board is 240 wide, ends 12 short of the mast, and its lower edge is at 412.
-  expect transform_of(tab, ".tag") == [-132.0, 422.0]
+  // The board is 240 wide, ends 12 short of the mast, and its lower edge is at 440.
+  expect transform_of(tab, ".tag") == [-132.0, 450.0]
   expect attribute_of(tab, ".tag rect", "fill") == "#6d1720"
     and attribute_of(tab, ".tag text", "fill") == "#f3c443"
 

@@ -11,11 +11,11 @@ import ./tags
 pub const left = -340
 pub const top = -86
 pub const width = 680
-pub const height = 606
+pub const height = 634
 
 pub view Stage(sail: Sail, beam: F64, skew: F64) {
   <svg viewBox="{left} {top} {width} {height}" role="img" aria-label="Your sail in the test beam">
-    <Street beam={beam}/>
+    <g transform="translate(0 28)"><Street beam={beam}/></g>
     <g transform="skewY({skew})">
       <Rigging sail={sail} brightness={beam}/>
       for hung in sail.signs {

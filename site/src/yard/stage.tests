@@ -1,4 +1,5 @@
 import test_tabs { BoundingBox, css, open_tab, wait }
+import ../racing/helpers { attribute_of }
 
 with test_tabs
 
@@ -34,4 +35,35 @@ test "a tag holds its words, and takes no more room than it's proved to have" {
     expect (tag.width / scale).round() <= F64(tags.width)
       and (tag.height / scale).round() <= F64(tags.height)
   }
+}
+
+test "no tag is on its own sign's letters or on another tag, however far tin has swung" {
+  set_time_limit(120s)
+  (tin, shops, window) = each(
+    (2, `"undertaker","tuner","fishmonger","baker","jeweler","florist"`, 1280),
+    (5, `"sweep","dairy","baker","undertaker","florist","ironmonger"`, 360),
+  )
+  tab = open_tab("/")
+  tab.set_frame_rate(4)
+  tab.resize(window, 800)
+  tab.store(:local, "regatta", `{"rig":{"shops":[` + shops + "]}}")
+  var swings = Set<Text>()
+  for _ in 0..8 {
+    tab.type("Test beam", "120")
+    wait(500ms)
+
+    // With no light there's no twist, so the signs and their tags are level.
+    tab.type("Test beam", "0")
+    boxes = tab.bounding_boxes(css(".tag rect"))
+    for at, shop in shops.replace(`"`, "").split(',').list() {
+      letters = tab.bounding_boxes(css(".stage [data-shop={shop}] .painted"))
+      expect letters.size > 10 and not letters.any(it => it.overlaps(boxes[at]))
+      expect not boxes[..at].any(it => it.overlaps(boxes[at]))
+      if at == tin {
+        swings.add(attribute_of(tab, ".stage [data-shop={shop}] .board", "transform"))
+      }
+    }
+  }
+
+  expect swings.size > 4
 }

@@ -11,14 +11,16 @@ pub const height = 24
 
 pub data Middle { x: Int, y: Int }
 
-// A tag hangs from the middle of its sign's lower edge. As tin swings, its tag climbs onto it,
-// which leaves room below for what shows of the sign behind, and for that one's tag.
+// Tin that has swung further than this is closing on the tag of the sign across the mast.
+const widest_swing_with_tag_below = 40
+
+// A tag hangs from the middle of its sign's lower edge. Once tin has swung, its tag stands on its
+// upper edge, which leaves room below for what shows of the sign behind, and for that one's tag.
 pub fn middle(hook: Hook, pose: Pose) -> Middle {
-  onto_tin = pose.swing * rise_a_thousand / 1000 + 16
-  climb = min(pose.swing / 2, max(height, onto_tin))
+  top = sign_y(hook) - (pose.swing * rise_a_thousand).ceil_div(1000)
   Middle {
     x: pose.left + (pose.face.from + pose.face.to) / 2,
-    y: sign_y(hook) + sign_height + 10 - climb,
+    y: if pose.swing > widest_swing_with_tag_below { top - 3 } else { top + sign_height + 10 },
   }
 }
 
@@ -41,6 +43,10 @@ pub proof fn a_tag_stays_on_its_sign(sail: Sail, at: Int) {
 
   // It sticks out past neither end.
   claim pose.face.from + width / 2 <= tag.x - pose.left <= pose.face.to - width / 2
+
+  // It keeps to the margins. The letters are from 9 to 94 cm below the sign's upper edge.
+  spec below_edge = tag.y * 1000 - (sign_y(hung.hook) * 1000 - pose.swing * rise_a_thousand)
+  claim below_edge + height * 500 <= 9000 or below_edge - height * 500 >= 94_000
 }
 
 pub proof fn tags_keep_apart(sail: Sail, at: Int, other_at: Int) {

@@ -20,7 +20,7 @@
 /* The stage shrinks to leave room for the instruments in a short window. */
 .stage {
   position: relative;
-  width: min(100%, max(440px, (100dvh - 282px) * 1.122));
+  width: min(100%, max(420px, (100dvh - 282px) * 1.072));
   margin: 0 auto;
 }
 
