@@ -1,9 +1,9 @@
-.entry { display: grid; gap: 8px }
+.entry { display: grid; gap: 5px }
 .entry :global([role="tablist"]) { display: grid; gap: 2px; margin: 0; border: 0; box-shadow: none }
 
 .entry :global([role="tab"]) {
   justify-content: space-between;
-  min-height: 32px;
+  min-height: 30px;
   margin: 0;
   padding: 0 10px;
   border: 0;
@@ -18,7 +18,7 @@
   font-weight: 700;
 }
 
-.details { display: grid; gap: 6px; margin: 0; padding: 0 }
+.details { display: grid; gap: 3px; margin: 0; padding: 0 }
 .details > * { margin: 0 }
 .blurb { min-height: 2.4em; color: var(--muted-foreground); font-style: italic; line-height: 1.2 }
 .against { display: flex; align-items: baseline; justify-content: space-between }
