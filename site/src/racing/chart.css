@@ -30,7 +30,17 @@ text { fill: var(--foreground); text-anchor: middle }
 .tub { fill: currentColor; stroke: #fff; stroke-width: 1.5 }
 .plank { stroke: #e9dcba; stroke-width: 0.7 }
 .name, .mishap { font-size: var(--word-size); font-weight: 700; stroke: #0d1226; stroke-width: calc(var(--word-size) / 6); paint-order: stroke }
-.name { text-anchor: end }
+
+/* The words lie wholly beyond their berth, and the cry of a foul takes a second line. */
+.name, .mishap { text-anchor: end }
+.label-right text { text-anchor: start }
+.name { translate: 0 0.33em }
+.mishap { translate: 0 -0.8em }
+.label-above .name { translate: 0 -0.25em }
+.label-above .mishap { translate: 0 -1.3em }
+.label-below .name { translate: 0 0.92em }
+.label-below .mishap { translate: 0 2em }
+
 .rival .name { fill: var(--rival) }
 .mishap { fill: var(--alarm); font-size: max(26px, var(--word-size)); opacity: 0; animation: linger 2s }
 .jetsam { color: #ffd9a0; opacity: 0.42; animation: linger 2.5s }

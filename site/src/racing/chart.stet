@@ -7,6 +7,7 @@ import ../rules/race { Race }
 import ../rules/ship { Jetsam, Ship }
 import ../rules/sky { Tilt }
 import ./heavens { Heavens }
+import ./labels
 import ./steering { Dial, Forecast }
 import ./tiller
 
@@ -34,18 +35,19 @@ pub view Chart(race: Race, forecast: [Motion], fastest: Tilt) {
         "Lap {race.yours.lap(race.course)} of {race.course.laps}"
       </text>
       for at, lost in race.yours.jetsam key at { <LostLetter lost={lost} number={at}/> }
-      <Boat ship={race.rivals} name={race.course.rival().street} is_rival/>
+      <Boat ship={race.rivals} other={race.yours} name={race.course.rival().street} is_rival/>
       <Forecast now={race.yours.flight.motion} dots={forecast}/>
       <Dial flight={race.yours.flight} fastest={fastest}/>
-      <Boat ship={race.yours} name="You"/>
+      <Boat ship={race.yours} other={race.rivals} name="You"/>
     </svg>
   </div>
 }
 
-view Boat(ship: Ship, name: Str, is_rival: Bool = false) {
+view Boat(ship: Ship, other: Ship, name: Str, is_rival: Bool = false) {
   live position = ship.flight.motion.position
   live sunlight = ship.flight.sunlight()
   live mishaps = ship.flight.motion.mishaps()
+  live berth = labels.berth(place_of(ship), place_of(other), is_rival)
 
   <g
     class="boat"
@@ -78,13 +80,16 @@ view Boat(ship: Ship, name: Str, is_rival: Bool = false) {
         />
       }
     </g>
-    <text class="name" x="-22" y={if is_rival { 50 } else { -38 }}>
-      {name}
-    </text>
-    if @mishaps > 0 {
-      <text key={@mishaps} class="mishap" y="-64">"Fouled!"</text>
-    }
+    <g class="label-{@berth.name}" transform="translate({@berth.x} {@berth.y})">
+      <text class="name">{name}</text>
+      if @mishaps > 0 { <text key={@mishaps} class="mishap">"Fouled!"</text> }
+    </g>
   </g>
+}
+
+fn place_of(ship: Ship) -> labels.Place {
+  position = ship.flight.motion.position
+  labels.Place { x: position.x.round().to_int_clamped(), y: position.y.round().to_int_clamped() }
 }
 
 // Lost letters are scattered a little, so that they don't lie in a heap.

@@ -1,8 +1,9 @@
 import test_tabs { becomes_true, css, wait }
+import ../rules/course { Course }
 import ../speaker { Speaker }
 import ./helpers {
-  Listener, attribute_of, is_inside, number_of, open_each_start_line, open_start_line, read_marks,
-  start_line_windows, text_of, transform_of,
+  Listener, attribute_of, follow_the_mark, open_yard_with, is_inside, number_of,
+  open_each_start_line, open_start_line, read_marks, start_line_windows, text_of, transform_of,
 }
 
 with test_tabs, Speaker = Listener {}
@@ -114,4 +115,26 @@ test "the chart's words are eleven pixels or more under way too, and so is the c
   expect becomes_true(48s, () => tab.count(css(".mishap")) == 1)
   words = tab.bounding_boxes(css(".chart text"))
   expect words.size == 7 and words.all(it => it.height >= eleven_pixel_line)
+}
+
+test "in a close race, each ship's label keeps off the other ship and her label, and on the chart" {
+  set_time_limit(240s)
+  tab = open_yard_with(Course.lamplighter.rival().rig)
+  (width, height) = each((360, 640), (1280, 800))
+  tab.resize(width, height)
+  tab.click("To the start line")
+  tab.click("Cast off")
+  var close_calls = 0
+  for _ in 0..44 {
+    follow_the_mark(tab)
+    (ships, names) =
+      (tab.bounding_boxes(css(".boat .stays")), tab.bounding_boxes(css(".boat .name")))
+    expect not names[0].overlaps(ships[1]) and not names[1].overlaps(ships[0])
+    expect not names[0].overlaps(names[1])
+    edges = tab.bounding_box(css(".chart"))
+    expect names.all(it => edges.y <= it.y and it.y + it.height <= edges.y + edges.height)
+    if ships[0].overlaps(ships[1]) { close_calls += 1 }
+  }
+
+  expect close_calls > 10
 }
