@@ -66,7 +66,10 @@ view Hull() {
     <circle class="face" cx="-36" cy="443" r="10"/>
     <path class="hat" d="M -51 438 h 30 v -4 h -6 v -15 h -18 v 15 h -6 Z"/>
     <circle class="face" cx="36" cy="443" r="10"/>
-    <path class="enamel" d="M 27 437 v -7 a 7 7 0 0 1 2 -11 a 9 9 0 0 1 14 0 a 7 7 0 0 1 2 11 v 7 Z"/>
+    <path
+      class="enamel"
+      d="M 27 437 v -7 a 7 7 0 0 1 2 -11 a 9 9 0 0 1 14 0 a 7 7 0 0 1 2 11 v 7 Z"
+    />
     <path class="foot" d="M -46 484 q -2 10 -12 12 M 46 484 q 2 10 12 12"/>
     <path class="tub" d="M -72 454 H 72 Q 70 488 38 488 H -38 Q -70 488 -72 454 Z"/>
     <rect class="enamel" x="-80" y="449" width="160" height="9" rx="4.5"/>

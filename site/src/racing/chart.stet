@@ -6,6 +6,7 @@ import ../rules/motion { Motion }
 import ../rules/race { Race }
 import ../rules/ship { Jetsam, Ship }
 import ../rules/sky { Tilt }
+import ../rules/vector { Vector }
 import ./heavens { Heavens }
 import ./labels
 import ./steering { Dial, Forecast }
@@ -47,7 +48,7 @@ view Boat(ship: Ship, other: Ship, name: Str, is_rival: Bool = false) {
   live position = ship.flight.motion.position
   live sunlight = ship.flight.sunlight()
   live mishaps = ship.flight.motion.mishaps()
-  live berth = labels.berth(place_of(ship), place_of(other), is_rival)
+  live berth = berth_of(@position, other.flight.motion.position, is_rival)
 
   <g
     class="boat"
@@ -87,9 +88,11 @@ view Boat(ship: Ship, other: Ship, name: Str, is_rival: Bool = false) {
   </g>
 }
 
-fn place_of(ship: Ship) -> labels.Place {
-  position = ship.flight.motion.position
-  labels.Place { x: position.x.round().to_int_clamped(), y: position.y.round().to_int_clamped() }
+// It's the gap that's rounded, and not each place, or level ships' labels would flicker.
+fn berth_of(own: Vector, other: Vector, is_rival: Bool) -> labels.Berth {
+  gap = other - own
+  offset = labels.Offset { x: gap.x.round().to_int_clamped(), y: gap.y.round().to_int_clamped() }
+  labels.berth(own.y.to_int_clamped(), offset, is_rival)
 }
 
 // Lost letters are scattered a little, so that they don't lie in a heap.

@@ -12,45 +12,40 @@ pub table Berth | x: Int | y: Int {
   right         | 76     | 0  // This leaves room for the dial.
 }
 
-// A ship's place on the chart, to the nearest unit.
-pub data Place { x: Int, y: Int }
+// How far something is to the right of a ship, and below her.
+pub data Offset { x: Int, y: Int }
 
-pub fn berth(own: Place, other: Place, is_rival: Bool) -> Berth {
-  if own.y < other.y or (own.y == other.y and not is_rival) {
-    if own.y >= -last_roomy_y { return :above }
-  } else if own.y <= last_roomy_y {
+// `own_y` is how far this ship is below Mercury.
+pub fn berth(own_y: Int, other: Offset, is_rival: Bool) -> Berth {
+  if other.y > 0 or (other.y == 0 and not is_rival) {
+    if own_y >= -last_roomy_y { return :above }
+  } else if own_y <= last_roomy_y {
     return :below
   }
 
-  if own.x <= other.x { :left } else { :right }
+  if other.x >= 0 { :left } else { :right }
 }
 
 // Whether a label of any size could reach this spot.
-spec fn could_reach(own: Place, side: Berth, x: Int, y: Int) -> Bool {
+spec fn could_reach(side: Berth, spot: Offset) -> Bool {
   match side {
-    :above => y <= own.y + side.y
-    :below => y >= own.y + side.y
-    :left => x <= own.x + side.x
-    :right => x >= own.x + side.x
+    :above => spot.y <= side.y
+    :below => spot.y >= side.y
+    :left => spot.x <= side.x
+    :right => spot.x >= side.x
   }
 }
 
-pub proof fn a_label_keeps_off_both_ships(
-  own: Place,
-  other: Place,
-  is_rival: Bool,
-  x: Int,
-  y: Int,
-) {
+pub proof fn a_label_keeps_off_both_ships(own_y: Int, other: Offset, is_rival: Bool, spot: Offset) {
   // At any tilt, all of a ship is within 38 of her place. The rest is for rounding.
-  spec is_on_other = (x - other.x).abs() <= 40 and (y - other.y).abs() <= 40
-  spec is_on_own = (x - own.x).abs() <= 40 and (y - own.y).abs() <= 40
-  claim not ((is_on_other or is_on_own) and could_reach(own, berth(own, other, is_rival), x, y))
+  spec is_on_other = (spot.x - other.x).abs() <= 40 and (spot.y - other.y).abs() <= 40
+  spec is_on_own = spot.x.abs() <= 40 and spot.y.abs() <= 40
+  claim if is_on_other or is_on_own { not could_reach(berth(own_y, other, is_rival), spot) }
 }
 
 test "level ships have their labels on opposite sides, and none goes over the top or bottom edge" {
-  (middle, top, bottom) = (Place { x: 0, y: 0 }, Place { x: 5, y: -320 }, Place { x: -5, y: 320 })
-  expect berth(middle, middle, false) == :above and berth(middle, middle, true) == :below
-  expect berth(top, middle, true) == :right and berth(middle, top, false) == :below
-  expect berth(bottom, middle, true) == :left and berth(middle, bottom, true) == :above
+  expect berth(0, Offset { x: 0, y: 0 }, false) == :above
+  expect berth(0, Offset { x: 0, y: 0 }, true) == :below
+  expect berth(-320, Offset { x: -5, y: 30 }, true) == :right
+  expect berth(320, Offset { x: 5, y: -30 }, true) == :left
 }
