@@ -126,12 +126,16 @@ pub fn lay_out_dabbed(shop: Shop, dabs: Map<Letter, Dab>) -> List<Patch> {
     piece.dab == dabs.get(Letter { shop, place }) and not piece.is_blistered
   }
 
-  var patches = lay_out(shop)
-  for place in 0..patches.size { patches[place].dab = dabs.get(Letter { shop, place }) }
-  patches
+  plain = lay_out(shop)
+  List.filled_by(plain.size, place => Patch {
+    ..plain[place],
+    dab: dabs.get(Letter { shop, place }),
+  })
 }
 
 fn lay_out_line(shop: Shop, line: Line, row: Row) -> List<Patch> {
+  claim every piece in result { not piece.is_blistered }
+
   natural_width = shop.hand.line_width(line.text)
   scale = min(widest_scale, F64(shop.width - 2 * least_margin) / natural_width)
   var x = (F64(shop.width) - natural_width * scale) / 2.0

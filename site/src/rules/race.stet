@@ -28,6 +28,8 @@ pub type Race {
   claim 0 <= @ticks <= 3600
   // Both ships are timed by the race's clock.
   claim is_timed_by(@yours, @ticks) and is_timed_by(@rivals, @ticks)
+  // From start to finish, your sail has just the dabs that you entered.
+  claim @yours.sail.is_dabbed_as(@rig)
 
 spec fn is_timed_by(ship: Ship, ticks: Int) -> Bool {
   if ship.has_finished { 0 < ship.ticks <= ticks } else { ship.ticks == ticks }
@@ -41,6 +43,8 @@ pub fn Race.new(rig: Rig, course: Course) -> Race {
 
   // You sail the rig that you hung, and the rival sails the one that the course lists.
   claim result.yours.sail.is_hung_as(rig) and result.rivals.sail.is_hung_as(course.rival().rig)
+  claim result.rivals.sail.is_dabbed_as(course.rival().rig)
+  claim identical(result.yours, Ship(rig, course))
 
   Race { rig, course, yours: Ship(rig, course), rivals: Ship(course.rival().rig, course) }
 }

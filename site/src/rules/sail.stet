@@ -1,4 +1,5 @@
 // A rig in the sunlight. Its signs warm up, glare at each other, curl and lose their letters.
+import ./dabs { Dab, Letter }
 import ./paint { Light, push_of }
 import ./patch { sign_height }
 import ./rig { Hook, Rig }
@@ -38,6 +39,10 @@ pub type Sail { pub readonly signs: List<Sign>, ticks_to_next_blister: Int = 0 }
   claim every later in 0..@signs.size {
     every earlier in 0..later { Int(@signs[earlier].hook) < Int(@signs[later].hook) }
   }
+  // A varnished letter never blisters.
+  claim every hung in @signs {
+    every piece in hung.patches { not (piece.dab == Dab.varnished and piece.is_blistered) }
+  }
 
 // A letter that has come off.
 pub data Flake { shop: Shop, place: Int, mark: Char }
@@ -49,8 +54,17 @@ pub spec fn Sail.is_hung_as(self, rig: Rig) -> Bool {
   }
 }
 
+// Each letter has the dab that the rig gives it, and no other.
+pub spec fn Sail.is_dabbed_as(self, rig: Rig) -> Bool {
+  every hung in @signs {
+    every place, piece in hung.patches {
+      piece.dab == rig.dabs.get(Letter { shop: hung.shop, place })
+    }
+  }
+}
+
 pub fn Sail.new(rig: Rig) -> Sail {
-  claim result.is_hung_as(rig)
+  claim result.is_hung_as(rig) and result.is_dabbed_as(rig)
 
   Sail {
     signs: Hook.all.filter_map(hook => rig.at(hook).map(shop => Sign(shop, hook, dabs: rig.dabs))),
@@ -255,13 +269,18 @@ fn Sail.ripest_letter(self) -> (Int, Int)? {
     0 <= s < @signs.size
       and 0 <= p < @signs[s].patches.size
       and @signs[s].patches[p].is_exposed(@pose(@signs[s]).lit)
+      and @signs[s].patches[p].dab != Dab.varnished
   }
 
   var ripest: (Int, Int)? = none
   var most_wear = 1.0
   for sign_at, hung in @signs {
+    invariant most_wear >= 1.0
+
     lit = @pose(hung).lit
     for patch_at, piece in hung.patches {
+      invariant most_wear >= 1.0
+
       if piece.is_exposed(lit) and piece.wear() > most_wear {
         ripest = (sign_at, patch_at)
         most_wear = piece.wear()
