@@ -30,6 +30,9 @@ pub helper outlook(rig: Rig, course: Course) {
   action work_out(entered: Rig, chosen: Course) {
     skip if running
 
+    // A forecast records nothing.
+    claim never uses Storage.set
+
     // If no worker can be loaded, a short hold-up is better than no forecast.
     @latest = await worker.run(() => Forecast(entered, chosen)) else Forecast(entered, chosen)
   }
