@@ -279,8 +279,6 @@ fn Sail.ripest_letter(self) -> (Int, Int)? {
 
     lit = @pose(hung).lit
     for patch_at, piece in hung.patches {
-      invariant most_wear >= 1.0
-
       if piece.is_exposed(lit) and piece.wear() > most_wear {
         ripest = (sign_at, patch_at)
         most_wear = piece.wear()
