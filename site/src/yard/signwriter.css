@@ -23,7 +23,7 @@
 
 .sample { flex: none; width: 17px; height: 22px; overflow: visible; --ground: var(--card) }
 #dabs-left { min-width: 5.6em; color: var(--gold); font-size: 18px; font-weight: 700 }
-#brush-hint { flex: 1 0 280px; color: var(--muted-foreground); font-style: italic; white-space: nowrap }
+#brush-hint { flex: 1 1 280px; color: var(--muted-foreground); font-size: 14px; font-style: italic }
 #brush-hint.refused { color: var(--alarm); font-style: normal }
 
 .trestles { display: grid; grid-template-columns: repeat(auto-fit, minmax(max(260px, 40%), 1fr)); gap: 8px }
