@@ -28,7 +28,7 @@ Win with one of the course's prize names in your ship's name, and you earn its r
 
 ## The rules that it keeps
 
-The rules are in site/src/rules, which has no vars or views, and the tags' are in site/src/yard/tags.stet. A proof covers the calls that return, so none says that the page can't panic. The numbers under Proved are written out in the claims, so changing a constant can't change them.
+The rules are in site/src/rules, which has no vars or views, and the tags' and the labels' are in yard/tags.stet and racing/labels.stet. A proof covers the calls that return, so none says that the page can't panic. The numbers under Proved are written out in the claims, so changing a constant can't change them.
 
 | Rule | Proved | Only tested |
 |-|-|-|
@@ -39,14 +39,19 @@ The rules are in site/src/rules, which has no vars or views, and the tags' are i
 | Mercury's shadow leaves everyone coasting | There's no light behind Mercury, and a ship there moves just as a coasting one does, whatever her signs and helm. | Mercury's size, and that there's light everywhere else. That coasting keeps her speed, unless she hits something. |
 | The rival obeys the same rules, with signs you could have picked | Both ships start in the same place at the same speed, you with your rig and the rival with the course's. They're moved by one function, given only a helm. Every rig has six hooks, and no sign twice, which for a saved one is checked as it's read. | That both start with fresh paint: copying their rig and steering as they do is a dead heat. That each rival can be beaten. |
 | Letters blister one at a time, near the Sun | A sail loses one letter at most in any ten ticks in a row, and none in light that's 120% of Mercury's or less. A letter whose middle is shaded stays on. A lost letter never comes back during a race, and no other paint changes. | That they do blister, when, and which goes first. How strong the light is at each place. The name that's left. |
+| A varnished letter never blisters | No sail ever has a letter that's both varnished and blistered. Both ships start with just their rigs' dabs, and yours has just those to the end of the race. | That a thinned letter wears as a single coat does. That dabs change no push, heat or weight. That a ship without dabs sails and burns as before, by times and names that were pinned beforehand. |
+| A sail has eight dabs | No rig has more than eight, and each is on a letter of a hung sign, which for a saved rig is checked as it's read. A dab is refused only if it would break that, and then nothing changes. Hanging or taking down a sign changes no dab, but for removing those of a sign that leaves the sail. | That a dab is drawn on the letter that was pressed, and that a sign's ornaments are told from its letters. |
+| The forecast is what a race gives | Its ship is identical to yours at the end of a race that's steered by the same rule at every tick, in her time, her paint and each lost letter's lap. Working it out saves nothing. | That this rule keeps the needle on the gold mark. That the laps are counted rightly, and all that the bench shows of her. That an earlier forecast is never shown. |
+| A rosette takes a win with a prize name | Entering a voyage adds just the rosettes whose names are found in that ship's, if she won on their course. None is lost, or earned twice. | Finding a prize name as whole words. That the page enters a dead heat or a loss as no win. That all six can be won, with the needle on the gold mark. |
 | It's a one-minute dash | A race ends at tick 3,600, and sooner only if both ships have finished. The first to finish is ahead, a finish on the same tick is level, and if neither has finished, whoever is further round is ahead. | That a second is 60 ticks, at four frames a second or more. Measuring how far round a ship is. |
 | A race that's started again is just like a new one | A race keeps the rig and the course that it began with. Starting again saves nothing, and says nothing aloud. | That the page makes the new race from that rig and course, and that it ends as a first race does. That nothing is recorded before a race ends. |
-| Each tag belongs to its own sign | At any swing, the place worked out for a tag touches its own sign, sticks out past neither end of it, and overlaps no other tag's. It's over another sign's face only if its own sign has swung along that spar. | That tags are drawn in those places, at no more than that size, and in their signs' paints. |
+| Each tag belongs to its own sign | At any swing, the place worked out for a tag touches its own sign, sticks out past neither end of it, keeps out of the band that its letters are in, and overlaps no other tag's. It's over another sign's face only if its own sign has swung along that spar. | That tags are drawn in those places, at no more than that size, and in their signs' paints. That the letters are drawn in that band. |
+| A ship's label keeps off the other ship | Wherever the ships are, the side that's chosen for a label is clear of a square round each, however large the label is. | That labels are drawn on that side, and ships in those squares. That a label is clear of the other label, and of the chart's top and bottom. |
 | The browser remembers | Entering a voyage keeps the last thirty, newest first. It never loses a trophy or worsens a best time, and leaves the other courses' records alone. | That the page enters the right voyage, and saving and loading it. |
 
 rules/ship.tests checks the step from paint to speed and twist, where the proofs stop. It compares racing ships with a slow model that follows the light a centimeter at a time.
 
-Saved data is checked at run time, as it's read. A damaged part, such as a rig with a sign twice or one ship's entry, is left out, and the page says so and keeps the rest. Text that isn't a JSON object is left out altogether. At the next save, the old text is kept under "regatta.replaced", or "regatta.unread" if none of it could be read.
+Saved data is checked at run time, as it's read. A damaged part, such as a rig with a sign twice, its dabs or one ship's entry, is left out, and the page says so and keeps the rest. Text that isn't a JSON object is left out altogether. At the next save, the old text is kept under "regatta.replaced", or "regatta.unread" if none of it could be read.
 
 Beyond that table, all that the page draws, says and saves is only tested. So is which sign a press picks up, which the browser finds from the picture. The tests read back its figures, the signs' strokes, and where things are on the chart. They check which words and notes are sent to the browser, but not how they sound, and they don't look at what the style sheets paint or animate. That a lost letter flies off only once is tested by its keeping its place in the document.
 
@@ -58,9 +63,11 @@ Beyond that table, all that the page draws, says and saves is only tested. So is
 - **Saved dabs that are damaged, or break these rules,** are all dropped, with the warning. The signs and the rosettes stay.
 - **Gilt Parade** thins all of FRESH, and varnishes the G of GOLD and the N and S of RINGS. The other streets use no dabs.
 - **The forecast sails the chosen course with the needle on the gold mark.** At every tick the tiller goes to the mark, less the sail's twist. It gives each doomed letter's lap, the name, the time or the laps at the bell, and the push and twist of the fresh and the finished sail, both uncurled and square at 100%.
-- **The forecast follows any change within a second.** Until then it shows nothing of the earlier one. It records nothing.
+- **The forecast follows any change within a second.** Until then it shows nothing of the earlier one. It records nothing. It's worked out in a worker, and was timed by hand at a quarter to half a second, in Chromium on a four-core machine. No test times it.
 - **A rosette takes a win on its own course,** with the prize name in your ship's name as whole words, together and in order. A loss or a dead heat earns none. Each is earned once and kept for good, and past ships earn none in hindsight.
-- **At 360 by 640,** each letter at the bench is at least 24 pixels each way.
+- **The finish picks out the course's prize words** even after a loss, and then says that a rosette takes a win. After a win it pins on each rosette, as new or as already held.
+- **The bench is below the yard,** and "Dab letters" goes to it. Take up a brush, and press a letter. By keyboard, Tab goes from sign to sign and ← → along one, Enter or Space uses the brush, and V, T and W varnish, thin and wipe. At 360 by 640, each letter is at least 24 pixels each way.
+- **A varnished letter** has an amber swipe and a glint. A thinned one is hollow, and has run.
 
 ### The page's own rules
 
@@ -70,7 +77,8 @@ Beyond that table, all that the page draws, says and saves is only tested. So is
 - **Putting a sign down goes by the hook,** and so does the keyboard. A drag that never goes more than 12 pixels moves nothing, so a shaky click or a slow tap can't hang a swung tin on the hook behind it.
 - **Heat is given in °C,** and a bare ° is always an angle.
 - **At 360 by 640 and larger,** the briefing, "Cast off" and the tiller show whole without scrolling. On a phone the briefing and the pause go below the tiller, and the chart shrinks if they need the room. The "Start again" beside the advice neither covers nor moves the tiller.
-- **A tag keeps off its own sign's letters,** and each ship's label on the chart keeps off the other ship.
+- **A tag keeps off its own sign's letters.** It hangs below its sign, but stands on top of tin that has swung.
+- **A ship's label is on her far side from the other ship,** and so is the cry of a foul. That's above or below her, or beside her near the chart's top or bottom.
 - **The chart's words** are at least eleven pixels on the screen, and its edge cuts off none at the start line.
 - **The Undo of "Copy their rig"** brings back your own, dabs and all, for ten seconds, or until the rig changes or you leave the yard. After that your own is gone.
 - **Thirty names are kept.** The thirty-first drops the oldest. Best times, trophies and rosettes stay.
@@ -89,9 +97,10 @@ Beyond that table, all that the page draws, says and saves is only tested. So is
 
 In site/src, art/ draws the signs and their brush alphabet, yard/ is the building screen, and racing/ is the race.
 
-It uses Stet's look, icons, dialog, tabs and toasts, and the dragging from extra/sortable. These parts were left out:
+It uses Stet's look, icons, dialog, tabs, toasts and list_keys, and the dragging from extra/sortable. These parts were left out:
 
 - extra/sortable's lists, since signs change places between fixed hooks and aren't put in order.
-- widgets/shortcuts, since steering needs keys that are held and released.
+- widgets/shortcuts, since steering needs keys that are held and released, and the bench's act on the letter that has the focus.
 - widgets/tooltips, since each figure is shown outright, where a finger can find it too.
+- extra/data_table, since the forecast's four figures and a course's two prize names have nothing to sort or filter.
 - extra/undo, since only "Copy their rig" changes more than two hooks, and its toast has an Undo.
