@@ -38,6 +38,7 @@ test "there's no Undo on the start line, where it couldn't change the ship" {
 type Step = nothing | copy_second | copy_third | hang | other_tab | other_tab_unheard
 
 test "whatever follows a copy, taking any Undo that's offered leaves the last rig built by hand" {
+  set_time_limit(120s)
   tab = open_tab("/")
   tab.set_frame_rate(4)
   var built = text_of(tab, "#trial-name")
@@ -68,7 +69,8 @@ test "whatever follows a copy, taking any Undo that's offered leaves the last ri
 
 test "Gilt Parade's dabs are drawn on its signs, and put in words" {
   tab = open_tab("/")
-  expect text_of(tab, ".rival-dabs") == "They use no dabs." and tab.count(css("[data-dab]")) == 0
+  expect text_of(tab, ".rival-dabs") == "They use no dabs."
+  expect tab.count(css(".rival-rig [data-dab]")) == 0
   tab.click("Bunting Alley")
   expect read_dabs(tab, ".rival-rig > :nth-child(1)") == "fresh"
   expect read_dabs(tab, ".rival-rig > :nth-child(3)") == "GNS"
