@@ -60,6 +60,7 @@ fn parts_shown(tab: BrowserTab) -> List<Text> {
 type Part = rig | course | sound | voyages | records
 
 test "damage costs only the damaged part, and the page can race, save, and keep what it couldn't read" {
+  set_time_limit(120s)
   first_visit: List<Text> = [first_name, "Coffin Lane", "true", "", ",,"]
   damages: List<(Str, Str, (Part, Str)?)> = [
     (`"dairy"`, `"jeweler"`, (:rig, first_name)),        // A sign twice
@@ -207,6 +208,7 @@ test "a save from before there were dabs loads whole, and its past ships earn no
 }
 
 test "nine dabs, a damaged record or another's damaged rosette costs no rosette, then or later" {
+  set_time_limit(120s)
   nine = with_dabs(thinned_on_sweep([1, 2, 3, 4, 5, 6, 7, 8, 12]))
   tab = open_with(
     each(

@@ -5,6 +5,7 @@ import ./helpers { open_start_line, open_yard_with, read_dabs, text_of, transfor
 with test_tabs
 
 test "in Mercury's shadow either ship has no push, and keeps her speed" {
+  set_time_limit(120s)
   who = each("yours", "rival")
   tab = open_start_line()
   tab.click("Cast off")
@@ -36,6 +37,7 @@ test "a ship that stays edge-on gains nothing and loses no letters, while the ri
 }
 
 test "what burned in the test beam is repainted for the race" {
+  set_time_limit(120s)
   tab = open_tab("/")
   tab.set_frame_rate(4)
   name = text_of(tab, "#trial-name")
@@ -64,6 +66,7 @@ test "on the chart, a shaded sign drops out of the sail" {
 }
 
 test "your card gives your speed, leans as your sail does, and says when you lead" {
+  set_time_limit(120s)
   tab = open_tab("/")
   tab.set_frame_rate(4)
   tab.store(

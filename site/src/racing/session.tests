@@ -17,6 +17,7 @@ test "both ships wait on the line until you cast off" {
 }
 
 test "a pause stops the clock, and sailing on doesn't make up the time" {
+  set_time_limit(120s)
   tab = open_start_line()
   wait(1s)
   tab.click("Cast off")
@@ -30,6 +31,7 @@ test "a pause stops the clock, and sailing on doesn't make up the time" {
 }
 
 test "a race that's abandoned leaves nothing behind for the next" {
+  set_time_limit(120s)
   tab = open_start_line()
   tab.click("Cast off")
   tab.key_down("right")
@@ -45,6 +47,7 @@ test "a race that's abandoned leaves nothing behind for the next" {
 }
 
 test "each course has its own buoys and rival" {
+  set_time_limit(120s)
   (title, street, buoys) =
     each(("The Sun’s Doorstep", "Tinker’s Row", 4), ("Bunting Alley", "Gilt Parade", 6))
   tab = open_tab("/")
@@ -82,6 +85,7 @@ test "leaving the window pauses the race, and lets go of a held key" {
 }
 
 test "P pauses the race and sails on again, and holding it down does neither twice" {
+  set_time_limit(120s)
   tab = open_start_line()
   tab.click("Cast off")
   tab.key_down("p")

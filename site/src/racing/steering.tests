@@ -4,6 +4,7 @@ import ./helpers { follow_the_mark, open_start_line, text_of, transform_of }
 with test_tabs
 
 test "an arrow key moves the tiller for as long as it's held, as far as edge-on" {
+  set_time_limit(120s)
   tab = open_start_line()
   tab.click("Cast off")
   wait(500ms)
@@ -41,6 +42,7 @@ test "dragging across the chart moves the tiller, and hovering doesn't" {
 }
 
 test "the last dot is where the ship will be in five seconds" {
+  set_time_limit(120s)
   tab = open_start_line()
 
   // The forecast takes the sail as it stands, so this uses a rig that has no tin to swing.

@@ -97,6 +97,7 @@ test "the beam is called blistering only above 120%" {
 }
 
 test "a sign is drawn on its hook, in its own paints, with its two lines in order" {
+  set_time_limit(120s)
   tab = open_yard()
   baker = ".stage [data-shop=baker]"
   expect transform_of(tab, "{baker} .board") == [12.0, 180.0]

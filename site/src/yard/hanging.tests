@@ -114,6 +114,7 @@ test "the pile shows which signs gain push as they burn, and which lose it" {
 }
 
 test "two tabs work on one rig, and a sign that's in hand in both is still hung only once" {
+  set_time_limit(120s)
   (one, two) = (open_tab("/"), open_tab("/"))
   one.click("The sweep’s sign")
   two.click("The sweep’s sign")

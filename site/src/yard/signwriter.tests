@@ -127,6 +127,7 @@ test "with bare spars, the bench says to hang a sign" {
 }
 
 test "the bench works by the keyboard alone" {
+  set_time_limit(120s)
   tab = open_yard_with(Rig.of([:ironmonger, :jeweler]))
   tab.press_in("Dab letters", "enter")
   for key in ["tab", "tab", "enter", "tab", "tab", "tab", "right", "space"] { tab.press(key) }

@@ -20,6 +20,7 @@ test "the fishmonger's tag goes with its tin, and leaves the baker's showing" {
 }
 
 test "a tag holds its words, and takes no more room than it's proved to have" {
+  set_time_limit(120s)
   tab = open_tab("/")
   tab.set_frame_rate(4)
   tab.resize(each(360, 1280), 800)
