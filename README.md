@@ -9,11 +9,15 @@ It's a web page of HTML and SVG, written in Stet. Stet's pages are experimental,
     stet prove
     stet release        # writes the site to site/dist
 
+## Open question
+
+**What should happen when a sign comes back with more dabs than the sail has left?** That can happen once its dabs have been spent on other signs, and the ticket doesn't say. For now the limit of eight holds: the sign is hung with as many as fit, in reading order, and a notice names the ones that it lost. The other choice is to refuse the sign until there's room. That would lose no dabs, but a sign in the pile can't be wiped, so you'd have to wipe other signs just to try it.
+
 ## How to play
 
 1. **Build.** Hang up to six of the twelve signs, by dragging, or by picking a sign and then a hook. Each one's tag gives its push and its heat. Bright paint pushes hardest. Dark paint runs hot, metal leaf glares on its neighbors, and tin beside a hotter sign curls and swings across its spar.
 2. **Test.** Turn the beam past 120% to see what will burn, and what that does to your balance. Shade saves a sign's letters. Everything is repainted for the race.
-3. **Dab.** At the signwriter's bench, varnish the letters that you want to keep, and thin those that you want to lose. The forecast there shows what will burn, and the name that's left.
+3. **Dab.** At the signwriter's bench, varnish the letters that you want to keep, and thin those that you want to lose. The forecast there shows what will burn, and the name that's left. A sign keeps its dabs in the pile, so you can try another in its place.
 4. **Race.** You have a minute for three laps. Tilt the sail with ← and →, the tiller, or a drag across the chart. ↓ is edge-on, ↑ is square, and P pauses, which lets you start again. The gold ◆ suggests a tilt for speed, and the dots show where you're headed. Going right of the ◆ on the sunny side cuts inside, which is shorter, but touching bunting or Mercury costs speed.
 
 Win with one of the course's prize names in your ship's name, and you earn its rosette.
@@ -24,7 +28,7 @@ Win with one of the course's prize names in your ship's name, and you earn its r
 | The Sun's Doorstep | SILVER RAY; FERAL PET |
 | Bunting Alley | DRY OLD RIG; FRESH OYSTERS PIANOS TUNED |
 
-"Copy their rig" hangs the rival's signs, with their dabs in place of yours. The browser remembers your rig and its dabs, your best times, your rosettes and your ships' names.
+"Copy their rig" hangs the rival's signs, with their dabs in place of yours. The browser remembers your rig, its dabs and the pile's, your best times, your rosettes and your ships' names.
 
 ## The rules that it keeps
 
@@ -59,8 +63,11 @@ Beyond that table, all that the page draws, says and saves is only tested. So is
 
 - **A letter is plain, varnished or thinned,** and "&" is a letter. A varnished one never blisters, and a thinned one has a single coat. Neither dab changes its push, heat or weight. Ornaments take nothing.
 - **A sail has eight dabs.** A ninth is refused, with the reason. Changing a dab's kind is free, and wiping one gives it back.
-- **Dabs belong to the rig.** They go with their sign from hook to hook, and come back to you when it leaves the sail. Changing one repaints the sail in the beam. They last through "Repaint", races and reloads, and "Start again" uses that race's own.
-- **Saved dabs that are damaged, or break these rules,** are all dropped, with the warning. The signs and the rosettes stay.
+- **Dabs go with their sign** from hook to hook, and into the pile. Changing one repaints the sail in the beam. They last through "Repaint", races and reloads, and "Start again" uses that race's own.
+- **A sign in the pile keeps just the dabs that it left the sail with,** whether it was taken down or sent back by another. They don't count toward the eight, and make no difference to the beam, the forecast or a race. They show on its picture and while it's dragged, and a screen reader is told how many. The bench and "Wipe all" don't reach them.
+- **A sign has its dabs again when it's hung,** on any hook, so taking one down and hanging it straight back changes nothing. If the sail hasn't room for them all, even with those of the sign that it replaces given back, it has the first in reading order and loses the rest. A notice names those, and no other sign loses any.
+- **"Copy their rig" gives the signs that it hangs just the rival's dabs,** in place of any that they had on the sail or in the pile. A sign that it sends to the pile keeps its own.
+- **Saved dabs that are damaged, or break these rules,** are dropped with the warning: all of the sail's, or all of the pile's, whichever has the damage. Everything else stays. In the pile, a dab on a hung sign is damage, and so are nine on one sign. If the saved signs are damaged, the first rig is hung from the pile, with any dabs that its signs have there.
 - **Gilt Parade** thins all of FRESH, and varnishes the G of GOLD and the N and S of RINGS. The other streets use no dabs.
 - **The forecast sails the chosen course with the needle on the gold mark.** At every tick the tiller goes to the mark, less the sail's twist. It gives each doomed letter's lap, the name, the time or the laps at the bell, and the push and twist of the fresh and the finished sail, both uncurled and square at 100%.
 - **The forecast follows any change within a second.** Until then it shows nothing of the earlier one. It records nothing. It's worked out in a worker, and was timed by hand at a quarter to half a second, in Chromium on a four-core machine. No test times it.
@@ -80,7 +87,7 @@ Beyond that table, all that the page draws, says and saves is only tested. So is
 - **A tag keeps off its own sign's letters.** It hangs below its sign, but stands on top of tin that has swung.
 - **A ship's label is on her far side from the other ship,** and so is the cry of a foul. That's above or below her, or beside her near the chart's top or bottom.
 - **The chart's words** are at least eleven pixels on the screen, and its edge cuts off none at the start line.
-- **The Undo of "Copy their rig"** brings back your own, dabs and all, for ten seconds, or until the rig changes or you leave the yard. After that your own is gone.
+- **The Undo of "Copy their rig"** brings back your own sail and pile, dabs and all, for ten seconds, or until either changes or you leave the yard. After that your own is gone.
 - **Thirty names are kept.** The thirty-first drops the oldest. Best times, trophies and rosettes stay.
 - **A save that can't be read at all** starts afresh, with a warning.
 
