@@ -1,19 +1,19 @@
 // What the browser remembers from one visit to the next.
+import format { Flat }
 import json { Json }
 import storage
 import widgets/toasts
 import ./rules/course { Course }
 import ./rules/dabs { Dab, Letter }
 import ./rules/logbook { Logbook, Record, Voyage }
+import ./rules/outfit { Outfit, first_rig }
 import ./rules/prizes { Prize }
 import ./rules/rig { Hook, Rig }
 import ./rules/shops { Shop }
 
-// The first rig has a fault to find: the undertaker curls the fishmonger over the baker.
-const first_rig = Rig.of([:undertaker, :tuner, :fishmonger, :baker, :jeweler, :florist])
-
+// The outfit's rig and pile are written beside the other parts, where the rig has always been.
 data Saved {
-  rig: Rig = first_rig,
+  outfit: Flat<Outfit> = Flat(Outfit(first_rig)),
   course: Course = :lamplighter,
   log: Logbook = Logbook(),
   has_sound: Bool = true,
@@ -28,7 +28,7 @@ fn salvage(text: Str) -> Saved? {
   fresh = Saved {}
   book = document.at("log")
   Saved {
-    rig: salvage_rig(document.at("rig")) else fresh.rig,
+    outfit: Flat(salvage_outfit(document.at("rig"), document.at("pile"))),
     course: Course.from_name(document.at("course").as_text() else "") else fresh.course,
     log: Logbook.restored(
       readable_items<Voyage>(book.at("voyages")),
@@ -37,6 +37,20 @@ fn salvage(text: Str) -> Saved? {
     ),
     has_sound: readable<Bool>(document.at("has_sound")) else fresh.has_sound,
   }
+}
+
+// If the rig is lost, the first one is hung from the pile, so that its signs have their dabs too.
+fn salvage_outfit(rig: json.Node, pile: json.Node) -> Outfit {
+  if salvage_rig(rig) is some(kept) { return salvage_pile(kept, pile) }
+  var own = salvage_pile(Rig.bare(), pile)
+  for hook in Hook.all { own.hang(first_rig.at(hook) else continue, hook) }
+  own
+}
+
+// If any of the pile's dabs is damaged or breaks the rules, they're all dropped.
+fn salvage_pile(rig: Rig, pile: json.Node) -> Outfit {
+  json.try_decode<Outfit>(`{"rig":` + json.encode(rig) + `,"pile":` + pile.json() + "}")
+    else Outfit(rig)
 }
 
 // Dabs that are damaged or break the rules are all dropped, and the signs are kept.
@@ -71,15 +85,16 @@ task report_damage {
   )
 }
 
-pub live own_rig = @slot.value.rig
+pub live own_outfit = @slot.value.outfit.value
+pub live own_rig = @own_outfit.rig
 pub live chosen_course = @slot.value.course
 pub live log = @slot.value.log
 pub live has_sound = @slot.value.has_sound
 
-pub fn hang(shop: Shop, hook: Hook) { @slot.change(it => it.rig.hang(shop, hook)) }
-pub fn take_down(shop: Shop) { @slot.change(it => it.rig.take_down(shop)) }
-pub fn wipe(letter: Letter) { @slot.change(it => it.rig.wipe(letter)) }
-pub fn wipe_all() { @slot.change(it => it.rig.wipe_all()) }
+pub fn hang(shop: Shop, hook: Hook) { _ = @slot.change(it => it.outfit.value.hang(shop, hook)) }
+pub fn take_down(shop: Shop) { @slot.change(it => it.outfit.value.take_down(shop)) }
+pub fn wipe(letter: Letter) { @slot.change(it => it.outfit.value.wipe(letter)) }
+pub fn wipe_all() { @slot.change(it => it.outfit.value.wipe_all()) }
 pub fn choose_course(to: Course) { @slot.change(it => it.course = to) }
 pub fn set_sound(is_on: Bool) { @slot.change(it => it.has_sound = is_on) }
 
@@ -87,13 +102,28 @@ pub fn set_sound(is_on: Bool) { @slot.change(it => it.has_sound = is_on) }
 pub fn log_voyage(voyage: Voyage) -> List<Prize> { @slot.change(it => it.log.enter(voyage)) }
 
 // Returns false if it's refused.
-pub fn dab(letter: Letter, kind: Dab) -> Bool { @slot.change(it => it.rig.dab(letter, kind)) }
-
-// This does nothing if the rig is no longer `seen`, so that it can't erase another tab's work.
-pub fn replace_rig(seen: Rig, to: Rig) {
-  @slot.change(it => if it.rig == seen { it.rig = to })
+pub fn dab(letter: Letter, kind: Dab) -> Bool {
+  @slot.change(it => it.outfit.value.dab(letter, kind))
 }
 
-test "nothing is left out of a save that's whole" (save: Saved) {
+// This does nothing if the outfit is no longer `seen`, so that it can't erase another tab's work.
+pub fn replace_outfit(seen: Outfit, to: Outfit) {
+  @slot.change(it => if it.outfit.value == seen { it.outfit = Flat(to) })
+}
+
+// A random outfit would hardly ever keep its rules, so this one is built as a player would.
+test "nothing is left out of a save that's whole" (
+  hangings: List<(Shop, Hook?, List<(u8, Dab)>)>,
+  course: Course,
+  book: Logbook,
+  is_loud: Bool,
+) {
+  var own = Outfit(Rig.bare())
+  for (shop, hook, dabs) in hangings {
+    if hook is some(chosen) { own.hang(shop, chosen) } else { own.take_down(shop) }
+    for (place, kind) in dabs { _ = own.dab(Letter { shop, place: place % 24 }, kind) }
+  }
+
+  save = Saved { outfit: Flat(own), course, log: book, has_sound: is_loud }
   expect salvage(json.encode(save)) == save
 }

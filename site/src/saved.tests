@@ -1,5 +1,6 @@
 import test_tabs { BrowserTab, css, open_blank_tab, role, wait }
 import ./racing/helpers { Listener, attribute_of, text_of }
+import ./rules/helpers as rigs { sea_rig }
 import ./speaker { Speaker }
 
 with test_tabs, Speaker = Listener {}
@@ -137,9 +138,10 @@ const two_dabs =
 
 fn with_dabs(dabs: Str) -> Text { whole_save.replace(`"dairy"]`, `"dairy"],"dabs":` + dabs) }
 
+fn outfit_in(text: Str) -> Outfit { (salvage(text) else panic("it's unreadable")).outfit.value }
+
 test "saved dabs are read onto the letters that they were saved from" {
-  save = salvage(with_dabs(two_dabs)) else panic("it's unreadable")
-  plain = salvage(whole_save) else panic("it's unreadable")
+  (save, plain) = (outfit_in(with_dabs(two_dabs)), outfit_in(whole_save))
   expect plain.rig.dabs_left() == 8
   expect save.rig
     == plain.rig.dabbed(:jeweler, "GOLD", "G", :varnished).dabbed(:dairy, "&", "&", :thinned)
@@ -224,4 +226,83 @@ test "nine dabs, a damaged record or another's damaged rosette costs no rosette,
       == ["RED SEA held", "FERAL PET held"]
     tab.reload()
   }
+}
+
+// The sea rig and two rosettes, as they were saved before the pile kept dabs.
+const sea_save = `{"rig":{"shops":["tuner","florist","baker","laundry","ironmonger","fishmonger"],`
+  + `"dabs":[[{"shop":"baker","place":10},"thinned"],[{"shop":"baker","place":13},"thinned"],`
+  + `[{"shop":"baker","place":11},"varnished"],[{"shop":"laundry","place":2},"varnished"],`
+  + `[{"shop":"laundry","place":3},"thinned"],[{"shop":"laundry","place":13},"thinned"],`
+  + `[{"shop":"laundry","place":15},"thinned"],[{"shop":"fishmonger","place":15},"thinned"]]},`
+  + `"course":"lamplighter","log":{"voyages":[],"records":[],"rosettes":["sea_lady","red_sea"]},`
+  + `"has_sound":true}`
+
+fn with_pile(save: Str, pile: Str) -> Text { `{"pile":` + pile + "," + save[1..] }
+
+test "an older save loads whole, and a dab on an ornament in the pile costs only the pile's dabs" {
+  set_time_limit(120s)
+  (save, dabs_in_pile, is_damaged) = each(
+    (Text(sea_save), 0, false),
+    (with_pile(sea_save, thinned_on_sweep([1, 12])), 2, false),
+    (with_pile(sea_save, thinned_on_sweep([1, 11])), 0, true),
+  )
+  expect outfit_in(save).rig == sea_rig()
+  tab = open_with(save)
+  expect tab.is_visible(warning) == is_damaged
+  for _ in 0..2 {
+    expect tab.count(css(".donated:not(.aloft) [data-dab]")) == dabs_in_pile
+    expect tab.count(css(".stage [data-dab]")) == 8 and tab.count(css(".stage .tag")) == 6
+    expect text_of(tab, ".entry .prizes li") == "SEA LADY held | RED SEA held"
+    tab.click("Sound")
+    tab.reload()
+  }
+
+  expect not tab.is_visible(warning)
+}
+
+test "if the pile's dabs are damaged or break the rules, all of them are dropped, and nothing else" {
+  damaged = with_pile(
+    sea_save,
+    each(
+      thinned_on_sweep([1, 2, 3, 4, 5, 6, 7, 8, 12]),  // Nine on one sign
+      thinned_on_sweep([1, 0]),                        // A margin
+      thinned_on_sweep([1, -1]),
+      thinned_on_sweep([1, 99]),
+      thinned_on_sweep([1, 1]),
+      two_dabs.replace("jeweler", "baker"),  // A sign that's aloft
+      two_dabs.replace("jeweler", "butcher"),
+      two_dabs.replace("varnished", "gilded"),
+      Text("7"),
+    ),
+  )
+  expect json.try_decode<Saved>(damaged) is none
+  expect salvage(damaged) == json.decode<Saved>(sea_save)
+}
+
+test "damage elsewhere costs the pile no dab" {
+  save = with_pile(sea_save, two_dabs)
+  (text, damage) = each((`"place":10`, `"place":0`), ("lamplighter", "venus"), ("red_sea", "moon"))
+  expect json.try_decode<Saved>(save.replace(text, damage)) is none
+  expect outfit_in(save.replace(text, damage)).pile == outfit_in(save).pile
+    and outfit_in(save).pile.size == 2
+}
+
+test "if the saved signs are damaged, the first rig is hung with the dabs that it had in the pile" {
+  own = outfit_in(with_pile(sea_save, two_dabs).replace("tuner", "butcher"))
+  expect own.rig == first_rig.dabbed(:jeweler, "GOLD", "G", :varnished)
+  expect own.pile.keys() == [Letter(:dairy, '&', "&")]
+}
+
+test "the fullest pile, with eight dabs on each of the twelve signs, is saved and loaded whole" {
+  set_time_limit(120s)
+  var own = Outfit(Rig.bare())
+  for shop in Shop.all {
+    own.hang(shop, :top_left)
+    for place in 0..30 { _ = own.dab(Letter { shop, place }, :thinned) }
+  }
+
+  own.take_down(:vintner)
+  tab = open_with(json.encode(Saved { outfit: Flat(own) }))
+  expect tab.count(css(".donated [data-dab]")) == 96 and not tab.is_visible(warning)
+  expect text_of(tab, "#dabs-left") == "8 dabs left"
 }

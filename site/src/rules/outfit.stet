@@ -1,14 +1,20 @@
 // The player's twelve signs: those on the sail, and the dabs that the rest have kept in the pile.
 // The beam, the forecast and a race are given only the rig, so the pile can't reach them.
+import json { Json }
 import ./dabs { Dab, Letter }
 import ./rig { Hook, Rig }
 import ./shops { Shop }
 
-pub type Outfit { pub readonly rig: Rig, pub readonly pile: Map<Letter, Dab> = Map() }
+// The first rig has a fault to find: the undertaker curls the fishmonger over the baker.
+pub const first_rig = Rig.of([:undertaker, :tuner, :fishmonger, :baker, :jeweler, :florist])
+
+pub type Outfit { pub readonly rig: Rig = first_rig, pub readonly pile: Map<Letter, Dab> = Map() }
   // Each dab in the pile is on a letter of a sign that's not aloft.
   claim every letter, _ in @pile { letter.exists() and not @rig.has(letter.shop) }
   // No sign has more there than it could have left the sail with.
   claim every shop in Shop.all { @pile.count((letter, _) => letter.shop == shop) <= 8 }
+
+pub Outfit is Json
 
 pub fn Outfit.new(take rig: Rig) -> Outfit { Outfit { rig } }
 

@@ -8,6 +8,7 @@ import ../racing/session
 import ../rules/course { Course, Rival }
 import ../rules/dabs { Dab, spell, words_of }
 import ../rules/logbook { Record }
+import ../rules/outfit { Outfit }
 import ../rules/rig { Hook, Rig }
 import ../saved
 import ./prize_list { PrizeList }
@@ -52,27 +53,26 @@ view Honors(record: Record) {
   </small>
 }
 
-data Loan { own: Rig, lender: Rival }
+data Loan { own: Outfit, borrowed: Outfit, lender: Text }
 
 view RivalRig(rival: Rival) {
-  // The copy that can still be undone. The player's own rig is kept through several in a row.
+  // The copy that can still be undone. The player's own outfit is kept through several in a row.
   var loan: Loan? = none
 
   fn borrow() {
-    @loan = Loan { own: @loan?.own else saved.own_rig, lender: rival }
-    saved.replace_rig(saved.own_rig, rival.rig)
+    var borrowed = saved.own_outfit
+    borrowed.copy_rig(rival.rig)
+    @loan = Loan { own: @loan?.own else saved.own_outfit, borrowed, lender: rival.street }
+    saved.replace_outfit(saved.own_outfit, borrowed)
   }
 
   task offer_undo {
-    restart on @loan, saved.own_rig
+    restart on @loan, saved.own_outfit
 
-    Loan { own, lender } = @loan else return
-    if saved.own_rig == lender.rig
-        and await toasts.show_with_button(
-          "You’ve hung the same signs as {lender.street}.",
-          "Undo",
-        ) {
-      saved.replace_rig(lender.rig, own)
+    Loan { own, borrowed, lender } = @loan else return
+    if saved.own_outfit == borrowed
+        and await toasts.show_with_button("You’ve hung the same signs as {lender}.", "Undo") {
+      saved.replace_outfit(borrowed, own)
     }
 
     @loan = none

@@ -1,6 +1,6 @@
 import test_tabs { BrowserTab, css, open_tab }
 import ../racing/helpers { open_yard_with, read_dabs, text_of }
-import ../rules/helpers as rigs { sea_rig }
+import ../rules/helpers as rigs { first_rig_dabbed, sea_rig }
 
 with test_tabs
 
@@ -112,4 +112,50 @@ test "a rival's rig can be copied when only the dabs differ" {
   expect tab.count(css(".stage [data-dab]")) == after
   tab.click("Undo")
   expect tab.count(css(".stage [data-dab]")) == before
+}
+
+fn in_pile(tab: BrowserTab, shop: Str) -> Text { read_dabs(tab, "[aria-describedby=facts-{shop}]") }
+
+test "a sign that a copy sends to the pile keeps its dabs, and Undo puts the pile back too" {
+  set_time_limit(120s)
+  tab = open_yard_with(sea_rig())
+  tab.click("Bunting Alley")
+  tab.click("Copy their rig")
+  expect dabs_in_beam(tab) == ["fresh", "GNS", "", ""] and in_pile(tab, "laundry") == ""
+  expect in_pile(tab, "baker") == "bRa"
+  if each(false, true) {
+    tab.click("Lamplighter’s Round")
+    tab.click("Copy their rig")
+    expect in_pile(tab, "jeweler") == "GNS" and in_pile(tab, "baker") == ""
+  }
+
+  tab.click("Undo")
+  expect dabs_in_beam(tab) == ["r", "", "bRa", "Stnr"]
+  expect tab.count(css(".donated:not(.aloft) [data-dab]")) == 0
+}
+
+test "a sign that a copy takes from the pile has just the rival's dabs, until Undo" {
+  set_time_limit(120s)
+  tab = open_yard_with(first_rig_dabbed())
+  tab.press_in("The jeweler’s sign", "enter")
+  tab.click("Take it down")
+  tab.click("Bunting Alley")
+  tab.click("Copy their rig")
+  expect dabs_in_beam(tab) == ["fresh", "GNS", "", ""] and tab.is_visible("The L of GOLD: plain")
+  expect tab.is_disabled("Copy their rig")
+  tab.click("Undo")
+  expect in_pile(tab, "jeweler") == "Gl" and dabs_in_beam(tab) == ["", "", "b", ""]
+  expect text_of(tab, "#dabs-left") == "7 dabs left"
+}
+
+test "Undo can't erase what another tab has done to the pile alone" {
+  tab = open_tab("/")
+  tab.click("Copy their rig")
+  save = tab.stored(:local, "regatta") else panic("nothing is saved")
+  pile = `"pile":[[{"shop":"jeweler","place":2},"varnished"]]`
+  is_heard = each(true, false)
+  tab.store(:local, "regatta", save.replace(`"pile":[]`, pile), is_heard: is_heard)
+  if is_heard { expect not tab.is_visible("Undo") } else { tab.click("Undo") }
+  tab.reload()
+  expect in_pile(tab, "jeweler") == "G" and tab.is_disabled("Copy their rig")
 }

@@ -23,6 +23,7 @@ pub view DonatedSigns(carrier: hands) {
 view DonatedSign(shop: Shop, carrier: hands) {
   live pushes = push_fresh_and_burnt(shop)
   live is_aloft = saved.own_rig.hook_of(shop) is not none
+  live dabs = saved.own_outfit.dabs_on(shop)
 
   <button
     class="plain donated"
@@ -33,12 +34,15 @@ view DonatedSign(shop: Shop, carrier: hands) {
     on.pointerdown={carrier.press(shop, event, in_pile: true)}
     on.click={if carrier.is_choice(event) { carrier.pick(shop) }}
   >
-    <span class="picture"><Thumbnail shop={shop} dabs={saved.own_rig.dabs}/></span>
+    <span class="picture"><Thumbnail shop={shop} dabs={@dabs}/></span>
     <span id="facts-{shop.name}" class="facts">
       <span><b>{shop.label}</b>", {shop.material.name} "</span>
       <span>
         "{figures.micronewtons(@pushes.0)} → {figures.force(@pushes.1)} · {shop.kilos} kg"
       </span>
+      if not @dabs.is_empty() {
+        <span class="sr-only">" · {@dabs.size.with_noun("dab", "dabs")}"</span>
+      }
       if @is_aloft { <span class="stamp">" aloft"</span> }
     </span>
   </button>
@@ -102,7 +106,7 @@ pub view Prompt(carrier: hands) {
 pub view CarriedSign(carrier: hands) {
   if carrier.is_dragging and carrier.held is some(shop) {
     <div class="carried" style.left="{carrier.pointer.x}px" style.top="{carrier.pointer.y}px">
-      <Thumbnail shop={shop} dabs={saved.own_rig.dabs}/>
+      <Thumbnail shop={shop} dabs={saved.own_outfit.dabs_on(shop)}/>
     </div>
   }
 }

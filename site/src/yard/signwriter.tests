@@ -39,7 +39,7 @@ test "three dabs leave five and change no push, and then decide what burns in th
   expect text_of(tab, "#trial-name") == fresh_name and in_beam(tab, "jeweler") == "Gl"
 }
 
-test "dabs move with their sign, and are given back for good when it leaves the sail" {
+test "dabs move with their sign, are given back when it leaves the sail, and return with it" {
   tab = open_yard_with(first_rig_dabbed())
   hang(tab, "jeweler", "bottom_right")
   expect in_beam(tab, "jeweler") == "Gl" and in_beam(tab, "florist") == ""
@@ -48,8 +48,8 @@ test "dabs move with their sign, and are given back for good when it leaves the 
   expect text_of(tab, "#dabs-left") == "7 dabs left"
   hang(tab, "jeweler", "bottom_right")
   for _ in 0..2 {
-    expect in_beam(tab, "jeweler") == "" and in_beam(tab, "baker") == "b"
-    expect text_of(tab, "#dabs-left") == "7 dabs left"
+    expect in_beam(tab, "jeweler") == "Gl" and in_beam(tab, "baker") == "b"
+    expect text_of(tab, "#dabs-left") == "5 dabs left"
     tab.reload()
   }
 }

@@ -1,0 +1,138 @@
+// The dabs that a sign takes with it to the pile, and back.
+import test_tabs { BrowserTab, css, open_tab, wait }
+import ../racing/helpers { Listener, open_yard_with, read_dabs, text_of }
+import ../rules/helpers as rigs { first_rig_dabbed, sea_rig }
+import ../speaker { Speaker }
+
+with test_tabs, Speaker = Listener {}
+
+fn in_beam(tab: BrowserTab, shop: Shop) -> Text { read_dabs(tab, ".stage [data-shop={shop.name}]") }
+
+fn in_pile(tab: BrowserTab, shop: Shop) -> Text {
+  read_dabs(tab, "[aria-describedby=facts-{shop.name}]")
+}
+
+fn dabs_left(tab: BrowserTab) -> Text { text_of(tab, "#dabs-left") }
+
+fn hang(tab: BrowserTab, shop: Shop, hook: Hook) {
+  tab.press_in("The {shop.label}’s sign", "enter")
+  tab.press_in(css("#hook-{hook.name}"), "enter")
+}
+
+fn take_down(tab: BrowserTab, shop: Shop) {
+  tab.press_in("The {shop.label}’s sign", "enter")
+  tab.click("Take it down")
+}
+
+fn expect_forecast(tab: BrowserTab, words: Str, seconds: Str) {
+  wait(1s)
+  expect text_of(tab, "#forecast-name").contains(words)
+  expect text_of(tab, "#forecast-time") == "Home in {seconds} s"
+}
+
+test "the baker keeps his three dabs in the pile, and they're no part of the forecast until he's back" {
+  set_time_limit(120s)
+  tab = open_yard_with(sea_rig())
+  take_down(tab, :baker)
+  expect dabs_left(tab) == "3 dabs left" and in_pile(tab, :baker) == "bRa"
+  expect tab.count(css(".donated:not(.aloft) [data-dab]")) == 3
+  expect_forecast(tab, "SEA LADY", "51.00")
+  expect text_of(tab, "#forecast-name") == "PAN TUNE PET FOE SEA LADY HAM & NAILS FRESH YES"
+  hang(tab, :baker, :middle_left)
+  expect dabs_left(tab) == "0 dabs left" and in_beam(tab, :baker) == "bRa"
+  expect_forecast(tab, "RUSTY RED SEA LADY", "48.40")
+}
+
+test "the laundry's dabs last through a race and a reload, and show while it's dragged back" {
+  set_time_limit(120s)
+  tab = open_yard_with(sea_rig())
+  hang(tab, :jeweler, :middle_right)
+  expect dabs_left(tab) == "4 dabs left"
+  expect_forecast(tab, "RUSTY RED OLD RIGS", "51.20")
+  tab.click("To the start line")
+  expect tab.count(css(".yours [data-dab]")) == 4
+  tab.click("Cast off")
+  wait(61s)
+  tab.reload()
+  tab.click("Past ships")
+  expect tab.count(css(".voyages li")) == 1
+  tab.click("Close")
+
+  tab.point_at("The laundry’s sign", 60.0, 40.0)
+  tab.pointer_down()
+  tab.point_at("The middle right hook: jeweler", 20.0, 20.0)
+  expect read_dabs(tab, ".carried") == "Stnr"
+  tab.pointer_up()
+  expect in_beam(tab, :laundry) == "Stnr" and dabs_left(tab) == "0 dabs left"
+  expect tab.is_visible("The S of STEAM: varnished") and tab.is_visible("The R of LAUNDRY: thinned")
+  expect_forecast(tab, "SEA LADY", "48.40")
+}
+
+test "a finger takes a sign down and hangs it on another hook, dabs and all" {
+  set_time_limit(120s)
+  tab = open_yard_with(sea_rig())
+  tab.tap("The middle left hook: baker")
+  tab.tap("Take it down")
+  if each(true, false) {
+    tab.tap("The baker’s sign")
+    tab.tap("The top left hook: piano tuner")
+  } else {
+    tab.finger_down("The baker’s sign", 30.0, 30.0)
+    wait(600ms)
+    tab.finger_move("The top left hook: piano tuner", 20.0, 20.0)
+    expect read_dabs(tab, ".carried") == "bRa"
+    tab.finger_up()
+  }
+
+  expect tab.is_visible("The top left hook: baker") and in_beam(tab, :baker) == "bRa"
+}
+
+test "Wipe all leaves the pile alone, and a sign keeps just the dabs that it last left with" {
+  set_time_limit(120s)
+  tab = open_yard_with(first_rig_dabbed())
+  take_down(tab, :jeweler)
+  tab.click("Wipe all")
+  expect dabs_left(tab) == "8 dabs left" and in_pile(tab, :jeweler) == "Gl"
+  expect not tab.is_visible("The L of GOLD: thinned")
+  hang(tab, :jeweler, :bottom_left)
+  expect dabs_left(tab) == "6 dabs left"
+  tab.click("Wipe")
+  tab.click("The L of GOLD: thinned")
+  take_down(tab, :jeweler)
+  hang(tab, :jeweler, :bottom_left)
+  expect dabs_left(tab) == "7 dabs left" and in_beam(tab, :jeweler) == "G"
+}
+
+test "a screen reader is told how many dabs a sign has" {
+  tab = open_yard_with(first_rig_dabbed())
+  take_down(tab, :jeweler)
+  take_down(tab, :baker)
+  expect text_of(tab, "#facts-jeweler").ends_with("7 kg · 2 dabs")
+  expect text_of(tab, "#facts-baker").ends_with("4 kg · 1 dab")
+  expect text_of(tab, "#facts-laundry").ends_with("6 kg")
+}
+
+test "two tabs that each take a sign down keep the dabs of both" {
+  set_time_limit(120s)
+  one = open_yard_with(sea_rig())
+  two = open_tab("/")
+  one.press_in("The baker’s sign", "enter")
+  take_down(two, :laundry)
+  one.click("Take it down")
+  expect in_pile(two, :baker) == "bRa" and in_pile(one, :laundry) == "Stnr"
+  expect dabs_left(one) == "7 dabs left"
+}
+
+test "a change to the pile alone doesn't repaint the beam or disturb the forecast" {
+  set_time_limit(120s)
+  tab = open_yard_with(sea_rig())
+  tab.type("Test beam", "250")
+  wait(3s)
+  (scars, forecast) = (tab.count(css(".stage .scar")), text_of(tab, "#forecast"))
+  save = tab.stored(:local, "regatta") else panic("nothing is saved")
+  pile = `{"pile":[[{"shop":"jeweler","place":2},"varnished"]],"rig"`
+  tab.store(:local, "regatta", save.replace(`{"rig"`, pile))
+  expect in_pile(tab, :jeweler) == "G" and dabs_left(tab) == "0 dabs left"
+  expect tab.count(css(".stage .scar")) >= scars > 0
+  expect text_of(tab, "#forecast") == forecast and forecast.contains("SEA LADY")
+}
