@@ -91,7 +91,6 @@ pub live chosen_course = @slot.value.course
 pub live log = @slot.value.log
 pub live has_sound = @slot.value.has_sound
 
-pub fn hang(shop: Shop, hook: Hook) { _ = @slot.change(it => it.outfit.value.hang(shop, hook)) }
 pub fn take_down(shop: Shop) { @slot.change(it => it.outfit.value.take_down(shop)) }
 pub fn wipe(letter: Letter) { @slot.change(it => it.outfit.value.wipe(letter)) }
 pub fn wipe_all() { @slot.change(it => it.outfit.value.wipe_all()) }
@@ -100,6 +99,11 @@ pub fn set_sound(is_on: Bool) { @slot.change(it => it.has_sound = is_on) }
 
 // Returns the rosettes that it earned.
 pub fn log_voyage(voyage: Voyage) -> List<Prize> { @slot.change(it => it.log.enter(voyage)) }
+
+// Returns the sign's dabs that the sail had no room for.
+pub fn hang(shop: Shop, hook: Hook) -> Map<Letter, Dab> {
+  @slot.change(it => it.outfit.value.hang(shop, hook))
+}
 
 // Returns false if it's refused.
 pub fn dab(letter: Letter, kind: Dab) -> Bool {

@@ -39,3 +39,27 @@ pub fn words_of(shop: Shop) -> List<List<Letter>> {
 }
 
 expect words_of(:dairy).map(spell) == ["CREAM", "&", "BUTTER"]
+
+// The dabs on these signs, as in "Thinned: all of FRESH. Varnished: G of GOLD."
+pub fn describe(dabs: Map<Letter, Dab>, shops: [Shop]) -> Text {
+  sentences = [Dab.thinned, Dab.varnished].filter_map(kind => {
+    var phrases = List<Text>()
+    for shop in shops {
+      for letters in words_of(shop) {
+        word = spell(letters)
+        dabbed = spell(letters.filter(it => dabs.get(it) == kind))
+        if dabbed.is_empty() { continue }
+        marks = dabbed.bytes.map(it => "{Char(it)}").join(" and ")
+        phrases.push(if dabbed == word { "all of {word}" } else { "{marks} of {word}" })
+      }
+    }
+
+    if phrases.is_empty() {
+      none
+    } else {
+      "{if kind == :thinned { "Thinned" } else { "Varnished" }}: {phrases.join(", ")}."
+    }
+  })
+
+  sentences.join(" ")
+}

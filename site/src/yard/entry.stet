@@ -6,7 +6,7 @@ import ../art/signboard { Thumbnail }
 import ../figures
 import ../racing/session
 import ../rules/course { Course, Rival }
-import ../rules/dabs { Dab, spell, words_of }
+import ../rules/dabs { describe }
 import ../rules/logbook { Record }
 import ../rules/outfit { Outfit }
 import ../rules/rig { Hook, Rig }
@@ -98,24 +98,5 @@ view RivalRig(rival: Rival) {
 // The pictures are small, so the dabs are put in words too.
 fn describe_dabs(rig: Rig) -> Text {
   if rig.dabs.is_empty() { return "They use no dabs." }
-  sentences = [Dab.thinned, Dab.varnished].filter_map(kind => {
-    var phrases = List<Text>()
-    for shop in Hook.all.filter_map(hook => rig.at(hook)) {
-      for letters in words_of(shop) {
-        word = spell(letters)
-        dabbed = spell(letters.filter(it => rig.dabs.get(it) == kind))
-        if dabbed.is_empty() { continue }
-        marks = dabbed.bytes.map(it => "{Char(it)}").join(" and ")
-        phrases.push(if dabbed == word { "all of {word}" } else { "{marks} of {word}" })
-      }
-    }
-
-    if phrases.is_empty() {
-      none
-    } else {
-      "{if kind == :thinned { "Thinned" } else { "Varnished" }}: {phrases.join(", ")}."
-    }
-  })
-
-  sentences.join(" ")
+  describe(rig.dabs, Hook.all.filter_map(hook => rig.at(hook)))
 }
