@@ -116,6 +116,7 @@ pub fn Rig.dab(edit self, letter: Letter, kind: Dab) -> Bool {
   claim result == (letter.exists() and old @has(letter.shop) and has_room)
   claim if result { @dabs.get(letter) == kind } else { identical(self, old self) }
   claim every other: Letter { other == letter or @dabs.get(other) == old @dabs.get(other) }
+  claim @dabs.size == old @dabs.size + if result and not old @dabs.has(letter) { 1 } else { 0 }
   claim @shops == old @shops
 
   if not letter.exists() or not @has(letter.shop) { return false }
