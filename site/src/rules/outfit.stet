@@ -140,8 +140,6 @@ fn bring_aloft(shop: Shop, edit pile: Map<Letter, Dab>, edit rig: Rig) -> Map<Le
 
   var lost = Map<Letter, Dab>()
   for place in 0..shop.marks().size {
-    invariant every hook: Hook { rig.at(hook) == old rig.at(hook) }
-    invariant every other: Shop { rig.has(other) == old rig.has(other) }
     invariant every it: Letter {
       if it.shop == shop and it.place < place and old pile.has(it) {
         not pile.has(it)
@@ -154,7 +152,6 @@ fn bring_aloft(shop: Shop, edit pile: Map<Letter, Dab>, edit rig: Rig) -> Map<Le
       }
     }
 
-    invariant every other: Shop { count_on(pile, other) <= count_on(old pile, other) }
     invariant rig.dabs.size + lost.size + count_on(pile, shop)
       == old rig.dabs.size + count_on(old pile, shop)
     invariant lost.is_empty() or rig.dabs.size == 8
@@ -196,7 +193,13 @@ pub fn Outfit.copy_rig(edit self, rivals: Rig) {
     rivals.has(letter.shop) or @dab_on(letter) == old @dab_on(letter)
   }
 
-  for shop in Shop.all { @take_down(shop) }
+  for at, shop in Shop.all {
+    invariant every letter: Letter { @dab_on(letter) == old @dab_on(letter) }
+    invariant every done in Shop.all[..at] { not @rig.has(done) }
+
+    @take_down(shop)
+  }
+
   @pile.retain((letter, _) => not rivals.has(letter.shop))
   @rig = rivals
 }
