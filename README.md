@@ -44,7 +44,8 @@ The rules are in site/src/rules, which has no vars or views, and the tags' and t
 | The rival obeys the same rules, with signs you could have picked | Both ships start in the same place at the same speed, you with your rig and the rival with the course's. They're moved by one function, given only a helm. Every rig has six hooks, and no sign twice, which for a saved one is checked as it's read. | That both start with fresh paint: copying their rig and steering as they do is a dead heat. That each rival can be beaten. |
 | Letters blister one at a time, near the Sun | A sail loses one letter at most in any ten ticks in a row, and none in light that's 120% of Mercury's or less. A letter whose middle is shaded stays on. A lost letter never comes back during a race, and no other paint changes. | That they do blister, when, and which goes first. How strong the light is at each place. The name that's left. |
 | A varnished letter never blisters | No sail ever has a letter that's both varnished and blistered. Both ships start with just their rigs' dabs, and yours has just those to the end of the race. | That a thinned letter wears as a single coat does. That dabs change no push, heat or weight. That a ship without dabs sails and burns as before, by times and names that were pinned beforehand. |
-| A sail has eight dabs | No rig has more than eight, and each is on a letter of a hung sign, which for a saved rig is checked as it's read. A dab is refused only if it would break that, and then nothing changes. Hanging or taking down a sign changes no dab, but for removing those of a sign that leaves the sail. | That a dab is drawn on the letter that was pressed, and that a sign's ornaments are told from its letters. |
+| A sail has eight dabs | No rig has more than eight, and each is on a letter of a hung sign, which for a saved rig is checked as it's read. A dab is refused only if it would break that, and then nothing changes. | That a dab is drawn on the letter that was pressed, and that a sign's ornaments are told from its letters. |
+| A sign keeps its dabs in the pile | Taking a sign down or hanging one changes no dab on any sign, with one exception: a sign that comes back loses its last ones if the sail is then at eight. Taking a sign down and hanging it straight back leaves the sail and the pile as they were. The bench never changes the pile. A copy gives the sail just the rival's signs and dabs, and every other sign keeps its own. The pile's dabs are on letters of signs that aren't hung, eight at most to a sign, which for a saved pile is checked as it's read. | That the page makes those moves, draws and counts the dabs, and names any that are lost. Undo. That the beam, the forecast and a race are given only the rig, which has nothing of the pile in it. |
 | The forecast is what a race gives | Its ship is identical to yours at the end of a race that's steered by the same rule at every tick, in her time, her paint and each lost letter's lap. Working it out saves nothing. | That this rule keeps the needle on the gold mark. That the laps are counted rightly, and all that the bench shows of her. That an earlier forecast is never shown. |
 | A rosette takes a win with a prize name | Entering a voyage adds just the rosettes whose names are found in that ship's, if she won on their course. None is lost, or earned twice. | Finding a prize name as whole words. That the page enters a dead heat or a loss as no win. That all six can be won, with the needle on the gold mark. |
 | It's a one-minute dash | A race ends at tick 3,600, and sooner only if both ships have finished. The first to finish is ahead, a finish on the same tick is level, and if neither has finished, whoever is further round is ahead. | That a second is 60 ticks, at four frames a second or more. Measuring how far round a ship is. |
@@ -53,9 +54,9 @@ The rules are in site/src/rules, which has no vars or views, and the tags' and t
 | A ship's label keeps off the other ship | Wherever the ships are, the side that's chosen for a label is clear of a square round each, however large the label is. | That labels are drawn on that side, and ships in those squares. That a label is clear of the other label, and of the chart's top and bottom. |
 | The browser remembers | Entering a voyage keeps the last thirty, newest first. It never loses a trophy or worsens a best time, and leaves the other courses' records alone. | That the page enters the right voyage, and saving and loading it. |
 
-rules/ship.tests checks the step from paint to speed and twist, where the proofs stop. It compares racing ships with a slow model that follows the light a centimeter at a time.
+rules/ship.tests checks the step from paint to speed and twist, where the proofs stop. It compares racing ships with a slow model that follows the light a centimeter at a time. rules/outfit.tests compares runs of changes to the sail and the pile with another.
 
-Saved data is checked at run time, as it's read. A damaged part, such as a rig with a sign twice, its dabs or one ship's entry, is left out, and the page says so and keeps the rest. Text that isn't a JSON object is left out altogether. At the next save, the old text is kept under "regatta.replaced", or "regatta.unread" if none of it could be read.
+Saved data is checked at run time, as it's read. A damaged part, such as a rig with a sign twice, its dabs, the pile's dabs or one ship's entry, is left out, and the page says so and keeps the rest. Text that isn't a JSON object is left out altogether. At the next save, the old text is kept under "regatta.replaced", or "regatta.unread" if none of it could be read.
 
 Beyond that table, all that the page draws, says and saves is only tested. So is which sign a press picks up, which the browser finds from the picture. The tests read back its figures, the signs' strokes, and where things are on the chart. They check which words and notes are sent to the browser, but not how they sound, and they don't look at what the style sheets paint or animate. That a lost letter flies off only once is tested by its keeping its place in the document.
 

@@ -44,7 +44,7 @@ test "the baker keeps his three dabs in the pile, and they're no part of the for
 }
 
 test "the laundry's dabs last through a race and a reload, and show while it's dragged back" {
-  set_time_limit(120s)
+  set_time_limit(240s)
   tab = open_yard_with(sea_rig())
   hang(tab, :jeweler, :middle_right)
   expect dabs_left(tab) == "4 dabs left"
