@@ -32,7 +32,13 @@ Win with one of the course's prize names in your ship's name, and you earn its r
 
 ## The rules that it keeps
 
-The rules are in site/src/rules, which has no vars or views, and the tags' and the labels' are in yard/tags.stet and racing/labels.stet. A proof covers the calls that return, so none says that the page can't panic. The numbers under Proved are written out in the claims, so changing a constant can't change them.
+The rules are in site/src/rules, which has no vars or views, and the tags' and the labels' are in yard/tags.stet and racing/labels.stet. The numbers under Proved are written out in the claims, so changing a constant can't change them. A tick is a sixtieth of a second. A rig is the signs that are hung, with their dabs. A sign's face is cut into patches, each with one letter or ornament at most.
+
+Three limits apply to every row:
+
+- **The proofs are of the rules, and not of the page.** That the page turns each press into the right move, and draws, says and saves the outcome, is only tested.
+- **A saved rig or pile is checked each time that it's read,** and counts as damaged if it breaks these rules.
+- **A proof covers the calls that return,** so none says that the page can't panic.
 
 | Rule | Proved | Only tested |
 |-|-|-|
@@ -41,24 +47,25 @@ The rules are in site/src/rules, which has no vars or views, and the tags' and t
 | Lost letters shift your balance | At each tick, a ship's balance is worked out afresh from the paint that's showing, with each patch pushing at the middle of its lit part. | How far that balance twists the sail. |
 | Sunlight never pulls | For any paint, tilt and place, the thrust has no part toward the Sun, and applying it never adds velocity toward the Sun. | Mercury's bending of the path, which does turn a ship sunward. |
 | Mercury's shadow leaves everyone coasting | There's no light behind Mercury, and a ship there moves just as a coasting one does, whatever her signs and helm. | Mercury's size, and that there's light everywhere else. That coasting keeps her speed, unless she hits something. |
-| The rival obeys the same rules, with signs you could have picked | Both ships start in the same place at the same speed, you with your rig and the rival with the course's. They're moved by one function, given only a helm. Every rig has six hooks, and no sign twice, which for a saved one is checked as it's read. | That both start with fresh paint: copying their rig and steering as they do is a dead heat. That each rival can be beaten. |
+| The rival obeys the same rules, with signs you could have picked | Both ships start in the same place at the same speed, you with your rig and the rival with the course's. They're moved by one function, given only a helm. Every rig has six hooks, and no sign twice. | That both start with fresh paint: copying their rig and steering as they do is a dead heat. That each rival can be beaten. |
 | Letters blister one at a time, near the Sun | A sail loses one letter at most in any ten ticks in a row, and none in light that's 120% of Mercury's or less. A letter whose middle is shaded stays on. A lost letter never comes back during a race, and no other paint changes. | That they do blister, when, and which goes first. How strong the light is at each place. The name that's left. |
 | A varnished letter never blisters | No sail ever has a letter that's both varnished and blistered. Both ships start with just their rigs' dabs, and yours has just those to the end of the race. | That a thinned letter wears as a single coat does. That dabs change no push, heat or weight. That a ship without dabs sails and burns as before, by times and names that were pinned beforehand. |
-| A sail has eight dabs | No rig has more than eight, and each is on a letter of a hung sign, which for a saved rig is checked as it's read. A dab is refused only if it would break that, and then nothing changes. | That a dab is drawn on the letter that was pressed, and that a sign's ornaments are told from its letters. |
-| A sign keeps its dabs in the pile | Taking a sign down or hanging one changes no dab on any sign, with one exception: a sign that comes back loses its last ones if the sail is then at eight. Taking a sign down and hanging it straight back leaves the sail and the pile as they were. The bench never changes the pile. A copy gives the sail just the rival's signs and dabs, and every other sign keeps its own. The pile's dabs are on letters of signs that aren't hung, eight at most to a sign, which for a saved pile is checked as it's read. | That the page makes those moves, draws and counts the dabs, and names any that are lost. Undo. That the beam, the forecast and a race are given only the rig, which has nothing of the pile in it. |
-| The forecast is what a race gives | Its ship is identical to yours at the end of a race that's steered by the same rule at every tick, in her time, her paint and each lost letter's lap. Working it out saves nothing. | That this rule keeps the needle on the gold mark. That the laps are counted rightly, and all that the bench shows of her. That an earlier forecast is never shown. |
-| A rosette takes a win with a prize name | Entering a voyage adds just the rosettes whose names are found in that ship's, if she won on their course. None is lost, or earned twice. | Finding a prize name as whole words. That the page enters a dead heat or a loss as no win. That all six can be won, with the needle on the gold mark. |
+| A sail has eight dabs | No rig has more than eight, and each is on a letter of a hung sign. | That the bench accepts every dab that fits, and that a press changes only the letter that was pressed. Telling a sign's ornaments from its letters. |
+| A sign keeps its dabs in the pile | Taking a sign down changes no dab. Nor does hanging one, if the sail has room for its dabs. If not, it keeps as many as fit, in reading order, and **loses the rest for good, which may be all of them.** No other sign loses any. Taking a sign down and hanging it straight back leaves the sail and the pile as they were. The bench never changes the pile. A sign there has eight dabs at most, all on letters. | The notice that names lost dabs. That the pile makes no difference to the beam, the forecast or a race. |
+| "Copy their rig" gives you just the rival's dabs | The sail gets just the rival's signs and dabs, so **your own dabs on those six signs are gone.** Every other sign keeps its own. | That Undo brings yours back. |
+| The forecast is what a race gives, if you steer as it does | If a race is steered exactly as the forecast is, at every tick, your ship ends with the forecast's time, paint and lap for each lost letter. Nothing is promised for any other steering, however close. Working it out saves nothing. | That the forecast's steering keeps the needle on the gold mark. That the laps are counted rightly. That an earlier forecast is never shown. |
+| A rosette takes a win with a prize name | Recording a win earns just that course's rosettes whose prize names are found in the ship's name. Recording a race never loses a rosette, or earns one twice or without a win. | Finding a prize name as whole words. That a dead heat or a loss is recorded as no win. That all six can be won, with the needle on the gold mark. |
 | It's a one-minute dash | A race ends at tick 3,600, and sooner only if both ships have finished. The first to finish is ahead, a finish on the same tick is level, and if neither has finished, whoever is further round is ahead. | That a second is 60 ticks, at four frames a second or more. Measuring how far round a ship is. |
 | A race that's started again is just like a new one | A race keeps the rig and the course that it began with. Starting again saves nothing, and says nothing aloud. | That the page makes the new race from that rig and course, and that it ends as a first race does. That nothing is recorded before a race ends. |
-| Each tag belongs to its own sign | At any swing, the place worked out for a tag touches its own sign, sticks out past neither end of it, keeps out of the band that its letters are in, and overlaps no other tag's. It's over another sign's face only if its own sign has swung along that spar. | That tags are drawn in those places, at no more than that size, and in their signs' paints. That the letters are drawn in that band. |
+| Each tag belongs to its own sign | However far tin swings, the space set aside for a tag touches its own sign, sticks out past neither end, and keeps off the band where the letters go and off every other tag's space. It's over another sign only if its own has swung along that spar. | That each tag fits its space and is in its sign's paints, and that the letters keep to their band. |
 | A ship's label keeps off the other ship | Wherever the ships are, the side that's chosen for a label is clear of a square round each, however large the label is. | That labels are drawn on that side, and ships in those squares. That a label is clear of the other label, and of the chart's top and bottom. |
-| The browser remembers | Entering a voyage keeps the last thirty, newest first. It never loses a trophy or worsens a best time, and leaves the other courses' records alone. | That the page enters the right voyage, and saving and loading it. |
+| The browser remembers | Recording a race keeps the last thirty ships, newest first. It never loses a trophy or worsens a best time, and leaves the other courses' records alone. | That the right name, time and result are recorded, and that they last through a reload. |
 
 rules/ship.tests checks the step from paint to speed and twist, where the proofs stop. It compares racing ships with a slow model that follows the light a centimeter at a time. rules/outfit.tests compares runs of changes to the sail and the pile with another.
 
-Saved data is checked at run time, as it's read. A damaged part, such as a rig with a sign twice, its dabs, the pile's dabs or one ship's entry, is left out, and the page says so and keeps the rest. Text that isn't a JSON object is left out altogether. At the next save, the old text is kept under "regatta.replaced", or "regatta.unread" if none of it could be read.
+A damaged part of a save, such as a rig with a sign twice, its dabs, the pile's dabs or one ship's entry, is left out, and the page says so and keeps the rest. Text that isn't a JSON object is left out altogether. At the next save, the old text is kept under "regatta.replaced", or "regatta.unread" if none of it could be read.
 
-Beyond that table, all that the page draws, says and saves is only tested. So is which sign a press picks up, which the browser finds from the picture. The tests read back its figures, the signs' strokes, and where things are on the chart. They check which words and notes are sent to the browser, but not how they sound, and they don't look at what the style sheets paint or animate. That a lost letter flies off only once is tested by its keeping its place in the document.
+The page's tests check which sign a press picks up, and read back its figures, the signs' strokes, and where things are on the chart. They check which words and notes are sent to the browser, but not how they sound, and they don't look at what the style sheets paint or animate. That a lost letter flies off only once is tested by its keeping its place in the document.
 
 ### Dabs, the forecast and rosettes
 
