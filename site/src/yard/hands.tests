@@ -3,32 +3,9 @@ import test_tabs { BrowserTab, css, open_tab, wait }
 import ../racing/helpers { Listener, open_yard_with, read_dabs, text_of }
 import ../rules/helpers as rigs { first_rig_dabbed, sea_rig }
 import ../speaker { Speaker }
+import ./helpers as yard { dabs_left, expect_forecast, hang, in_beam, in_pile, take_down }
 
 with test_tabs, Speaker = Listener {}
-
-fn in_beam(tab: BrowserTab, shop: Shop) -> Text { read_dabs(tab, ".stage [data-shop={shop.name}]") }
-
-fn in_pile(tab: BrowserTab, shop: Shop) -> Text {
-  read_dabs(tab, "[aria-describedby=facts-{shop.name}]")
-}
-
-fn dabs_left(tab: BrowserTab) -> Text { text_of(tab, "#dabs-left") }
-
-fn hang(tab: BrowserTab, shop: Shop, hook: Hook) {
-  tab.press_in("The {shop.label}’s sign", "enter")
-  tab.press_in(css("#hook-{hook.name}"), "enter")
-}
-
-fn take_down(tab: BrowserTab, shop: Shop) {
-  tab.press_in("The {shop.label}’s sign", "enter")
-  tab.click("Take it down")
-}
-
-fn expect_forecast(tab: BrowserTab, words: Str, seconds: Str) {
-  wait(1s)
-  expect text_of(tab, "#forecast-name").contains(words)
-  expect text_of(tab, "#forecast-time") == "Home in {seconds} s"
-}
 
 test "the baker keeps his three dabs in the pile, and they're no part of the forecast until he's back" {
   set_time_limit(120s)

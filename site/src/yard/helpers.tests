@@ -1,0 +1,50 @@
+import json
+import test_tabs { BrowserTab, css, open_blank_tab, wait }
+import ../racing/helpers { read_dabs, text_of }
+import ../rules/helpers as rigs { sea_rig }
+import ../rules/outfit { Outfit }
+import ../rules/rig { Hook, Rig }
+import ../rules/shops { Shop }
+
+// The sea rig, which uses all eight dabs, with these signs in the pile.
+pub fn sea_rig_with_spares(spares: Rig) -> Outfit {
+  var own = Outfit(spares)
+  own.copy_rig(sea_rig())
+  own
+}
+
+pub fn dabbed_jeweler() -> Rig {
+  Rig.of([:jeweler]).dabbed(:jeweler, "GOLD", "G", :varnished).dabbed(:jeweler, "GOLD", "L", :thinned)
+}
+
+pub fn open_yard_of(own: Outfit) -> BrowserTab {
+  tab = open_blank_tab()
+  tab.store(:local, "regatta", json.encode(own))
+  tab.set_frame_rate(4)
+  tab.visit("/")
+  tab
+}
+
+pub fn in_beam(tab: BrowserTab, shop: Shop) -> Text { read_dabs(tab, ".stage [data-shop={shop.name}]") }
+
+pub fn in_pile(tab: BrowserTab, shop: Shop) -> Text {
+  read_dabs(tab, "[aria-describedby=facts-{shop.name}]")
+}
+
+pub fn dabs_left(tab: BrowserTab) -> Text { text_of(tab, "#dabs-left") }
+
+pub fn hang(tab: BrowserTab, shop: Shop, hook: Hook) {
+  tab.press_in("The {shop.label}’s sign", "enter")
+  tab.press_in(css("#hook-{hook.name}"), "enter")
+}
+
+pub fn take_down(tab: BrowserTab, shop: Shop) {
+  tab.press_in("The {shop.label}’s sign", "enter")
+  tab.click("Take it down")
+}
+
+pub fn expect_forecast(tab: BrowserTab, words: Str, seconds: Str) {
+  wait(1s)
+  expect text_of(tab, "#forecast-name").contains(words)
+  expect text_of(tab, "#forecast-time") == "Home in {seconds} s"
+}
