@@ -9,10 +9,6 @@ It's a web page of HTML and SVG, written in Stet. Stet's pages are experimental,
     stet prove
     stet release        # writes the site to site/dist
 
-## Open question
-
-**What should happen when a sign comes back with more dabs than the sail has left?** That can happen once its dabs have been spent on other signs, and the ticket doesn't say. For now the limit of eight holds: the sign is hung with as many as fit, in reading order, and a notice names the ones that it lost. The other choice is to refuse the sign until there's room. That would lose no dabs, but a sign in the pile can't be wiped, so you'd have to wipe other signs just to try it.
-
 ## How to play
 
 1. **Build.** Hang up to six of the twelve signs, by dragging, or by picking a sign and then a hook. Each one's tag gives its push and its heat. Bright paint pushes hardest. Dark paint runs hot, metal leaf glares on its neighbors, and tin beside a hotter sign curls and swings across its spar.
@@ -51,7 +47,7 @@ Three limits apply to every row:
 | Letters blister one at a time, near the Sun | A sail loses one letter at most in any ten ticks in a row, and none in light that's 120% of Mercury's or less. A letter whose middle is shaded stays on. A lost letter never comes back during a race, and no other paint changes. | That they do blister, when, and which goes first. How strong the light is at each place. The name that's left. |
 | A varnished letter never blisters | No sail ever has a letter that's both varnished and blistered. Both ships start with just their rigs' dabs, and yours has just those to the end of the race. | That a thinned letter wears as a single coat does. That dabs change no push, heat or weight. That a ship without dabs sails and burns as before, by times and names that were pinned beforehand. |
 | A sail has eight dabs | No rig has more than eight, and each is on a letter of a hung sign. | That the bench accepts every dab that fits, and that a press changes only the letter that was pressed. Telling a sign's ornaments from its letters. |
-| A sign keeps its dabs in the pile | Taking a sign down changes no dab. Nor does hanging one, if the sail has room for its dabs. If not, it keeps as many as fit, in reading order, and **loses the rest for good, which may be all of them.** No other sign loses any. Taking a sign down and hanging it straight back leaves the sail and the pile as they were. The bench never changes the pile. A sign there has eight dabs at most, all on letters. | The notice that names lost dabs. That the pile makes no difference to the beam, the forecast or a race. |
+| A sign keeps its dabs in the pile | Taking a sign down changes no dab. Nor does hanging one, if the sail has room for its dabs. If not, it keeps as many as fit, in reading order, and **loses the rest, which may be all of them.** No other sign loses any. Taking a sign down and hanging it straight back leaves the sail and the pile as they were. The bench never changes the pile. A sign there has eight dabs at most, all on letters. | The notice that names lost dabs. That its Undo puts the sail and the pile back exactly, and erases nothing that was done since. That the pile makes no difference to the beam, the forecast or a race. |
 | "Copy their rig" gives you just the rival's dabs | The sail gets just the rival's signs and dabs, so **your own dabs on those six signs are gone.** Every other sign keeps its own. | That Undo brings yours back. |
 | The forecast is what a race gives, if you steer as it does | If a race is steered exactly as the forecast is, at every tick, your ship ends with the forecast's time, paint and lap for each lost letter. Nothing is promised for any other steering, however close. Working it out saves nothing. | That the forecast's steering keeps the needle on the gold mark. That the laps are counted rightly. That an earlier forecast is never shown. |
 | A rosette takes a win with a prize name | Recording a win earns just that course's rosettes whose prize names are found in the ship's name. Recording a race never loses a rosette, or earns one twice or without a win. | Finding a prize name as whole words. That a dead heat or a loss is recorded as no win. That all six can be won, with the needle on the gold mark. |
@@ -73,7 +69,8 @@ The page's tests check which sign a press picks up, and read back its figures, t
 - **A sail has eight dabs.** A ninth is refused, with the reason. Changing a dab's kind is free, and wiping one gives it back.
 - **Dabs go with their sign** from hook to hook, and into the pile. Changing one repaints the sail in the beam. They last through "Repaint", races and reloads, and "Start again" uses that race's own.
 - **A sign in the pile keeps just the dabs that it left the sail with,** whether it was taken down or sent back by another. They don't count toward the eight, and make no difference to the beam, the forecast or a race. They show on its picture and while it's dragged, and a screen reader is told how many. The bench and "Wipe all" don't reach them.
-- **A sign has its dabs again when it's hung,** on any hook, so taking one down and hanging it straight back changes nothing. If the sail hasn't room for them all, even with those of the sign that it replaces given back, it has the first in reading order and loses the rest. A notice names those, and no other sign loses any.
+- **A sign has its dabs again when it's hung,** on any hook, so taking one down and hanging it straight back changes nothing. If the sail hasn't room for them all, even with those of the sign that it replaces given back, it has the first in reading order and loses the rest. A notice names those, and no other sign loses any. A hang that loses nothing has no notice.
+- **That notice offers Undo,** which puts the sail and the pile back as they were just before the hang. It doesn't run out. It stays until you use it, close it, leave the yard or reload, or until the sail or the pile changes, in any tab. After that the dabs are gone. Only the latest copy or hang can be undone.
 - **"Copy their rig" gives the signs that it hangs just the rival's dabs,** in place of any that they had on the sail or in the pile. A sign that it sends to the pile keeps its own.
 - **Saved dabs that are damaged, or break these rules,** are dropped with the warning: all of the sail's, or all of the pile's, whichever has the damage. Everything else stays. In the pile, a dab on a hung sign is damage, and so are nine on one sign. If the saved signs are damaged, the first rig is hung from the pile, with any dabs that its signs have there.
 - **Gilt Parade** thins all of FRESH, and varnishes the G of GOLD and the N and S of RINGS. The other streets use no dabs.
@@ -118,4 +115,4 @@ It uses Stet's look, icons, dialog, tabs, toasts and list_keys, and the dragging
 - widgets/shortcuts, since steering needs keys that are held and released, and the bench's act on the letter that has the focus.
 - widgets/tooltips, since each figure is shown outright, where a finger can find it too.
 - extra/data_table, since the forecast's four figures and a course's two prize names have nothing to sort or filter.
-- extra/undo, since only "Copy their rig" changes more than two hooks, and its toast has an Undo.
+- extra/undo, since there's no history: only the latest "Copy their rig", or hang that cost dabs, can be undone, from its toast.

@@ -100,9 +100,13 @@ pub fn set_sound(is_on: Bool) { @slot.change(it => it.has_sound = is_on) }
 // Returns the rosettes that it earned.
 pub fn log_voyage(voyage: Voyage) -> List<Prize> { @slot.change(it => it.log.enter(voyage)) }
 
-// Returns the sign's dabs that the sail had no room for.
-pub fn hang(shop: Shop, hook: Hook) -> Map<Letter, Dab> {
-  @slot.change(it => it.outfit.value.hang(shop, hook))
+// Returns the outfit as it was just before, with any change that another tab had made, and the
+// sign's dabs that the sail had no room for.
+pub fn hang(shop: Shop, hook: Hook) -> (Outfit, Map<Letter, Dab>) {
+  @slot.change(it => {
+    before = copy it.outfit.value
+    (before, it.outfit.value.hang(shop, hook))
+  })
 }
 
 // Returns false if it's refused.

@@ -1,17 +1,16 @@
 // Choosing a course, sizing up its rival, and going to the start.
 import icons { Icon }
 import widgets/tabs
-import widgets/toasts
 import ../art/signboard { Thumbnail }
 import ../figures
 import ../racing/session
 import ../rules/course { Course, Rival }
 import ../rules/dabs { describe }
 import ../rules/logbook { Record }
-import ../rules/outfit { Outfit }
 import ../rules/rig { Hook, Rig }
 import ../saved
 import ./prize_list { PrizeList }
+import ./undo
 
 pub view Entry() {
   <section class="panel entry" aria-labelledby="entry-title">
@@ -53,34 +52,10 @@ view Honors(record: Record) {
   </small>
 }
 
-data Loan { own: Outfit, borrowed: Outfit, lender: Text }
-
 view RivalRig(rival: Rival) {
-  // The copy that can still be undone. The player's own outfit is kept through several in a row.
-  var loan: Loan? = none
-
-  fn borrow() {
-    var borrowed = saved.own_outfit
-    borrowed.copy_rig(rival.rig)
-    @loan = Loan { own: @loan?.own else saved.own_outfit, borrowed, lender: rival.street }
-    saved.replace_outfit(saved.own_outfit, borrowed)
-  }
-
-  task offer_undo {
-    restart on @loan, saved.own_outfit
-
-    Loan { own, borrowed, lender } = @loan else return
-    if saved.own_outfit == borrowed
-        and await toasts.show_with_button("You’ve hung the same signs as {lender}.", "Undo") {
-      saved.replace_outfit(borrowed, own)
-    }
-
-    @loan = none
-  }
-
   <div class="against">
     <p>"Against " <b>{rival.street}</b></p>
-    <button class="link" disabled={saved.own_rig == rival.rig} on.click={borrow()}>
+    <button class="link" disabled={saved.own_rig == rival.rig} on.click={undo.copy_rig(rival)}>
       "Copy their rig"
     </button>
   </div>

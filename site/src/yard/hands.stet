@@ -2,25 +2,13 @@
 // down.
 import page
 import extra/sortable/dragging
-import widgets/toasts
-import ../rules/dabs { describe }
 import ../rules/rig { Hook }
 import ../rules/shops { Shop }
 import ../saved
+import ./undo
 
 // A pointer that stays within this many pixels of its press is only a shaky click or a slow tap.
 const widest_shake = 12.0
-
-// Lost dabs are named, so that they can be put back once there's room.
-fn hang_and_report(shop: Shop, hook: Hook) {
-  lost = saved.hang(shop, hook)
-  if lost.is_empty() { return }
-  toasts.show(
-    "All eight dabs are in use, so these came off the {shop.label}’s sign. {describe(lost, [shop])}",
-    kind: :warning,
-    duration: 15s,
-  )
-}
 
 pub helper hands() {
   pub var held: Shop? = none
@@ -85,7 +73,7 @@ pub helper hands() {
 
   fn choose_hook(hook: Hook) {
     if @held is some(shop) {
-      hang_and_report(shop, hook)
+      undo.hang_sign(shop, hook)
       let_go()
     } else {
       @held = saved.own_rig.at(hook)

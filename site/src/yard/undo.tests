@@ -3,9 +3,6 @@ import json
 import test_tabs { BrowserTab, css, open_tab, wait }
 import ../racing/helpers { Listener, open_yard_with, text_of }
 import ../rules/helpers as rigs { sea_rig }
-import ../rules/outfit { Outfit }
-import ../rules/rig { Hook }
-import ../rules/shops { Shop }
 import ../speaker { Speaker }
 import ./helpers as yard {
   dabbed_jeweler, dabs_left, expect_forecast, hang, in_beam, in_pile, open_yard_of,
