@@ -1,8 +1,8 @@
 import test_tabs { BoundingBox, BrowserTab, css, wait }
 import ../speaker { Speaker }
 import ./helpers {
-  Listener, follow_the_mark, is_inside, open_each_start_line, open_start_line, start_line_windows,
-  text_of,
+  Listener, follow_the_mark, is_inside, open_each_start_line, open_start_line, press_spot,
+  start_line_windows, text_of,
 }
 
 with test_tabs, Speaker = Listener {}
@@ -149,4 +149,27 @@ test "on a small phone, Start again shows whole, and neither covers nor moves th
     expect tab.bounding_box(css(".tiller")) == steering
     expect not tab.bounding_box("Start again").overlaps(steering)
   }
+}
+
+test "pressing where Pause was sails on, and the ways out of a pause record nothing" {
+  set_time_limit(120s)
+  (width, height) = each((1366, 800), (768, 1024), (360, 640))
+  tab = open_start_line()
+  tab.resize(width, height)
+  for way_out in ["Start again", "Back to the yard"] {
+    tab.click("Cast off")
+    wait(1s)
+    spot = tab.bounding_box("Pause")
+    press_spot(tab, spot)
+    wait(2s)
+    expect text_of(tab, "nav .ghost:not(.icon), #clock") == "Sail on | 1.0"
+    press_spot(tab, spot)
+    wait(1s)
+    expect text_of(tab, "#clock") == "2.0" and tab.bounding_box("Pause") == spot
+    press_spot(tab, spot)
+    wait(1s)
+    tab.click(way_out)
+  }
+
+  expect past_ships(tab).is_empty()
 }
