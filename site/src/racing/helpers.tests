@@ -111,7 +111,11 @@ pub fn open_each_start_line() -> BrowserTab {
 // Presses whatever is at this share of the way across a box, and halfway down it.
 pub fn press_spot(tab: BrowserTab, spot: BoundingBox, across: F64 = 0.5) {
   page = tab.bounding_box(css("html"))
-  tab.point_at(css("html"), spot.x + spot.width * across - page.x, spot.y + spot.height / 2.0 - page.y)
+  tab.point_at(
+    css("html"),
+    spot.x + spot.width * across - page.x,
+    spot.y + spot.height / 2.0 - page.y,
+  )
   tab.pointer_down()
   tab.pointer_up()
 }

@@ -1,4 +1,4 @@
-import test_tabs { BoundingBox, BrowserTab, css, wait }
+import test_tabs { BoundingBox, BrowserTab, css, open_blank_tab, wait }
 import ../speaker { Speaker }
 import ./helpers {
   Listener, follow_the_mark, is_inside, open_each_start_line, open_start_line, press_spot,
@@ -172,4 +172,51 @@ test "pressing where Pause was sails on, and the ways out of a pause record noth
   }
 
   expect past_ships(tab).is_empty()
+}
+
+test "however a race is paused, every part of the spot where Pause was sails on, in any window" {
+  set_time_limit(180s)
+  tab = open_blank_tab()
+  if each(true, false) { tab.add_touch_screen() }
+  tab.visit("/")
+  tab.set_frame_rate(4)
+  tab.click("To the start line")
+  tab.click("Cast off")
+  for (width, height) in start_line_windows {
+    tab.resize(width, height)
+    spot = tab.bounding_box("Pause")
+    for (key, across) in [("p", 0.05), ("escape", 0.95)] {
+      tab.press(key)
+      expect not tab.is_visible("Pause")
+      press_spot(tab, spot, across: across)
+      wait(500ms)
+      expect tab.is_visible("Pause")
+    }
+  }
+
+  expect text_of(tab, "#clock") == "{start_line_windows.size}.0"
+}
+
+test "a race that's paused and resumed again and again ends just as one that isn't" {
+  set_time_limit(240s)
+  tab = open_start_line()
+  unbroken = sail_to_the_end(tab)
+  tab.press_in("Race again", "enter")
+  tab.press("enter")
+  for turn in 0..120 {
+    if tab.count(css("#verdict")) == 1 { break }
+    if turn % 10 == 5 {
+      tab.click("Pause")
+      wait(750ms)
+      match turn / 10 % 3 {
+        0 => tab.click(css("nav .ghost:not(.icon)"))
+        1 => tab.click(css(".notice button", text: "Sail on"))
+        else => tab.press("p")
+      }
+    }
+
+    follow_the_mark(tab)
+  }
+
+  expect text_of(tab, ".reads, #verdict, .results") == unbroken
 }

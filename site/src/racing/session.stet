@@ -44,11 +44,16 @@ pub fn go_to_yard() {
 }
 
 pub fn sail_on() {
+  claim if old @phase == :paused { @phase == :sailing and identical(@contest, old @contest) }
+
   if @phase == :ready { sounds.bell() }
   if @phase is :ready | :paused { @phase = :sailing }
 }
 
 pub fn pause() {
+  claim identical(@contest, old @contest)
+  claim @phase == if old @phase == :sailing { :paused } else { old @phase }
+
   if @phase == :sailing { @phase = :paused }
 }
 

@@ -14,7 +14,9 @@ pub fn sea_rig_with_spares(spares: Rig) -> Outfit {
 }
 
 pub fn dabbed_jeweler() -> Rig {
-  Rig.of([:jeweler]).dabbed(:jeweler, "GOLD", "G", :varnished).dabbed(:jeweler, "GOLD", "L", :thinned)
+  Rig.of([:jeweler])
+    .dabbed(:jeweler, "GOLD", "G", :varnished)
+    .dabbed(:jeweler, "GOLD", "L", :thinned)
 }
 
 pub fn open_yard_of(own: Outfit) -> BrowserTab {
@@ -25,7 +27,9 @@ pub fn open_yard_of(own: Outfit) -> BrowserTab {
   tab
 }
 
-pub fn in_beam(tab: BrowserTab, shop: Shop) -> Text { read_dabs(tab, ".stage [data-shop={shop.name}]") }
+pub fn in_beam(tab: BrowserTab, shop: Shop) -> Text {
+  read_dabs(tab, ".stage [data-shop={shop.name}]")
+}
 
 pub fn in_pile(tab: BrowserTab, shop: Shop) -> Text {
   read_dabs(tab, "[aria-describedby=facts-{shop.name}]")
