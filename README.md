@@ -53,6 +53,7 @@ Three limits apply to every row:
 | A rosette takes a win with a prize name | Recording a win earns just that course's rosettes whose prize names are found in the ship's name. Recording a race never loses a rosette, or earns one twice or without a win. | Finding a prize name as whole words. That a dead heat or a loss is recorded as no win. That all six can be won, with the needle on the gold mark. |
 | It's a one-minute dash | A race ends at tick 3,600, and sooner only if both ships have finished. The first to finish is ahead, a finish on the same tick is level, and if neither has finished, whoever is further round is ahead. | That a second is 60 ticks, at four frames a second or more. Measuring how far round a ship is. |
 | A race that's started again is just like a new one | A race keeps the rig and the course that it began with. Starting again saves nothing, and says nothing aloud. | That the page makes the new race from that rig and course, and that it ends as a first race does. That nothing is recorded before a race ends. |
+| Pausing never loses or changes a race | Pausing and sailing on each leave the race just as it was, and a paused race that sails on is under way again. | That the race stands still in between, and ends as an unbroken one does. That the spot where "Pause" was sails on. |
 | Each tag belongs to its own sign | However far tin swings, the space set aside for a tag touches its own sign, sticks out past neither end, and keeps off the band where the letters go and off every other tag's space. It's over another sign only if its own has swung along that spar. | That each tag fits its space and is in its sign's paints, and that the letters keep to their band. |
 | A ship's label keeps off the other ship | Wherever the ships are, the side that's chosen for a label is clear of a square round each, however large the label is. | That labels are drawn on that side, and ships in those squares. That a label is clear of the other label, and of the chart's top and bottom. |
 | The browser remembers | Recording a race keeps the last thirty ships, newest first. It never loses a trophy or worsens a best time, and leaves the other courses' records alone. | That the right name, time and result are recorded, and that they last through a reload. |
@@ -85,6 +86,7 @@ The page's tests check which sign a press picks up, and read back its figures, t
 
 - **While she's going backward,** the advice says so, promises no recovery, and says to go edge-on next time when heading into the light.
 - **"Start again"** is offered beside that advice, and whenever the race is paused. The race runs on if it's ignored. It returns to the start line with the same rig and course, even if another tab has saved others, and waits for "Cast off". The paint is fresh, the clock is at zero and the tiller is square. The abandoned race isn't recorded, and no name is read out.
+- **While the race is paused, "Sail on" takes the place of "Pause".** It's in the pause's own panel too, with "Start again" and "Back to the yard", which record nothing.
 - **The sign that you press on is the sign that you pick up.** A drag, click or tap takes the sign that's drawn in front at that spot, as the press begins. Its frame and its roll count, and its glow, ropes and tag don't. A covered sign is taken by the part that still shows, or from the pile. Where no sign is drawn, a hook gives its own sign.
 - **Putting a sign down goes by the hook,** and so does the keyboard. A drag that never goes more than 12 pixels moves nothing, so a shaky click or a slow tap can't hang a swung tin on the hook behind it.
 - **Heat is given in °C,** and a bare ° is always an angle.

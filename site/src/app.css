@@ -20,6 +20,10 @@ h1 {
 }
 
 nav { display: flex; gap: 4px; margin-left: auto }
+
+/* "Pause" and "Sail on" are one size, so that each takes just the other's place. */
+.pause { width: 5em; padding-inline: 0 }
+
 .motto { color: var(--muted-foreground); font-size: 16px; font-style: italic }
 
 @media (max-width: 1080px) {

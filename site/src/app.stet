@@ -24,9 +24,12 @@ view Page() {
       <nav>
         if session.phase == :building { <Register/> }
         if session.phase == :sailing {
-          <button class="ghost" on.click={session.pause()}>"Pause"</button>
+          <button class="ghost pause" on.click={session.pause()}>"Pause"</button>
         }
-        if session.phase is :ready | :paused {
+        if session.phase == :paused {
+          <button class="ghost pause" on.click={session.sail_on()}>"Sail on"</button>
+        }
+        if session.phase == :ready {
           <button class="ghost" on.click={session.go_to_yard()}>"Back to the yard"</button>
         }
         <button

@@ -52,6 +52,7 @@
 .notice ul { display: grid; gap: 6px; margin: 0; padding-left: 18px; font-size: 16px; line-height: 1.25 }
 .notice li { margin: 0 }
 .notice b { color: var(--gold); white-space: nowrap }
+.ways-out { display: grid; gap: inherit }
 
 @media (max-width: 860px) {
   .race { grid-template-columns: minmax(0, 1fr) }
@@ -74,6 +75,7 @@
 
   .notice h2 { font-size: 18px; text-align: left }
   .notice button.grand { grid-area: 1 / 2; min-height: 40px }
-  .notice ul, .notice button { grid-column: 1 / -1 }
+  .notice ul, .ways-out { grid-column: 1 / -1 }
+  .ways-out { grid-template-columns: 1fr 1fr }
   .notice ul { gap: 1px; padding-left: 16px; font-size: 14px; line-height: 1.15 }
 }

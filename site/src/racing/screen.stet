@@ -65,7 +65,10 @@ view Briefing() {
 view Paused() {
   <section class="panel notice">
     <h2><Lettering text="BACK SOON" hand={:casual}/></h2>
-    <button on.click={session.start_again()}>"Start again"</button>
+    <div class="ways-out">
+      <button on.click={session.go_to_yard()}>"Back to the yard"</button>
+      <button on.click={session.start_again()}>"Start again"</button>
+    </div>
     <button class="primary grand" autofocus on.click={session.sail_on()}>"Sail on"</button>
   </section>
 }

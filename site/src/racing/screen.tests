@@ -42,7 +42,7 @@ test "if the offer to start again is ignored, the race runs on to the bell and i
   tab.click("Cast off")
   wait(48s)
   for button in ["Pause", "Sail on"] {
-    tab.click(button)
+    tab.click(css("nav button", text: button))
     expect tab.count("Start again") == 1
   }
 
@@ -127,7 +127,7 @@ test "the briefing, the pause and the tiller show whole, on every course and in 
       expect not notice.overlaps(tab.bounding_box(css(".tiller")))
     }
 
-    tab.click(button)
+    tab.click(css(".notice button", text: button))
     tab.click("Pause")
   }
 }
