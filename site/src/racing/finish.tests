@@ -3,7 +3,8 @@ import ../rules/helpers as rigs { sea_rig }
 import ../rules/rig { Rig }
 import ../speaker { Speaker }
 import ./helpers {
-  Listener, follow_the_mark, open_start_line, open_yard_with, read_marks, text_of, transform_of,
+  Listener, follow_the_mark, open_start_line, open_yard_with, press_spot, read_marks, text_of,
+  transform_of,
 }
 
 with test_tabs
@@ -177,4 +178,30 @@ test "Gilt Parade comes home with the letters that it varnished, and without tho
   wait(61s)
   expect text_of(tab, "#rival-result .time, #rival-name")
     == "50.03 s | YES HAM & NAILS GOLD RINGS TEA LADY PET FOE HE WEPT"
+}
+
+test "on a tablet, taps on the tiller that run on past the line leave the finish up"
+    with Speaker = Listener {} {
+  set_time_limit(180s)
+  tab = open_start_line()
+  tab.resize(768, 1024)
+  tab.click("Cast off")
+  tiller = tab.bounding_box("Tiller")
+  hushes = Speaker.hush.calls.size
+  wait(50s)
+  var taps_too_many = 0
+  while taps_too_many < 2 {
+    wait(700ms)
+    if Speaker.say.calls.size > 0 { taps_too_many += 1 }
+    press_spot(tab, tiller, by: :finger)
+  }
+
+  expect tab.count(css("#verdict")) == 1
+  expect Speaker.say.calls.size == 1 and Speaker.hush.calls.size == hushes
+  wait(1300ms)
+  tab.tap("Race again")
+  expect tab.is_visible("Cast off")
+  tab.click("Back to the yard")
+  tab.click("Past ships")
+  expect tab.count(css(".voyages li")) == 1
 }
