@@ -3,8 +3,8 @@ import ../rules/helpers as rigs { sea_rig }
 import ../rules/rig { Rig }
 import ../speaker { Speaker }
 import ./helpers {
-  Listener, follow_the_mark, open_start_line, open_yard_with, press_spot, read_marks, text_of,
-  transform_of,
+  Listener, Presser, follow_the_mark, open_start_line, open_yard_with, press_spot, read_marks,
+  text_of, transform_of,
 }
 
 with test_tabs
@@ -204,4 +204,66 @@ test "on a tablet, taps on the tiller that run on past the line leave the finish
   tab.click("Back to the yard")
   tab.click("Past ships")
   expect tab.count(css(".voyages li")) == 1
+}
+
+// Coasts to the bell, and returns within 50 ms of the finish's opening.
+fn coast_to_the_finish(tab: BrowserTab, at_the_last_second: fn()) {
+  tab.click("Edge-on")
+  tab.click("Cast off")
+  wait(59s)
+  at_the_last_second()
+  while tab.count(css("#verdict")) == 0 { wait(50ms) }
+}
+
+fn expect_untouched(tab: BrowserTab, names_read: Int) {
+  expect tab.count(css("#verdict")) == 1 and tab.is_focused("Back to the yard")
+  expect Speaker.say.calls.size == names_read
+}
+
+test "no press that begins in the finish's first second and a half does anything to it"
+    with Speaker = Listener {} {
+  set_time_limit(240s)
+  presser = each(Presser.mouse, Presser.finger)
+  tab = open_start_line()
+  coast_to_the_finish(tab, () => {})
+  spots = tab.bounding_boxes(css("dialog button, #nameboard"))
+  race_again = tab.bounding_box("Race again")
+  for pause in [0ms, 1400ms] {
+    wait(pause)
+    for spot in spots {
+      press_spot(tab, spot, by: presser)
+      expect_untouched(tab, 1)
+    }
+  }
+
+  // It's when a press begins that counts, and not when it ends.
+  presser.down(tab, race_again)
+  wait(150ms)
+  presser.up(tab)
+  expect_untouched(tab, 1)
+  press_spot(tab, race_again, by: presser)
+  expect tab.is_visible("Cast off")
+
+  // The next finish has its own second and a half, and this press begins before it opens.
+  coast_to_the_finish(tab, () => presser.down(tab, race_again))
+  presser.up(tab)
+  expect_untouched(tab, 2)
+  press_spot(tab, race_again, by: presser)
+  expect_untouched(tab, 2)
+}
+
+test "keys work on the finish at once, even after a press that did nothing"
+    with Speaker = Listener {} {
+  set_time_limit(180s)
+  (keys, next) = each(
+    ("escape", "To the start line"),
+    ("enter", "To the start line"),
+    ("shift+tab space", "Cast off"),
+  )
+  tab = open_start_line()
+  coast_to_the_finish(tab, () => {})
+  tab.click("Read it out")
+  expect_untouched(tab, 1)
+  for key in keys.words() { tab.press(key) }
+  expect tab.count(css("#verdict")) == 0 and tab.is_visible(next)
 }
