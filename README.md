@@ -87,6 +87,7 @@ The page's tests check which sign a press picks up, and read back its figures, t
 - **While she's going backward,** the advice says so, promises no recovery, and says to go edge-on next time when heading into the light.
 - **"Start again"** is offered beside that advice, and whenever the race is paused. The race runs on if it's ignored. It returns to the start line with the same rig and course, even if another tab has saved others, and waits for "Cast off". The paint is fresh, the clock is at zero and the tiller is square. The abandoned race isn't recorded, and no name is read out.
 - **While the race is paused, "Sail on" takes the place of "Pause".** It's in the pause's own panel too, with "Start again" and "Back to the yard", which record nothing.
+- **A press by mouse or finger that begins before the finish has been up for a second and a half does nothing to it,** since it may have been meant for the tiller. Keys work at once.
 - **The sign that you press on is the sign that you pick up.** A drag, click or tap takes the sign that's drawn in front at that spot, as the press begins. Its frame and its roll count, and its glow, ropes and tag don't. A covered sign is taken by the part that still shows, or from the pile. Where no sign is drawn, a hook gives its own sign.
 - **Putting a sign down goes by the hook,** and so does the keyboard. A drag that never goes more than 12 pixels moves nothing, so a shaky click or a slow tap can't hang a swung tin on the hook behind it.
 - **Heat is given in °C,** and a bare ° is always an angle.

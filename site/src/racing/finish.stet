@@ -1,4 +1,5 @@
 // The result, and the naming of the ships.
+import browser
 import widgets/dialog
 import ../art/lettering { Lettering }
 import ../art/rosette { Rosette }
@@ -10,8 +11,37 @@ import ../rules/ship { Ship }
 import ../sounds
 import ./session
 
+// A player steers right up to the line, so a press that begins this soon may be meant for the
+// tiller.
+const settling_time = 1.5s
+
 pub view Finish(race: Race) {
-  <dialog.AlertDialog class="finish" aria-labelledby="verdict" on.close={session.go_to_yard()}>
+  var is_settled = false
+  var began_early = false
+  live is_too_soon = @began_early or not @is_settled
+
+  task settle {
+    await sleep(settling_time)
+    @is_settled = true
+  }
+
+  // Such a press doesn't move the focus, scroll or click. A key's click has no count.
+  fn ignore_early_presses(finish: HTMLElement) {
+    finish.on_pointerdown(_ => @began_early = not @is_settled)
+    finish.on_mousedown(press => if @is_too_soon { press.prevent_default() })
+    finish.on_touchmove(slide => if @is_too_soon { slide.prevent_default() })
+    finish.on_click(click => {
+      if click.detail > 0 and @is_too_soon { click.stop_propagation() }
+      @began_early = false
+    }, capture: true)
+  }
+
+  <dialog.AlertDialog
+    class="finish"
+    aria-labelledby="verdict"
+    on.mount={ignore_early_presses(element)}
+    on.close={session.go_to_yard()}
+  >
     <div class="sheet">
       <h2 id="verdict">{verdict(race)}</h2>
       <p class="eyebrow">"The Sun names your ship"</p>

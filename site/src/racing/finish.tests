@@ -3,8 +3,8 @@ import ../rules/helpers as rigs { sea_rig }
 import ../rules/rig { Rig }
 import ../speaker { Speaker }
 import ./helpers {
-  Listener, Presser, follow_the_mark, open_start_line, open_yard_with, press_spot, read_marks,
-  text_of, transform_of,
+  Listener, Presser, follow_the_mark, leave_the_finish, open_start_line, open_yard_with, press_spot,
+  read_marks, text_of, transform_of,
 }
 
 with test_tabs
@@ -39,7 +39,7 @@ test "following the gold mark wins the first race, and what's left of the signs 
   // The rival sails home unseen, in the time that they always take.
   expect text_of(tab, "#rival-result .time") == "57.85 s"
 
-  tab.click("Back to the yard")
+  leave_the_finish(tab, "Back to the yard")
   expect text_of(tab, "#trial-name") == fresh_name
   tab.reload()
   expect text_of(tab, "[aria-selected=true] .honors") == time and tab.count(role(:img, "won")) == 1
@@ -88,7 +88,7 @@ test "coming second earns a time and no trophy, on the course sailed, whatever a
   expect text_of(tab, "#verdict, #rival-result .time") == "Tinker’s Row wins | 53.68 s"
   time = text_of(tab, "#your-result .time")
 
-  tab.click("Back to the yard")
+  leave_the_finish(tab, "Back to the yard")
   expect tab.texts(css(".honors")) == ["", time, ""] and tab.count(role(:img, "won")) == 0
   tab.click("Past ships")
   expect tab.texts(css(".voyages small"))
@@ -130,10 +130,10 @@ test "the sea rig wins both of the first course's rosettes, once, and they're ke
   expect text_of(tab, "#rosettes li") == "SEA LADY new! | RED SEA new!"
   expect tab.count(css("#rosettes .rosette.won")) == 2
 
-  tab.click("Race again")
+  leave_the_finish(tab, "Race again")
   sail_by_the_mark(tab)
   expect text_of(tab, "#rosettes li") == "SEA LADY already held | RED SEA already held"
-  tab.click("Back to the yard")
+  leave_the_finish(tab, "Back to the yard")
   tab.reload()
   expect text_of(tab, ".entry .prizes li") == "SEA LADY held | RED SEA held"
   expect text_of(tab, "#dabs-left") == "0 dabs left"
@@ -149,7 +149,7 @@ test "with the tiller left square the sea rig has both prize names, but loses, a
   expect text_of(tab, "#verdict") == "Coffin Lane wins" and words_picked_out(tab) == "RED SEA LADY"
   expect text_of(tab, "#rosettes") == "A prize name earns its rosette only with a win."
   expect tab.count(css(".rosette")) == 0
-  tab.click("Back to the yard")
+  leave_the_finish(tab, "Back to the yard")
   expect text_of(tab, ".entry .prizes li") == "SEA LADY to win | RED SEA to win"
 }
 
@@ -163,7 +163,7 @@ test "a win with another course's prize names picks out nothing, and earns nothi
   expect text_of(tab, "#verdict") == "Your street wins!"
   expect tab.name_of(css("#nameboard .lettering")).contains("RED SEA LADY")
   expect tab.count(css(".picked, #rosettes")) == 0
-  tab.click("Back to the yard")
+  leave_the_finish(tab, "Back to the yard")
   tab.click("Lamplighter’s Round")
   expect text_of(tab, ".entry .prizes li") == "SEA LADY to win | RED SEA to win"
 }

@@ -84,6 +84,12 @@ pub fn follow_the_mark(tab: BrowserTab) {
   wait(500ms)
 }
 
+// The finish takes no press for its first second and a half.
+pub fn leave_the_finish(tab: BrowserTab, button: Str) {
+  wait(1.5s)
+  tab.click(button)
+}
+
 pub fn is_inside(part: BoundingBox, whole: BoundingBox) -> Bool {
   0.0 <= part.x - whole.x <= whole.width - part.width
     and 0.0 <= part.y - whole.y <= whole.height - part.height

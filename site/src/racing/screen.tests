@@ -1,8 +1,8 @@
 import test_tabs { BoundingBox, BrowserTab, css, open_blank_tab, wait }
 import ../speaker { Speaker }
 import ./helpers {
-  Listener, follow_the_mark, is_inside, open_each_start_line, open_start_line, press_spot,
-  start_line_windows, text_of,
+  Listener, follow_the_mark, is_inside, leave_the_finish, open_each_start_line, open_start_line,
+  press_spot, start_line_windows, text_of,
 }
 
 with test_tabs, Speaker = Listener {}
@@ -49,7 +49,7 @@ test "if the offer to start again is ignored, the race runs on to the bell and i
   wait(13s)
   expect text_of(tab, "#clock, #verdict") == "60.0 | Coffin Lane wins"
   expect tab.count(css("button", text: "Start again")) == 0
-  tab.click("Back to the yard")
+  leave_the_finish(tab, "Back to the yard")
   expect past_ships(tab).size == 1
 }
 
@@ -72,7 +72,7 @@ test "a paused race that's started again by the keyboard ends just as a first ra
   for key in ["p", "shift+tab", "enter"] { tab.press(key) }
   expect text_of(tab, "#clock") == "0.0" and tab.stored(:local, "regatta") == first_save
   expect sail_to_the_end(tab) == first_result
-  tab.click("Back to the yard")
+  leave_the_finish(tab, "Back to the yard")
   entries = past_ships(tab)
   expect entries.size == 2 and entries[0] == entries[1]
 }
