@@ -95,6 +95,11 @@ pub fn is_inside(part: BoundingBox, whole: BoundingBox) -> Bool {
     and 0.0 <= part.y - whole.y <= whole.height - part.height
 }
 
+pub fn shows_whole(tab: BrowserTab, target: Str, width: Int, height: Int) -> Bool {
+  window = BoundingBox { x: 0.0, y: 0.0, width: F64(width), height: F64(height) }
+  is_inside(tab.bounding_box(target), window)
+}
+
 // From the smallest that the start line has to fit, with some on each side of each change of
 // layout.
 pub const start_line_windows = [

@@ -1,8 +1,8 @@
-import test_tabs { BoundingBox, BrowserTab, css, open_blank_tab, wait }
+import test_tabs { BrowserTab, css, open_blank_tab, wait }
 import ../speaker { Speaker }
 import ./helpers {
   Listener, follow_the_mark, is_inside, leave_the_finish, open_each_start_line, open_start_line,
-  press_spot, start_line_windows, text_of,
+  press_spot, shows_whole, start_line_windows, text_of,
 }
 
 with test_tabs, Speaker = Listener {}
@@ -98,11 +98,6 @@ test "holding Enter down on Start again doesn't cast off as well" {
   tab.key_repeat("enter")
   tab.key_up("enter")
   expect tab.is_focused("Cast off")
-}
-
-fn shows_whole(tab: BrowserTab, target: Str, width: Int, height: Int) -> Bool {
-  window = BoundingBox { x: 0.0, y: 0.0, width: F64(width), height: F64(height) }
-  is_inside(tab.bounding_box(target), window)
 }
 
 test "on a small phone, Cast off and the tiller show without scrolling" {

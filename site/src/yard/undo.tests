@@ -1,7 +1,7 @@
 // Taking back a hang that cost dabs. entry.tests has the Undo of "Copy their rig".
 import json
 import test_tabs { BrowserTab, css, open_tab, wait }
-import ../racing/helpers { Listener, open_yard_with, text_of }
+import ../racing/helpers { Listener, open_yard_with, shows_whole, text_of }
 import ../rules/helpers as rigs { sea_rig }
 import ../speaker { Speaker }
 import ./helpers as yard {
@@ -176,4 +176,39 @@ test "a hang can be undone even if the browser won't save" {
   hang(tab, :jeweler, :top_left)
   tab.click("Undo")
   expect tab.is_visible("The top left hook: piano tuner") and in_pile(tab, :jeweler) == "Gl"
+}
+
+// Scrolls down no further than it takes to show the button whole.
+fn expect_way_to_the_start(tab: BrowserTab, height: Int) {
+  hidden = tab.bounding_box("To the start line")
+  excess = (hidden.y + hidden.height - F64(height)).ceil()
+  if excess > 0.0 { tab.scroll_by(css("html"), 0.0, excess) }
+  button = tab.bounding_box("To the start line")
+  expect button.y.is_near(hidden.y - max(excess, 0.0), 1.0)
+  expect not tab.bounding_box(css(".toast")).overlaps(button)
+}
+
+test "the notice of a copy doesn't cover To the start line, and its Undo can be reached" {
+  set_time_limit(120s)
+  (width, height) = each((1400, 900), (1366, 800), (1366, 650), (360, 640))
+  tab = open_tab("/")
+  tab.set_frame_rate(4)
+  tab.resize(width, height)
+  tab.click("Copy their rig")
+  expect_way_to_the_start(tab, height)
+  tab.click("Undo")
+  expect tab.is_visible("The top left hook: undertaker")
+}
+
+test "the notice of lost dabs doesn't cover To the start line, or follow you there" {
+  set_time_limit(120s)
+  (width, height) = each((1400, 900), (1366, 800), (1366, 650), (360, 640))
+  tab = open_yard_of(sea_rig_with_spares(dabbed_jeweler()))
+  tab.resize(width, height)
+  hang(tab, :jeweler, :top_left)
+  expect_way_to_the_start(tab, height)
+  tab.click("To the start line")
+  expect tab.count(css(".toast")) == 0 and shows_whole(tab, css(".notice"), width, height)
+  tab.click("Back to the yard")
+  expect tab.count(css(".toast")) == 0
 }
