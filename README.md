@@ -92,6 +92,8 @@ The page's tests check which sign a press picks up, and read back its figures, t
 - **Putting a sign down goes by the hook,** and so does the keyboard. A drag that never goes more than 12 pixels moves nothing, so a shaky click or a slow tap can't hang a swung tin on the hook behind it.
 - **Heat is given in °C,** and a bare ° is always an angle.
 - **At 360 by 640 and larger,** the briefing, "Cast off" and the tiller show whole without scrolling. On a phone the briefing and the pause go below the tiller, and the chart shrinks if they need the room. The "Start again" beside the advice neither covers nor moves the tiller.
+- **Hold a phone upright.** A window that's less than 640 high has no layout of its own, so a phone on its side can't show the chart and the tiller together.
+- **At 360 by 640 and larger, no notice covers "To the start line",** however the page is scrolled. In a wide window notices are at the top. In a narrow one they're at the foot, and move up when that button comes near, and during a race. F8 goes to a notice's Undo. Neither notice that has one follows you out of the yard.
 - **A tag keeps off its own sign's letters.** It hangs below its sign, but stands on top of tin that has swung.
 - **A ship's label is on her far side from the other ship,** and so is the cry of a foul. That's above or below her, or beside her near the chart's top or bottom.
 - **The chart's words** are at least eleven pixels on the screen, and its edge cuts off none at the start line.

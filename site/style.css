@@ -54,3 +54,11 @@ button.grand {
   font-size: 18px;
   font-weight: 700;
 }
+
+/* Notices are at the foot of a narrow window, unless notices.stet raises them. */
+.toasts.raised { --toasts-inset: var(--header-height) 1rem auto auto }
+
+/* In a wide one they lie over the motto, and keep out of the column that has the start button. */
+@media (min-width: 1081px) {
+  .toasts { --toasts-inset: 0 max(320px, 50% - 320px) auto auto; width: 640px; max-width: none }
+}

@@ -1,7 +1,7 @@
 import icons { Icon }
-import widgets/toasts
 import ./art/lettering { Lettering }
 import ./art/signboard { Varnishes }
+import ./notices { Notices }
 import ./racing/screen { RaceScreen }
 import ./racing/session
 import ./racing/tiller
@@ -43,6 +43,6 @@ view Page() {
       </nav>
     </header>
     if session.phase == :building { <Yard/> } else { <RaceScreen/> }
-    <toasts.ToastList/>
+    <Notices/>
   </div>
 }

@@ -232,7 +232,7 @@ fn expect_uncovered(tab: BrowserTab, selector: Str, width: Int, height: Int) {
   expect "{width} by {height}: {covered} of {selector}" == "{width} by {height}: 0 of {selector}"
 }
 
-test "no notice covers the header's buttons, the hooks, the way to the start or the brushes" {
+test "no notice covers the header's buttons, the pile, the brushes or the end of the forecast" {
   set_time_limit(240s)
   tab = open_blank_tab()
   tab.add_touch_screen()
@@ -247,10 +247,12 @@ test "no notice covers the header's buttons, the hooks, the way to the start or 
   for (width, height) in start_line_windows.list() + [(721, 640), (1080, 640), (1081, 640)] {
     tab.resize(width, height)
     tab.focus("Sound")
-    expect_uncovered(tab, "nav button, .hook", width, height)
+    expect_uncovered(tab, "nav button, .donated, #enter", width, height)
     expect_way_to_the_start(tab, height)
     tab.press_in("Dab letters", "enter")
-    expect_uncovered(tab, ".tools button, #forecast", width, height)
+    expect_uncovered(tab, ".tools button, #enter", width, height)
+    tab.scroll_by(css("html"), 0.0, 5000.0)
+    expect_uncovered(tab, "#forecast, #enter", width, height)
   }
 }
 
@@ -263,5 +265,20 @@ test "the warning of a damaged save covers nothing that's needed at the start li
   for (width, height) in start_line_windows {
     tab.resize(width, height)
     expect_uncovered(tab, "nav button, .notice, .tiller", width, height)
+  }
+}
+
+test "a notice never covers To the start line, however the page is scrolled" {
+  set_time_limit(240s)
+  (width, height) = each((360, 640), (768, 1024), (1081, 640))
+  tab = open_tab("/")
+  tab.set_frame_rate(4)
+  tab.resize(width, height)
+  lose_eight_dabs(tab)
+  for step in [100.0, -100.0] {
+    for _ in 0..18 {
+      tab.scroll_by(css("html"), 0.0, step)
+      expect_uncovered(tab, "#enter", width, height)
+    }
   }
 }

@@ -26,8 +26,9 @@
 
 .hooks { position: absolute; inset: 0 }
 
+/* The padding lets the end of the forecast scroll clear of a notice. */
 @media (max-width: 1080px) {
-  .yard { grid-template-columns: 280px minmax(0, 1fr) }
+  .yard { grid-template-columns: 280px minmax(0, 1fr); padding-bottom: 180px }
   .office { grid-column: 1 / -1 }
 }
 
