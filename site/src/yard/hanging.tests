@@ -384,3 +384,22 @@ test "the keyboard takes a hook's own sign, whatever is in front and was last pr
   tab.press_in("The middle right hook: baker", each("enter", "space"))
   expect in_hand(tab) == "baker"
 }
+
+fn lit(tab: BrowserTab) -> List<Hook> {
+  Hook.all.filter(hook => tab.count(css("#hook-{hook.name}.chosen")) == 1)
+}
+
+test "the light follows the hook that the wheel brings under a dragged sign" {
+  set_time_limit(120s)
+  tab = open_tab("/")
+  tab.resize(1366, 650)
+  tab.point_at("The laundry’s sign", 60.0, 40.0)
+  tab.pointer_down()
+  point_at(tab, spot_on(tab, "#hook-top_left"))
+  expect lit(tab) == [Hook.top_left]
+  tab.scroll_by(css("#hook-top_left"), 0.0, 100.0)
+  wait(50ms)
+  expect lit(tab) == [Hook.middle_left]
+  tab.pointer_up()
+  expect hung(tab) == "undertaker, piano tuner, laundry, baker, jeweler, florist"
+}
