@@ -403,3 +403,88 @@ test "the light follows the hook that the wheel brings under a dragged sign" {
   tab.pointer_up()
   expect hung(tab) == "undertaker, piano tuner, laundry, baker, jeweler, florist"
 }
+
+type Upset = nothing | wheel | wheel_past_the_hooks | resize | escape | over_the_pile
+
+fn hook_under(tab: BrowserTab, x: F64, y: F64) -> List<Hook> {
+  Hook.all.filter(hook => {
+    box = tab.bounding_box(css("#hook-{hook.name}"))
+    box.x <= x <= box.x + box.width and box.y <= y <= box.y + box.height
+  })
+}
+
+fn hooks_with(tab: BrowserTab, shop: Str) -> List<Hook> {
+  Hook.all.filter(hook => tab.name_of(css("#hook-{hook.name}")).ends_with(shop))
+}
+
+test "whatever happens during a drag, just the hook under the sign is lit, and it gets the sign" {
+  set_time_limit(180s)
+  (from, shop) = each(("The laundry’s sign", "laundry"), ("The top right hook: baker", "baker"))
+  tab = open_tab("/")
+  tab.set_frame_rate(4)
+  for upset in Upset.all {
+    tab.store(:local, "regatta", two_signs)
+    tab.resize(1366, 650)
+    tab.focus("Sound")
+    before = hooks_with(tab, shop)
+    target = tab.bounding_box(css("#hook-top_left"))
+    tab.point_at(from, 60.0, 40.0)
+    tab.pointer_down()
+    point_at(tab, spot_on(tab, "#hook-top_left"))
+    match upset {
+      :nothing => {}
+      :wheel => tab.scroll_by(css("#hook-top_left"), 0.0, 200.0)
+      :wheel_past_the_hooks => tab.scroll_by(css("#hook-top_left"), 0.0, 400.0)
+      :resize => tab.resize(1000, 650)
+      :escape => {
+        tab.press("escape")
+        point_at(tab, spot_on(tab, "#hook-top_left", across: 0.6))
+      }
+      :over_the_pile => tab.point_at("The dairy’s sign", 20.0, 20.0)
+    }
+
+    wait(250ms)
+    under = if upset is :escape | :over_the_pile {
+      List<Hook>()
+    } else {
+      hook_under(tab, target.x + target.width / 2.0, target.y + target.height / 2.0)
+    }
+
+    expect (upset, lit(tab)) == (upset, under)
+    tab.pointer_up()
+    stays = under.is_empty() and upset != :over_the_pile
+    expect hooks_with(tab, shop) == if stays { before } else { under }
+  }
+}
+
+test "a drag too short to move a sign lights no hook, until the wheel carries it further" {
+  set_time_limit(120s)
+  tab = open_swung_yard()
+  tab.resize(1366, 650)
+  is_scrolled = each(false, true)
+  (x, y) = spot_on(tab, "#hook-middle_right")
+  point_at(tab, (x - 10.0, y))
+  tab.pointer_down()
+  point_at(tab, (x, y))
+  expect in_hand(tab) == "fishmonger" and lit(tab).is_empty()
+  if is_scrolled { tab.scroll_by(css("#hook-middle_right"), 0.0, 100.0) }
+  wait(250ms)
+  expect lit(tab).size == if is_scrolled { 1 } else { 0 }
+  tab.pointer_up()
+  expect hooks_with(tab, "fishmonger")
+    == [if is_scrolled { Hook.bottom_right } else { Hook.middle_left }]
+}
+
+test "a second finger doesn't stop the lit hook from getting the sign" {
+  set_time_limit(120s)
+  tab = open_tab("/")
+  tab.set_frame_rate(4)
+  tab.finger_down("The laundry’s sign", 30.0, 30.0)
+  wait(600ms)
+  tab.finger_move("The top left hook: undertaker", 40.0, 40.0)
+  tab.finger_down(each("The bottom right hook: florist", "The dairy’s sign"), 40.0, 40.0, finger: 2)
+  tab.finger_up(finger: 2)
+  expect lit(tab) == [Hook.top_left]
+  tab.finger_up()
+  expect hung(tab) == "laundry, piano tuner, fishmonger, baker, jeweler, florist"
+}
