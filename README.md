@@ -89,7 +89,8 @@ The page's tests check which sign a press picks up, and read back its figures, t
 - **While the race is paused, "Sail on" takes the place of "Pause".** It's in the pause's own panel too, with "Start again" and "Back to the yard", which record nothing.
 - **A press by mouse or finger that begins before the finish has been up for a second and a half does nothing to it,** since it may have been meant for the tiller. Keys work at once.
 - **The sign that you press on is the sign that you pick up.** A drag, click or tap takes the sign that's drawn in front at that spot, as the press begins. Its frame and its roll count, and its glow, ropes and tag don't. A covered sign is taken by the part that still shows, or from the pile. Where no sign is drawn, a hook gives its own sign.
-- **Putting a sign down goes by the hook,** and so does the keyboard. A drag that never goes more than 12 pixels moves nothing, so a shaky click or a slow tap can't hang a swung tin on the hook behind it.
+- **Putting a sign down goes by the hook,** and so does the keyboard. A drag that never goes more than 12 pixels, scrolling included, lights no hook and moves nothing, so a shaky click or a slow tap can't hang a swung tin on the hook behind it.
+- **During a drag, the lit hook is the one that gets the sign.** It's the one under the pointer, even if the page has scrolled or the spars have dipped, and no other is lit. A second finger changes nothing.
 - **Heat is given in °C,** and a bare ° is always an angle.
 - **At 360 by 640 and larger,** the briefing, "Cast off" and the tiller show whole without scrolling. On a phone the briefing and the pause go below the tiller, and the chart shrinks if they need the room. The "Start again" beside the advice neither covers nor moves the tiller.
 - **Hold a phone upright.** A window that's less than 640 high has no layout of its own, so a phone on its side can't show the chart and the tiller together.

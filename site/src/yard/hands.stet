@@ -10,11 +10,17 @@ import ./undo
 // A pointer that stays within this many pixels of its press is only a shaky click or a slow tap.
 const widest_shake = 12.0
 
+// Measured from the top of the page, so that scrolling counts as moving.
+fn place_in_page(x: F64, y: F64) -> dragging.Point {
+  whole = page.rect("html") else panic("there's no page")
+  dragging.Point { x: x - whole.x, y: y - whole.y }
+}
+
 pub helper hands() {
   pub var held: Shop? = none
 
-  // The hook that a dragged sign is over.
-  pub var aim: Hook? = none
+  // The hook that's lit during a drag, which gets the sign when it's let go.
+  var aim: Hook? = none
 
   // The sign is chosen as the pointer goes down, since tin may swing before it comes up.
   var pressed: Shop? = none
@@ -34,8 +40,10 @@ pub helper hands() {
   pub live pointer = @drag.pointer
 
   pub fn press(sign: Shop?, event: PointerEvent, in_pile: Bool = false) {
+    // A second finger mustn't upset the first one's drag.
+    if @is_dragging { return }
     @pressed = sign
-    @pressed_at = dragging.Point { x: event.client_x, y: event.client_y }
+    @pressed_at = place_in_page(event.client_x, event.client_y)
     @has_dragged = false
     @has_strayed = false
     @is_from_pile = in_pile
@@ -52,9 +60,26 @@ pub helper hands() {
   }
 
   fn follow() {
-    @aim = hook_under_pointer()
-    distance = (@drag.pointer.x - @pressed_at.x).hypot(@drag.pointer.y - @pressed_at.y)
-    if distance > widest_shake { @has_strayed = true }
+    now = place_in_page(@drag.pointer.x, @drag.pointer.y)
+    if (now.x - @pressed_at.x).hypot(now.y - @pressed_at.y) > widest_shake { @has_strayed = true }
+
+    // Tin that has swung is over another hook already, and mustn't be hung there by accident.
+    @aim = if @has_strayed and @held is not none { hook_under_pointer() } else { none }
+  }
+
+  // The hooks move under a still pointer too, as the page scrolls or the spars dip.
+  task follow_the_hooks {
+    run while @is_dragging
+
+    loop {
+      _ = await Window.next_frame()
+      follow()
+    }
+  }
+
+  // A sign that's picked, and not dragged, has its own hook lit.
+  pub fn is_lit(hook: Hook) -> Bool {
+    if @is_dragging { @aim == hook } else { @held is not none and @held == saved.own_rig.at(hook) }
   }
 
   pub fn pick(shop: Shop) {
@@ -91,13 +116,9 @@ pub helper hands() {
   }
 
   fn drop() {
-    if @held is none { return }
-    if not @has_strayed {
-      // Tin that has swung is over another hook already, and mustn't be hung there by accident.
-      let_go()
-    } else if hook_under_pointer() is some(hook) {
+    if @aim is some(hook) {
       choose_hook(hook)
-    } else if is_pointer_over("#street") and not @is_from_pile {
+    } else if @has_strayed and is_pointer_over("#street") and not @is_from_pile {
       take_down()
     } else {
       let_go()

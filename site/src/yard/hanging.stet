@@ -70,7 +70,7 @@ pub view Hooks(carrier: hands) {
       id="hook-{hook.name}"
       class="plain hook"
       class.open={carrier.held is not none or shop is none}
-      class.chosen={carrier.aim == hook or (shop is not none and carrier.held == shop)}
+      class.chosen={carrier.is_lit(hook)}
       style.left="{percent(left - stage.left, stage.width)}%"
       style.top="{percent(sign_y(hook) - hook_margin - stage.top, stage.height)}%"
       style.width="{percent(hook_width, stage.width)}%"
