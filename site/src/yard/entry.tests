@@ -1,4 +1,4 @@
-import test_tabs { BrowserTab, css, open_tab }
+import test_tabs { BrowserTab, css, open_tab, wait }
 import ../racing/helpers { open_yard_with, read_dabs, text_of }
 import ../rules/helpers as rigs { first_rig_dabbed, sea_rig }
 
@@ -14,6 +14,16 @@ test "once you've changed a copied rig, there's no Undo to erase your work" {
   tab.click("Copy their rig")
   expect tab.is_visible("Undo")
   hang_glazier(tab)
+  expect not tab.is_visible("Undo")
+}
+
+test "the Undo of a copy runs out after ten seconds" {
+  set_time_limit(120s)
+  tab = open_yard_with(sea_rig())
+  tab.click("Copy their rig")
+  wait(9500ms)
+  expect tab.is_visible("Undo")
+  wait(1s)
   expect not tab.is_visible("Undo")
 }
 
