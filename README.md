@@ -53,7 +53,7 @@ Three limits apply to every row:
 | A rosette takes a win with a prize name | Recording a win earns just that course's rosettes whose prize names are found in the ship's name. Recording a race never loses a rosette, or earns one twice or without a win. | Finding a prize name as whole words. That a dead heat or a loss is recorded as no win. That all six can be won, with the needle on the gold mark. |
 | It's a one-minute dash | A race ends at tick 3,600, and sooner only if both ships have finished. The first to finish is ahead, a finish on the same tick is level, and if neither has finished, whoever is further round is ahead. | That a second is 60 ticks, at four frames a second or more. Measuring how far round a ship is. |
 | A race that's started again is just like a new one | A race keeps the rig and the course that it began with. Starting again saves nothing, and says nothing aloud. | That the page makes the new race from that rig and course, and that it ends as a first race does. That nothing is recorded before a race ends. |
-| Pausing never loses or changes a race | Pausing and sailing on each leave the race just as it was, and a paused race that sails on is under way again. | That the race stands still in between, and ends as an unbroken one does. That the spot where "Pause" was sails on. |
+| Pausing never loses or changes a race | Pausing leaves the race just as it was. Sailing on from a pause puts that same race under way again. | That the race stands still in between, and ends as an unbroken one does. That the spot where "Pause" was sails on. |
 | Each tag belongs to its own sign | However far tin swings, the space set aside for a tag touches its own sign, sticks out past neither end, and keeps off the band where the letters go and off every other tag's space. It's over another sign only if its own has swung along that spar. | That each tag fits its space and is in its sign's paints, and that the letters keep to their band. |
 | A ship's label keeps off the other ship | Wherever the ships are, the side that's chosen for a label is clear of a square round each, however large the label is. | That labels are drawn on that side, and ships in those squares. That a label is clear of the other label, and of the chart's top and bottom. |
 | The browser remembers | Recording a race keeps the last thirty ships, newest first. It never loses a trophy or worsens a best time, and leaves the other courses' records alone. | That the right name, time and result are recorded, and that they last through a reload. |
@@ -71,7 +71,7 @@ The page's tests check which sign a press picks up, and read back its figures, t
 - **Dabs go with their sign** from hook to hook, and into the pile. Changing one repaints the sail in the beam. They last through "Repaint", races and reloads, and "Start again" uses that race's own.
 - **A sign in the pile keeps just the dabs that it left the sail with,** whether it was taken down or sent back by another. They don't count toward the eight, and make no difference to the beam, the forecast or a race. They show on its picture and while it's dragged, and a screen reader is told how many. The bench and "Wipe all" don't reach them.
 - **A sign has its dabs again when it's hung,** on any hook, so taking one down and hanging it straight back changes nothing. If the sail hasn't room for them all, even with those of the sign that it replaces given back, it has the first in reading order and loses the rest. A notice names those, and no other sign loses any. A hang that loses nothing has no notice.
-- **That notice offers Undo,** which puts the sail and the pile back as they were just before the hang. It doesn't run out. It stays until you use it, close it, leave the yard or reload, or until the sail or the pile changes, in any tab. After that the dabs are gone. Only the latest copy or hang can be undone.
+- **That notice offers Undo,** which puts the sail and the pile back as they were just before the hang. It doesn't run out. It stays until you use it, close it, leave the yard or reload, or until the sail or the pile changes, in any tab. After that the dabs are gone. There's never more than one Undo on offer.
 - **"Copy their rig" gives the signs that it hangs just the rival's dabs,** in place of any that they had on the sail or in the pile. A sign that it sends to the pile keeps its own.
 - **Saved dabs that are damaged, or break these rules,** are dropped with the warning: all of the sail's, or all of the pile's, whichever has the damage. Everything else stays. In the pile, a dab on a hung sign is damage, and so are nine on one sign. If the saved signs are damaged, the first rig is hung from the pile, with any dabs that its signs have there.
 - **Gilt Parade** thins all of FRESH, and varnishes the G of GOLD and the N and S of RINGS. The other streets use no dabs.
@@ -94,7 +94,7 @@ The page's tests check which sign a press picks up, and read back its figures, t
 - **Heat is given in °C,** and a bare ° is always an angle.
 - **At 360 by 640 and larger,** the briefing, "Cast off" and the tiller show whole without scrolling. On a phone the briefing and the pause go below the tiller, and the chart shrinks if they need the room. The "Start again" beside the advice neither covers nor moves the tiller.
 - **Hold a phone upright.** A window that's less than 640 high has no layout of its own, so a phone on its side can't show the chart and the tiller together.
-- **At 360 by 640 and larger, no notice covers "To the start line",** however the page is scrolled. In a wide window notices are at the top. In a narrow one they're at the foot, and move up when that button comes near, and during a race. F8 goes to a notice's Undo. Neither notice that has one follows you out of the yard.
+- **At 360 by 640 and larger, the notices of a copy, lost dabs and a damaged save keep off "To the start line",** however the page is scrolled. In a wide window they're at the top. In a narrow one they're at the foot, and move up when that button comes near, and during a race. F8 goes to a notice's Undo. Neither notice that has one follows you out of the yard.
 - **A tag keeps off its own sign's letters.** It hangs below its sign, but stands on top of tin that has swung.
 - **A ship's label is on her far side from the other ship,** and so is the cry of a foul. That's above or below her, or beside her near the chart's top or bottom.
 - **The chart's words** are at least eleven pixels on the screen, and its edge cuts off none at the start line.
