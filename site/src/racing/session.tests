@@ -95,3 +95,28 @@ test "P pauses the race and sails on again, and holding it down does neither twi
   tab.press("p")
   expect tab.is_visible("Pause") and not tab.is_visible("Sail on")
 }
+
+test "nothing pauses at the start line, Ctrl steers nothing, and Escape pauses but never sails on" {
+  set_time_limit(120s)
+  tab = open_start_line()
+  for key in ["p", "escape"] {
+    tab.press(key)
+    wait(1s)
+    expect tab.is_visible("Cast off") and text_of(tab, "#clock") == "0.0"
+  }
+
+  tab.click("Cast off")
+  for key in ["ctrl+right", "ctrl+down"] {
+    tab.press(key)
+    wait(500ms)
+    expect tab.value("Tiller") == "0"
+  }
+
+  for key in ["escape", "escape", "down"] {
+    tab.press(key)
+    wait(1s)
+    expect tab.is_visible("Sail on") and text_of(tab, "#clock") == "1.0"
+  }
+
+  expect tab.value("Tiller") == "-90"
+}

@@ -104,3 +104,18 @@ test "the needle shows the sail and not the tiller, and the gold mark shows the 
   expect (tab.attribute(css(".needle"), "style") else "").contains(" 50%")
   expect (tab.attribute(css(".gold-mark"), "style") else "").contains(" 42.2%")
 }
+
+// A test can't hold the right button down, so a drag with it has to be tried by hand.
+test "a move after a right click on the chart leaves the tiller square, and a left drag moves it" {
+  tab = open_start_line()
+  chart = css(".chart")
+  tab.point_at(chart, 300.0, 200.0)
+  tab.right_click(chart)
+  tab.point_at(chart, 400.0, 200.0)
+  expect tab.value("Tiller") == "0"
+  tab.point_at(chart, 300.0, 200.0)
+  tab.pointer_down()
+  tab.point_at(chart, 400.0, 200.0)
+  tab.pointer_up()
+  expect (tab.value("Tiller").to_int() else 0) > 0
+}

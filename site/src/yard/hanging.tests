@@ -488,3 +488,14 @@ test "a second finger doesn't stop the lit hook from getting the sign" {
   tab.finger_up()
   expect hung(tab) == "laundry, piano tuner, fishmonger, baker, jeweler, florist"
 }
+
+test "a picked sign that's aloft has its hook lit and can be taken down, and a spare has neither" {
+  tab = open_tab("/")
+  tab.click("The jeweler’s sign")
+  expect lit(tab) == [Hook.bottom_left] and tab.is_visible("Take it down")
+  tab.click("The laundry’s sign")
+  expect lit(tab).is_empty() and not tab.is_visible("Take it down")
+  expect tab.is_visible("Choose a hook for the laundry’s sign.")
+  tab.press("escape")
+  expect in_hand(tab) == "" and hung(tab) == first_signs
+}

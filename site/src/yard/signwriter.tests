@@ -162,3 +162,29 @@ test "on a small phone every letter is 24 pixels each way, and a finger can dab 
   // The count, and any refusal, are still in sight.
   expect tab.bounding_box(css(".tools")).y >= 0.0
 }
+
+test "like letters of a word are named in order, and the arrow keys go round a sign" {
+  tab = open_yard_with(first_rig())
+  hang(tab, "glazier", "top_left")
+  names = words_of(:glazier)
+    .flat_map(word => word)
+    .filter(it => it.mark() == 'R')
+    .map(it => tab.name_of(css("#letter-glazier-{it.place}")))
+  expect names == [
+    "The first R of MIRRORS: plain", "The second R of MIRRORS: plain",
+    "The third R of MIRRORS: plain", "The R of SILVERED: plain",
+  ]
+  tab.press_in("The M of MIRRORS: plain", "left")
+  expect tab.is_focused("The D of SILVERED: plain")
+  tab.press("right")
+  expect tab.is_focused("The M of MIRRORS: plain")
+}
+
+test "taking up another brush clears a refusal, and gives back no dab" {
+  tab = open_yard_with(sea_rig())
+  tab.click("The F of FRESH: plain")
+  expect text_of(tab, "#brush-hint") == refusal
+  tab.click("Thin")
+  expect text_of(tab, "#brush-hint") == "Press a letter, and it will blister early."
+  expect text_of(tab, "#dabs-left") == "0 dabs left"
+}

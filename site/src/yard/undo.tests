@@ -177,3 +177,30 @@ test "a hang can be undone even if the browser won't save" {
   tab.click("Undo")
   expect tab.is_visible("The top left hook: piano tuner") and in_pile(tab, :jeweler) == "Gl"
 }
+
+test "F8 and Enter undo a hang, but after a reload its dabs are gone" {
+  set_time_limit(120s)
+  start = sea_rig_with_spares(dabbed_jeweler())
+  tab = open_yard_of(start)
+  hang(tab, :jeweler, :top_left)
+  for key in ["f8", "enter"] { tab.press(key) }
+  expect saved_outfit(tab) == start and in_pile(tab, :jeweler) == "Gl"
+  hang(tab, :jeweler, :top_left)
+  tab.reload()
+  expect tab.is_visible("The top left hook: jeweler") and in_beam(tab, :jeweler) == ""
+  expect saved_outfit(tab).pile.is_empty() and tab.count(css(".toast")) == 0
+}
+
+test "a second copy has ten seconds of its own, and its Undo leaves the course as it's chosen" {
+  set_time_limit(120s)
+  tab = open_yard_with(sea_rig())
+  tab.click("Copy their rig")
+  wait(8s)
+  tab.click("Bunting Alley")
+  tab.click("Copy their rig")
+  wait(8s)
+  expect tab.count(css(".toast")) == 1 and tab.has_text(css(".toast"), "Gilt Parade")
+  tab.click("Undo")
+  expect saved_outfit(tab) == Outfit(sea_rig())
+  expect text_of(tab, "[aria-selected=true]") == "Bunting Alley"
+}
