@@ -1,6 +1,6 @@
 import icons { Icon }
 import ./art/lettering { Lettering }
-import ./art/signboard { Varnishes }
+import ./art/signboard { SignGradients }
 import ./notices { Notices }
 import ./racing/screen { RaceScreen }
 import ./racing/session
@@ -15,7 +15,7 @@ with Speaker = BrowserSpeaker {}
 
 view Page() {
   <div class="regatta dark" on.keydown={session.key_down(event)} on.keyup={tiller.key_up(event)}>
-    <Varnishes/>
+    <SignGradients/>
     <header>
       <h1><Lettering text="SHOP SIGN REGATTA" hand={:casual}/></h1>
       <p class="motto">

@@ -37,7 +37,7 @@ test "the notice of lost dabs doesn't cover To the start line, or follow you the
   hang(tab, :jeweler, :top_left)
   expect_way_to_the_start(tab, height)
   tab.click("To the start line")
-  expect tab.count(css(".toast")) == 0 and shows_whole(tab, css(".notice"), width, height)
+  expect tab.count(css(".toast")) == 0 and shows_whole(tab, css(".placard"), width, height)
   tab.click("Back to the yard")
   expect tab.count(css(".toast")) == 0
 }
@@ -92,7 +92,7 @@ test "the warning of a damaged save covers nothing that's needed at the start li
   tab.click("To the start line")
   for (width, height) in start_line_windows {
     tab.resize(width, height)
-    expect_uncovered(tab, "nav button, .notice, .tiller", width, height)
+    expect_uncovered(tab, "nav button, .placard, .tiller", width, height)
   }
 }
 

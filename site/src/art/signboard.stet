@@ -30,8 +30,8 @@ table frame_color(material: Material) -> Literal {
 }
 
 // The gradients that signs are drawn with. The page needs them once.
-pub view Varnishes() {
-  <svg class="varnishes" aria-hidden="true">
+pub view SignGradients() {
+  <svg class="sign-gradients" aria-hidden="true">
     <linearGradient id="leaf" x1="0" y1="0" x2="1" y2="0.45">
       <stop offset="0" stop-color="#5b3a00" stop-opacity="0.3"/>
       <stop offset="0.3" stop-color="#fff" stop-opacity="0.65"/>

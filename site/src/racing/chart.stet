@@ -9,13 +9,13 @@ import ../rules/sky { Tilt }
 import ../rules/vector { Vector }
 import ./heavens { Heavens }
 import ./labels
-import ./steering { Dial, Forecast }
+import ./steering { Dial, Dots }
 import ./tiller
 
 // A drag across the whole chart would move the tiller this many degrees.
 const degrees_across_chart = 360.0
 
-pub view Chart(race: Race, forecast: [Motion], fastest: Tilt) {
+pub view Chart(race: Race, dots: [Motion], fastest: Tilt) {
   var is_dragging = false
 
   <div class="chart">
@@ -37,7 +37,7 @@ pub view Chart(race: Race, forecast: [Motion], fastest: Tilt) {
       </text>
       for at, lost in race.yours.jetsam key at { <LostLetter lost={lost} number={at}/> }
       <Boat ship={race.rivals} other={race.yours} name={race.course.rival().street} is_rival/>
-      <Forecast now={race.yours.flight.motion} dots={forecast}/>
+      <Dots now={race.yours.flight.motion} dots={dots}/>
       <Dial flight={race.yours.flight} fastest={fastest}/>
       <Boat ship={race.yours} other={race.rivals} name="You"/>
     </svg>

@@ -13,7 +13,7 @@ pub table Advice | is_urgent: Bool | text: Str {
   running        | false           | "You’re running before the light. Follow the mark to the right."
 }
 
-// `ahead` is the end of the ship's forecast.
+// `ahead` is the last of the ship's dots.
 pub fn advise(flight: Flight, ahead: Motion, fastest: Tilt) -> Advice {
   now = flight.motion
   strength = flight.sunlight().strength

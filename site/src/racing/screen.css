@@ -35,8 +35,8 @@
 .coaching button { flex: none; height: 34px; min-height: 0; padding-inline: 8px }
 #advice { font-size: clamp(15px, 1.5vw, 18px); font-style: italic; line-height: 1.1; text-align: center }
 
-/* It's on the night side, so that the ships can be seen waiting at the start. */
-.notice {
+/* The briefing or the pause. It's on the night side, so that the ships can be seen at the start. */
+.placard {
   z-index: 1;
   display: grid;
   grid-area: 1 / 1;
@@ -48,10 +48,10 @@
   box-shadow: 0 10px 30px #0008;
 }
 
-.notice h2 { color: var(--gold); font-size: 24px; text-align: center }
-.notice ul { display: grid; gap: 6px; margin: 0; padding-left: 18px; font-size: 16px; line-height: 1.25 }
-.notice li { margin: 0 }
-.notice b { color: var(--gold); white-space: nowrap }
+.placard h2 { color: var(--gold); font-size: 24px; text-align: center }
+.placard ul { display: grid; gap: 6px; margin: 0; padding-left: 18px; font-size: 16px; line-height: 1.25 }
+.placard li { margin: 0 }
+.placard b { color: var(--gold); white-space: nowrap }
 .ways-out { display: grid; gap: inherit }
 
 @media (max-width: 860px) {
@@ -63,7 +63,7 @@
   .bridge { gap: 6px }
 
   /* It would hide most of so small a chart, so it goes below the tiller. */
-  .notice {
+  .placard {
     grid-area: 3 / 1;
     grid-template-columns: 1fr auto;
     align-items: center;
@@ -73,9 +73,9 @@
     padding: 6px 8px;
   }
 
-  .notice h2 { font-size: 18px; text-align: left }
-  .notice button.grand { grid-area: 1 / 2; min-height: 40px }
-  .notice ul, .ways-out { grid-column: 1 / -1 }
+  .placard h2 { font-size: 18px; text-align: left }
+  .placard button.grand { grid-area: 1 / 2; min-height: 40px }
+  .placard ul, .ways-out { grid-column: 1 / -1 }
   .ways-out { grid-template-columns: 1fr 1fr }
-  .notice ul { gap: 1px; padding-left: 16px; font-size: 14px; line-height: 1.15 }
+  .placard ul { gap: 1px; padding-left: 16px; font-size: 14px; line-height: 1.15 }
 }

@@ -13,8 +13,8 @@ pub view RaceScreen() {
   live flight = session.contest.yours.flight
   live handling = session.contest.yours.handling()
   live fastest = skipper.fastest_tilt(@flight, @handling.light)
-  live forecast = @flight.forecast(@handling, tiller.helm, session.contest.course)
-  live advice = coach.advise(@flight, @forecast[@forecast.size - 1], @fastest)
+  live dots = @flight.dots_ahead(@handling, tiller.helm, session.contest.course)
+  live advice = coach.advise(@flight, @dots[@dots.size - 1], @fastest)
 
   <main class="race">
     <div class="bridge">
@@ -25,7 +25,7 @@ pub view RaceScreen() {
             <button class="primary" on.click={session.start_again()}>"Start again"</button>
           }
         </div>
-        <Chart race={session.contest} forecast={@forecast} fastest={@fastest}/>
+        <Chart race={session.contest} dots={@dots} fastest={@fastest}/>
       </div>
       if session.phase == :ready { <Briefing/> }
       if session.phase == :paused { <Paused/> }
@@ -39,7 +39,7 @@ pub view RaceScreen() {
 view Briefing() {
   live course = session.contest.course
 
-  <section class="panel notice">
+  <section class="panel placard">
     <h2>{@course.title}</h2>
     <ul>
       <li>
@@ -63,7 +63,7 @@ view Briefing() {
 }
 
 view Paused() {
-  <section class="panel notice">
+  <section class="panel placard">
     <h2><Lettering text="BACK SOON" hand={:casual}/></h2>
     <div class="ways-out">
       <button on.click={session.go_to_yard()}>"Back to the yard"</button>

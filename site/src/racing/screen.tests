@@ -112,17 +112,17 @@ test "the briefing, the pause and the tiller show whole, on every course and in 
   for button in ["Cast off", "Sail on"] {
     for (width, height) in start_line_windows {
       tab.resize(width, height)
-      for part in [".notice", ".tiller"] {
+      for part in [".placard", ".tiller"] {
         expect shows_whole(tab, css(part), width, height)
           and not tab.overflows_horizontally(css(part))
       }
 
-      notice = tab.bounding_box(css(".notice"))
-      expect tab.bounding_boxes(css(".notice > *")).all(it => is_inside(it, notice))
-      expect not notice.overlaps(tab.bounding_box(css(".tiller")))
+      placard = tab.bounding_box(css(".placard"))
+      expect tab.bounding_boxes(css(".placard > *")).all(it => is_inside(it, placard))
+      expect not placard.overlaps(tab.bounding_box(css(".tiller")))
     }
 
-    tab.click(css(".notice button", text: button))
+    tab.click(css(".placard button", text: button))
     tab.click("Pause")
   }
 }
@@ -205,7 +205,7 @@ test "a race that's paused and resumed again and again ends just as one that isn
       wait(750ms)
       match turn / 10 % 3 {
         0 => tab.click(css("nav .ghost:not(.icon)"))
-        1 => tab.click(css(".notice button", text: "Sail on"))
+        1 => tab.click(css(".placard button", text: "Sail on"))
         else => tab.press("p")
       }
     }

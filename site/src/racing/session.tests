@@ -25,7 +25,7 @@ test "a pause stops the clock, and sailing on doesn't make up the time" {
   if each(true, false) { tab.press(each("p", "escape")) } else { tab.click("Pause") }
   wait(5s)
   expect text_of(tab, "#clock") == "2.0"
-  tab.click(css(each("nav button", ".notice button"), text: "Sail on"))
+  tab.click(css(each("nav button", ".placard button"), text: "Sail on"))
   wait(1s)
   expect text_of(tab, "#clock") == "3.0"
 }

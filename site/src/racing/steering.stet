@@ -45,7 +45,7 @@ pub view Dial(flight: Flight, fastest: Tilt) {
 }
 
 // The dots turn red from the point where the ship would foul something.
-pub view Forecast(now: Motion, dots: [Motion]) {
+pub view Dots(now: Motion, dots: [Motion]) {
   for at, dot in dots key at {
     <circle
       class="dot"

@@ -45,7 +45,7 @@ test "the last dot is where the ship will be in five seconds" {
   set_time_limit(120s)
   tab = open_start_line()
 
-  // The forecast takes the sail as it stands, so this uses a rig that has no tin to swing.
+  // The dots take the sail as it stands, so this uses a rig that has no tin to swing.
   tab.click("Back to the yard")
   tab.click("Copy their rig")
   tab.click("To the start line")

@@ -102,17 +102,17 @@ fn kick(thrust: Vector, handling: Handling, seconds: Seconds) -> Vector {
   thrust * (acceleration_a_push * seconds / F64(handling.kilos))
 }
 
-const forecast_step = 0.05
+const dot_count = 25
 const steps_a_dot = 4
-const forecast_dots = 25
+const dot_step_seconds = 0.05
 
 // Where the ship will be, five times a second for the next five, if the helm and paint stay as
 // they are.
-pub fn Flight.forecast(self, handling: Handling, helm: Tilt, course: Course) -> List<Motion> {
+pub fn Flight.dots_ahead(self, handling: Handling, helm: Tilt, course: Course) -> List<Motion> {
   var ahead = copy self
   var dots = List<Motion>()
-  for _ in 0..forecast_dots {
-    for _ in 0..steps_a_dot { ahead.step(handling, helm, course, forecast_step) }
+  for _ in 0..dot_count {
+    for _ in 0..steps_a_dot { ahead.step(handling, helm, course, dot_step_seconds) }
     dots.push(ahead.motion)
   }
 

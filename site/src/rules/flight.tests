@@ -45,9 +45,9 @@ test "a balanced sail follows the helm, and one that's stronger on the right twi
   expect flight.tilt.is_near(-6.0, 0.3)
 }
 
-test "the forecast is where the ship goes" {
+test "the dots are where the ship goes" {
   var flight = flight_at(230.0)
-  dots = flight.forecast(mirror, 35.0, :lamplighter)
+  dots = flight.dots_ahead(mirror, 35.0, :lamplighter)
   fly(edit flight, mirror, 35.0, 250)
   expect (dots[24].position - flight.motion.position).length() < 2.0
 }

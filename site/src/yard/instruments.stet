@@ -3,9 +3,9 @@ import icons { Icon }
 import ../figures
 import ../rules/flight { Handling }
 import ../rules/sail { blistering_strength }
-import ./bench { bench, strongest_beam }
+import ./test_beam { strongest_beam, test_beam }
 
-pub view Instruments(trial: bench) {
+pub view Instruments(trial: test_beam) {
   live handling = Handling.of(trial.sail)
   live strength = trial.sunlight.strength
 

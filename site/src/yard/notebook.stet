@@ -1,8 +1,8 @@
 import icons { Icon }
-import ./bench { bench }
 import ./remarks { remarks }
+import ./test_beam { test_beam }
 
-pub view Notebook(trial: bench) {
+pub view Notebook(trial: test_beam) {
   <section class="panel notebook" aria-labelledby="notebook-title">
     <h2 id="notebook-title" class="eyebrow">"What the beam shows"</h2>
     <ul>

@@ -1,6 +1,6 @@
 import ../rules/rig { Hook, Rig }
 import ../rules/shops { Shop }
-import ./bench { BeamPercent }
+import ./test_beam { BeamPercent }
 
 fn said_of(shops: [Shop], strength: F64, ticks: Int = 600) -> List<Text> {
   var sail = Sail(Rig.of(shops))

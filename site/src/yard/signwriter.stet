@@ -8,7 +8,7 @@ import ../rules/patch { Row, lay_out }
 import ../rules/rig { Hook, Rig }
 import ../rules/shops { Shop }
 import ../saved
-import ./outlook { Outlook, outlook }
+import ./forecast_panel { ForecastPanel, forecaster }
 
 table Brush | label: Str | shortcut: Str | dab: Dab?        | hint: Str {
   varnish   | "Varnish"  | "v"           | some(:varnished) | "Press a letter, and it will never blister."
@@ -18,7 +18,7 @@ table Brush | label: Str | shortcut: Str | dab: Dab?        | hint: Str {
 
 pub view SignwritersBench() {
   var brush = Brush.varnish
-  live ahead = outlook(saved.own_rig, saved.chosen_course)
+  live forecast = forecaster(saved.own_rig, saved.chosen_course)
 
   // A refusal stays up until the rig or the brush changes.
   var refused_on: Rig? = none
@@ -62,7 +62,7 @@ pub view SignwritersBench() {
             key={shop}
             shop={shop}
             rig={saved.own_rig}
-            forecast={@ahead.current}
+            forecast={@forecast.current}
             on.touch={touch(value)}
             on.take_up={take_up(value)}
           />
@@ -72,7 +72,7 @@ pub view SignwritersBench() {
         "By keyboard, Tab goes from sign to sign, and ← → along one. V varnishes, T thins and W wipes."
       </p>
     </div>
-    <Outlook rig={saved.own_rig} course={saved.chosen_course} forecast={@ahead.current}/>
+    <ForecastPanel rig={saved.own_rig} course={saved.chosen_course} forecast={@forecast.current}/>
   </section>
 }
 

@@ -1,7 +1,6 @@
 // The screen on which a sail is built and tested.
 import ../rules/flight { Handling }
 import ../saved
-import ./bench { bench }
 import ./entry { Entry }
 import ./hands { hands }
 import ./hanging { CarriedSign, DonatedSigns, Hooks, Prompt }
@@ -9,9 +8,10 @@ import ./instruments { Instruments }
 import ./notebook { Notebook }
 import ./signwriter { SignwritersBench }
 import ./stage { Stage }
+import ./test_beam { test_beam }
 
 pub view Yard() {
-  live trial = bench(saved.own_rig)
+  live trial = test_beam(saved.own_rig)
   live carrier = hands()
 
   // The spars dip to show the twist, and the hooks' buttons dip with them.

@@ -26,7 +26,7 @@ test "the forecast marks each doomed letter's lap, gives the name and the time, 
   expect text_of(tab, "#forecast-name")
     == "DENT FUN PAN TUNE FRESH YES RUSTY BREAD OLD RIGS PET FOE"
   expect text_of(tab, "#forecast-time") == "Home in 52.80 s"
-  expect tab.has_text(css(".outlook"), "Other steering burns differently.")
+  expect tab.has_text(css(".forecast-panel"), "Other steering burns differently.")
   expect tab.stored(:local, "regatta") == save
 
   tab.click("The G of GOLD: plain")

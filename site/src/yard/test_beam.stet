@@ -8,7 +8,7 @@ pub const strongest_beam = 250
 pub type BeamPercent = Int where 0 <= it <= strongest_beam
 
 // The sail has fresh paint whenever the rig changes. Nothing that burns here is lost for the race.
-pub helper bench(rig: Rig) {
+pub helper test_beam(rig: Rig) {
   pub var percent: BeamPercent = 100
   pub var sail = Sail(rig)
   pub live sunlight = Sunlight { strength: F64(@percent) / 100.0 }

@@ -9,7 +9,7 @@ import ../rules/rig { Rig }
 import ../rules/sail { Sail, Sunlight }
 import ./prize_list { PrizeList }
 
-pub helper outlook(rig: Rig, course: Course) {
+pub helper forecaster(rig: Rig, course: Course) {
   var latest: Forecast? = none
 
   // It's none from the moment that the rig or the course changes, until their own is ready.
@@ -38,9 +38,9 @@ pub helper outlook(rig: Rig, course: Course) {
   }
 }
 
-pub view Outlook(rig: Rig, course: Course, forecast: Forecast?) {
-  <section class="outlook" aria-labelledby="outlook-title">
-    <h3 id="outlook-title">"Forecast for {course.title}"</h3>
+pub view ForecastPanel(rig: Rig, course: Course, forecast: Forecast?) {
+  <section class="forecast-panel" aria-labelledby="forecast-title">
+    <h3 id="forecast-title">"Forecast for {course.title}"</h3>
     <p class="small-print">
       "It’s sailed with the needle kept on the gold ◆. Other steering burns differently. A doomed letter is marked with the lap on which it goes."
     </p>

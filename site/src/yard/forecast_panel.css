@@ -1,4 +1,4 @@
-.outlook { display: grid; align-content: start; gap: 8px; min-width: 0 }
+.forecast-panel { display: grid; align-content: start; gap: 8px; min-width: 0 }
 h3 { color: var(--gold); font-size: 18px }
 .small-print { color: var(--muted-foreground); font-size: 13px; font-style: italic; line-height: 1.2 }
 
