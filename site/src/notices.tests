@@ -1,9 +1,9 @@
 import json
 import test_tabs { BrowserTab, css, open_blank_tab, open_tab }
-import ./racing/helpers { Listener, shows_whole, start_line_windows }
 import ./rules/rig { Rig }
-import ./speaker { Speaker }
-import ./yard/helpers as yard { dabbed_jeweler, hang, open_yard_of, sea_rig_with_spares }
+import ./speaker { Listener, Speaker }
+import ./testing/layout { shows_whole, start_line_windows }
+import ./yard/helpers { dabbed_jeweler, hang, open_yard_of, sea_rig_with_spares }
 
 with test_tabs, Speaker = Listener {}
 

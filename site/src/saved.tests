@@ -1,7 +1,7 @@
 import test_tabs { BrowserTab, css, open_blank_tab, role, wait }
-import ./racing/helpers { Listener, attribute_of, text_of }
-import ./rules/helpers as rigs { sea_rig }
-import ./speaker { Speaker }
+import ./rules/helpers { sea_rig }
+import ./speaker { Listener, Speaker }
+import ./testing/reading { attribute_of, text_of }
 
 with test_tabs, Speaker = Listener {}
 

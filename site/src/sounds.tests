@@ -1,5 +1,7 @@
 import test_tabs { css, wait }
-import ./racing/helpers { Listener, open_start_line, text_of }
+import ./racing/helpers { open_start_line }
+import ./speaker { Listener }
+import ./testing/reading { text_of }
 
 test "each lost letter is heard, and the name is read out once at the finish"
     with test_tabs, Speaker = Listener {} {

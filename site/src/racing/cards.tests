@@ -1,6 +1,8 @@
 import test_tabs { becomes_true, css, open_tab, wait }
 import ../rules/helpers as rigs { sea_rig }
-import ./helpers { open_start_line, open_yard_with, read_dabs, text_of, transform_of }
+import ../testing/opening { open_yard_with }
+import ../testing/reading { read_dabs, text_of, transform_of }
+import ./helpers { open_start_line }
 
 with test_tabs
 

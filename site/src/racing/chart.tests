@@ -1,10 +1,10 @@
 import test_tabs { becomes_true, css, wait }
 import ../rules/course { Course }
-import ../speaker { Speaker }
-import ./helpers {
-  Listener, attribute_of, follow_the_mark, open_yard_with, is_inside, number_of,
-  open_each_start_line, open_start_line, read_marks, start_line_windows, text_of, transform_of,
-}
+import ../speaker { Listener, Speaker }
+import ../testing/layout { is_inside, start_line_windows }
+import ../testing/opening { open_yard_with }
+import ../testing/reading { attribute_of, number_of, read_marks, transform_of }
+import ./helpers { follow_the_mark, open_each_start_line, open_start_line }
 
 with test_tabs, Speaker = Listener {}
 

@@ -3,8 +3,9 @@ import ../rules/course { Course }
 import ../rules/race { Race }
 import ../rules/rig { Rig }
 import ../rules/ship { Ship }
-import ../speaker { Speaker }
-import ./helpers { Listener, open_start_line, text_of }
+import ../speaker { Listener, Speaker }
+import ../testing/reading { text_of }
+import ./helpers { open_start_line }
 
 test "a skipper who stays square into the light is told when she's blown backward, and not before" {
   var race = Race(Rig.of([:fishmonger, :dairy, :baker, :florist, :jeweler, :laundry]), :lamplighter)

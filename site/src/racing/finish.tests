@@ -1,11 +1,11 @@
 import test_tabs { BrowserTab, css, open_tab, role, wait }
 import ../rules/helpers as rigs { sea_rig }
 import ../rules/rig { Rig }
-import ../speaker { Speaker }
-import ./helpers {
-  Listener, Presser, follow_the_mark, leave_the_finish, open_start_line, open_yard_with, press_spot,
-  read_marks, text_of, transform_of,
-}
+import ../speaker { Listener, Speaker }
+import ../testing/opening { open_yard_with }
+import ../testing/pressing { Presser, press_spot }
+import ../testing/reading { read_marks, text_of, transform_of }
+import ./helpers { follow_the_mark, leave_the_finish, open_start_line }
 
 with test_tabs
 

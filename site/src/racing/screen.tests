@@ -1,9 +1,9 @@
 import test_tabs { BrowserTab, css, open_blank_tab, wait }
-import ../speaker { Speaker }
-import ./helpers {
-  Listener, follow_the_mark, is_inside, leave_the_finish, open_each_start_line, open_start_line,
-  press_spot, shows_whole, start_line_windows, text_of,
-}
+import ../speaker { Listener, Speaker }
+import ../testing/layout { is_inside, shows_whole, start_line_windows }
+import ../testing/pressing { press_spot }
+import ../testing/reading { text_of }
+import ./helpers { follow_the_mark, leave_the_finish, open_each_start_line, open_start_line }
 
 with test_tabs, Speaker = Listener {}
 

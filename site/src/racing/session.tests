@@ -1,5 +1,6 @@
 import test_tabs { css, open_tab, role, wait }
-import ./helpers { open_start_line, text_of, transform_of }
+import ../testing/reading { text_of, transform_of }
+import ./helpers { open_start_line }
 
 with test_tabs
 

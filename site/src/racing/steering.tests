@@ -1,5 +1,6 @@
 import test_tabs { becomes_true, css, role, wait }
-import ./helpers { follow_the_mark, open_start_line, text_of, transform_of }
+import ../testing/reading { text_of, transform_of }
+import ./helpers { follow_the_mark, open_start_line }
 
 with test_tabs
 

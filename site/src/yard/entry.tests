@@ -1,6 +1,7 @@
 import test_tabs { BrowserTab, css, open_tab, wait }
-import ../racing/helpers { open_yard_with, read_dabs, text_of }
-import ../rules/helpers as rigs { first_rig_dabbed, sea_rig }
+import ../rules/helpers { first_rig_dabbed, sea_rig }
+import ../testing/opening { open_yard_with }
+import ../testing/reading { read_dabs, text_of }
 
 with test_tabs
 

@@ -1,9 +1,10 @@
 import test_tabs { BrowserTab, css, wait }
-import ../racing/helpers { open_yard_with, text_of }
 import ../rules/dabs { words_of }
-import ../rules/helpers as rigs { first_rig, first_rig_dabbed, sea_rig }
+import ../rules/helpers { first_rig, sea_rig }
 import ../rules/shops { Shop }
 import ../rules/sign { Sign }
+import ../testing/opening { open_yard_with }
+import ../testing/reading { text_of }
 
 with test_tabs
 

@@ -1,9 +1,10 @@
 // The dabs that a sign takes with it to the pile, and back.
-import test_tabs { BrowserTab, css, open_tab, wait }
-import ../racing/helpers { Listener, open_yard_with, read_dabs, text_of }
+import test_tabs { css, open_tab, wait }
 import ../rules/helpers as rigs { first_rig_dabbed, sea_rig }
-import ../speaker { Speaker }
-import ./helpers as yard { dabs_left, expect_forecast, hang, in_beam, in_pile, take_down }
+import ../speaker { Listener, Speaker }
+import ../testing/opening { open_yard_with }
+import ../testing/reading { read_dabs, text_of }
+import ./helpers { dabs_left, expect_forecast, hang, in_beam, in_pile, take_down }
 
 with test_tabs, Speaker = Listener {}
 

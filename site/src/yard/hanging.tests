@@ -1,7 +1,7 @@
 import json
 import test_tabs { BrowserTab, css, open_tab, wait }
-import ../racing/helpers { number_of, read_marks, transform_of }
 import ../rules/rig { Hook, Rig }
+import ../testing/reading { number_of, read_marks, transform_of }
 
 with test_tabs
 

@@ -1,10 +1,10 @@
 import json
 import test_tabs { BrowserTab, css, open_blank_tab, wait }
-import ../racing/helpers { read_dabs, text_of }
-import ../rules/helpers as rigs { sea_rig }
+import ../rules/helpers { sea_rig }
 import ../rules/outfit { Outfit }
 import ../rules/rig { Hook, Rig }
 import ../rules/shops { Shop }
+import ../testing/reading { read_dabs, text_of }
 
 // The sea rig, which uses all eight dabs, with these signs in the pile.
 pub fn sea_rig_with_spares(spares: Rig) -> Outfit {

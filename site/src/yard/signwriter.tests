@@ -1,7 +1,9 @@
 import json
 import test_tabs { BrowserTab, css, open_blank_tab, open_tab, wait }
-import ../racing/helpers { is_inside, mark_drawn_in, open_yard_with, read_dabs, text_of }
-import ../rules/helpers as rigs { first_rig, first_rig_dabbed, sea_rig }
+import ../rules/helpers { first_rig, first_rig_dabbed, sea_rig }
+import ../testing/layout { is_inside }
+import ../testing/opening { open_yard_with }
+import ../testing/reading { mark_drawn_in, read_dabs, text_of }
 
 with test_tabs
 

@@ -1,5 +1,5 @@
 import test_tabs { BoundingBox, css, open_tab, wait }
-import ../racing/helpers { attribute_of }
+import ../testing/reading { attribute_of }
 
 with test_tabs
 

@@ -1,7 +1,7 @@
 import json
 import test_tabs { BrowserTab, css, open_tab, wait }
-import ../racing/helpers { attribute_of, number_of, read_marks, text_of, transform_of }
 import ../rules/rig { Hook, Rig }
+import ../testing/reading { attribute_of, number_of, read_marks, text_of, transform_of }
 
 with test_tabs
 

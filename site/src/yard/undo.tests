@@ -1,10 +1,11 @@
 // Taking back a hang that cost dabs. entry.tests has the Undo of "Copy their rig".
 import json
 import test_tabs { BrowserTab, css, open_tab, wait }
-import ../racing/helpers { Listener, open_yard_with, text_of }
 import ../rules/helpers as rigs { sea_rig }
-import ../speaker { Speaker }
-import ./helpers as yard {
+import ../speaker { Listener, Speaker }
+import ../testing/opening { open_yard_with }
+import ../testing/reading { text_of }
+import ./helpers {
   dabbed_jeweler, dabs_left, expect_forecast, hang, in_beam, in_pile, open_yard_of,
   sea_rig_with_spares, take_down,
 }

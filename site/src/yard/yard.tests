@@ -1,7 +1,7 @@
 import test_tabs { open_tab }
-import ../racing/helpers { Listener, text_of }
-import ../speaker { Speaker }
-import ./helpers as yard { hang }
+import ../speaker { Listener, Speaker }
+import ../testing/reading { text_of }
+import ./helpers { hang }
 
 with test_tabs, Speaker = Listener {}
 
