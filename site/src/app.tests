@@ -1,11 +1,11 @@
 import test_tabs { BrowserTab, css, open_tab, wait }
+import ./testing/opening { open_yard }
 
 with test_tabs
 
 test "both screens fit a phone, a tablet and a laptop" {
   set_time_limit(120s)
-  tab = open_tab("/")
-  tab.set_frame_rate(4)
+  tab = open_yard()
   tab.resize(each(360, 800, 1280), 800)
   expect not tab.overflows_horizontally(css("html"))
   tab.click("To the start line")
@@ -14,8 +14,7 @@ test "both screens fit a phone, a tablet and a laptop" {
 
 test "the page survives someone who presses everything" {
   set_time_limit(180s)
-  tab = open_tab("/")
-  tab.set_frame_rate(4)
+  tab = open_yard()
   tab.run_random_steps(60)
 }
 
@@ -42,8 +41,7 @@ fn fits_within(tab: BrowserTab, inner: Str, outer: Str) -> Bool {
 
 test "a long name isn't cut off your card on a phone" {
   set_time_limit(120s)
-  tab = open_tab("/")
-  tab.set_frame_rate(4)
+  tab = open_yard()
   tab.resize(360, 640)
   tab.store(:local, "regatta", longest_name)
   tab.click("To the start line")
@@ -52,8 +50,7 @@ test "a long name isn't cut off your card on a phone" {
 
 test "the finish shows the verdict, the whole name and its buttons together, in any window" {
   set_time_limit(180s)
-  tab = open_tab("/")
-  tab.set_frame_rate(4)
+  tab = open_yard()
   tab.resize(844, 390)
   tab.store(:local, "regatta", longest_name)
   tab.click("To the start line")
@@ -69,8 +66,7 @@ test "the finish shows the verdict, the whole name and its buttons together, in 
 
 test "both ships' names show whole on their cards, on every course and in any window" {
   set_time_limit(120s)
-  tab = open_tab("/")
-  tab.set_frame_rate(4)
+  tab = open_yard()
   tab.store(:local, "regatta", longest_name)
   tab.click(each("Lamplighter’s Round", "The Sun’s Doorstep", "Bunting Alley"))
   tab.click("To the start line")

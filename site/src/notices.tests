@@ -1,9 +1,10 @@
 import json
-import test_tabs { BrowserTab, css, open_blank_tab, open_tab }
+import test_tabs { BrowserTab, css }
 import ./rules/rig { Rig }
 import ./speaker { Listener, Speaker }
 import ./testing/layout { shows_whole, start_line_windows }
-import ./yard/helpers { dabbed_jeweler, hang, open_yard_of, sea_rig_with_spares }
+import ./testing/opening { open_yard }
+import ./yard/helpers { dabbed_jeweler, hang, sea_rig_with_spares }
 
 with test_tabs, Speaker = Listener {}
 
@@ -20,8 +21,7 @@ fn expect_way_to_the_start(tab: BrowserTab, height: Int) {
 test "the notice of a copy doesn't cover To the start line, and its Undo can be reached" {
   set_time_limit(120s)
   (width, height) = each((1400, 900), (1366, 800), (1366, 650), (360, 640))
-  tab = open_tab("/")
-  tab.set_frame_rate(4)
+  tab = open_yard()
   tab.resize(width, height)
   tab.click("Copy their rig")
   expect_way_to_the_start(tab, height)
@@ -32,7 +32,7 @@ test "the notice of a copy doesn't cover To the start line, and its Undo can be 
 test "the notice of lost dabs doesn't cover To the start line, or follow you there" {
   set_time_limit(120s)
   (width, height) = each((1400, 900), (1366, 800), (1366, 650), (360, 640))
-  tab = open_yard_of(sea_rig_with_spares(dabbed_jeweler()))
+  tab = open_yard(save: json.encode(sea_rig_with_spares(dabbed_jeweler())))
   tab.resize(width, height)
   hang(tab, :jeweler, :top_left)
   expect_way_to_the_start(tab, height)
@@ -62,10 +62,7 @@ fn expect_uncovered(tab: BrowserTab, selector: Str, width: Int, height: Int) {
 
 test "no notice covers the header's buttons, the pile, the brushes or the end of the forecast" {
   set_time_limit(240s)
-  tab = open_blank_tab()
-  tab.add_touch_screen()
-  tab.visit("/")
-  tab.set_frame_rate(4)
+  tab = open_yard(has_touch_screen: true)
   match each(0..3) {
     0 => tab.click("Copy their rig")
     1 => lose_eight_dabs(tab)
@@ -86,8 +83,7 @@ test "no notice covers the header's buttons, the pile, the brushes or the end of
 
 test "the warning of a damaged save covers nothing that's needed at the start line" {
   set_time_limit(120s)
-  tab = open_tab("/")
-  tab.set_frame_rate(4)
+  tab = open_yard()
   tab.store(:local, "regatta", "damaged")
   tab.click("To the start line")
   for (width, height) in start_line_windows {
@@ -99,8 +95,7 @@ test "the warning of a damaged save covers nothing that's needed at the start li
 test "a notice never covers To the start line, however the page is scrolled" {
   set_time_limit(240s)
   (width, height) = each((360, 640), (768, 1024), (1081, 640))
-  tab = open_tab("/")
-  tab.set_frame_rate(4)
+  tab = open_yard()
   tab.resize(width, height)
   lose_eight_dabs(tab)
   for step in [100.0, -100.0] {

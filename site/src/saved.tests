@@ -1,6 +1,7 @@
-import test_tabs { BrowserTab, css, open_blank_tab, role, wait }
+import test_tabs { BrowserTab, css, role, wait }
 import ./rules/helpers { sea_rig }
 import ./speaker { Listener, Speaker }
+import ./testing/opening { open_yard }
 import ./testing/reading { attribute_of, text_of }
 
 with test_tabs, Speaker = Listener {}
@@ -19,16 +20,8 @@ const whole_save = `{"rig":{"shops":["jeweler",null,null,"sweep",null,"dairy"]},
   + `{"course":"bunting","best_ticks":3300,"has_won":false},`
   + `{"course":"doorstep","best_ticks":2970,"has_won":true}]}}`
 
-fn open_with(text: Str) -> BrowserTab {
-  tab = open_blank_tab()
-  tab.store(:local, "regatta", text)
-  tab.set_frame_rate(4)
-  tab.visit("/")
-  tab
-}
-
 test "the page opens with the rig, the course, the sound and the ships that were saved" {
-  tab = open_with(whole_save)
+  tab = open_yard(save: whole_save)
   expect text_of(tab, "#trial-name") == "GOLD RINGS CHIMNEYS SWEPT CREAM & BUTTER"
   expect tab.is_visible("The middle right hook: sweep") and not tab.is_visible(warning)
   expect tab.attribute("Sound", "aria-pressed") == "false"
@@ -92,7 +85,7 @@ test "damage costs only the damaged part, and the page can race, save, and keep 
   if loss is some((part, left)) { expected[Int(part)] = left } else { expected = first_visit }
 
   damaged = whole_save.replace(text, damage)
-  tab = open_with(damaged)
+  tab = open_yard(save: damaged)
   expect parts_shown(tab) == expected and tab.is_visible(warning)
   tab.press_in("To the start line", "enter")
   expect text_of(tab, ".yours .reads") == expected[Int(Part.rig)]
@@ -109,12 +102,12 @@ test "damage costs only the damaged part, and the page can race, save, and keep 
 }
 
 test "a save that lacks some parts keeps the others" {
-  tab = open_with(`{"course":"bunting"}`)
+  tab = open_yard(save: `{"course":"bunting"}`)
   expect text_of(tab, "#trial-name") == first_name and text_of(tab, ".against b") == "Gilt Parade"
 }
 
 test "a race that's on isn't touched by what another tab saves, whole or damaged" {
-  tab = open_with(whole_save)
+  tab = open_yard(save: whole_save)
   tab.click("To the start line")
   tab.click("Cast off")
   wait(500ms)
@@ -125,7 +118,7 @@ test "a race that's on isn't touched by what another tab saves, whole or damaged
 }
 
 test "a damaged rig costs no trophy, best time or past ship, and the player is told" {
-  tab = open_with(whole_save.replace(`"dairy"`, `"butcher"`))
+  tab = open_yard(save: whole_save.replace(`"dairy"`, `"butcher"`))
   expect tab.texts(css(".honors")) == ["", "49.50 s", "55.00 s"]
   expect tab.count(role(:img, "won")) == 1 and tab.is_visible(warning)
   tab.click("Past ships")
@@ -166,13 +159,13 @@ test "dabs that are damaged or break the rules are all dropped, with the warning
     )
   )
   expect salvage(damaged) == salvage(whole_save)
-  tab = open_with(damaged)
+  tab = open_yard(save: damaged)
   expect tab.is_visible(warning)
   expect text_of(tab, "#trial-name") == "GOLD RINGS CHIMNEYS SWEPT CREAM & BUTTER"
 }
 
 test "a save with eight dabs is whole" {
-  tab = open_with(with_dabs(thinned_on_sweep([1, 2, 3, 4, 5, 6, 7, 8])))
+  tab = open_yard(save: with_dabs(thinned_on_sweep([1, 2, 3, 4, 5, 6, 7, 8])))
   expect not tab.is_visible(warning)
 }
 
@@ -193,7 +186,7 @@ fn prizes_shown(tab: BrowserTab) -> List<Text> {
 }
 
 test "a save from before there were dabs loads whole, and its past ships earn no rosettes" {
-  tab = open_with(whole_save.replace("FUN PAN", "SILVER RAY"))
+  tab = open_yard(save: whole_save.replace("FUN PAN", "SILVER RAY"))
   expect parts_shown(tab) == [
     "GOLD RINGS CHIMNEYS SWEPT CREAM & BUTTER",
     "Tinker’s Row",
@@ -212,8 +205,8 @@ test "a save from before there were dabs loads whole, and its past ships earn no
 test "nine dabs, a damaged record or another's damaged rosette costs no rosette, then or later" {
   set_time_limit(120s)
   nine = with_dabs(thinned_on_sweep([1, 2, 3, 4, 5, 6, 7, 8, 12]))
-  tab = open_with(
-    each(
+  tab = open_yard(
+    save: each(
       with_rosettes(nine, `["red_sea","feral_pet"]`),
       with_rosettes(whole_save.replace("2970", "-1"), `["red_sea","feral_pet"]`),
       with_rosettes(whole_save, `["red_sea","blue_moon","feral_pet"]`),
@@ -247,7 +240,7 @@ test "an older save loads whole, and a dab on an ornament in the pile costs only
     (with_pile(sea_save, thinned_on_sweep([1, 11])), 0, true),
   )
   expect outfit_in(save).rig == sea_rig()
-  tab = open_with(save)
+  tab = open_yard(save: save)
   expect tab.is_visible(warning) == is_damaged
   for _ in 0..2 {
     expect tab.count(css(".donated:not(.aloft) [data-dab]")) == dabs_in_pile
@@ -302,7 +295,7 @@ test "the fullest pile, with eight dabs on each of the twelve signs, is saved an
   }
 
   own.take_down(:vintner)
-  tab = open_with(json.encode(Saved { outfit: Flat(own) }))
+  tab = open_yard(save: json.encode(Saved { outfit: Flat(own) }))
   expect tab.count(css(".donated [data-dab]")) == 96 and not tab.is_visible(warning)
   expect text_of(tab, "#dabs-left") == "8 dabs left"
 }

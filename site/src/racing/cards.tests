@@ -1,6 +1,6 @@
-import test_tabs { becomes_true, css, open_tab, wait }
+import test_tabs { becomes_true, css, wait }
 import ../rules/helpers as rigs { sea_rig }
-import ../testing/opening { open_yard_with }
+import ../testing/opening { open_yard, save_of }
 import ../testing/reading { read_dabs, text_of, transform_of }
 import ./helpers { open_start_line }
 
@@ -40,8 +40,7 @@ test "a ship that stays edge-on gains nothing and loses no letters, while the ri
 
 test "what burned in the test beam is repainted for the race" {
   set_time_limit(120s)
-  tab = open_tab("/")
-  tab.set_frame_rate(4)
+  tab = open_yard()
   name = text_of(tab, "#trial-name")
   tab.type("Test beam", "250")
   wait(5s)
@@ -69,8 +68,7 @@ test "on the chart, a shaded sign drops out of the sail" {
 
 test "your card gives your speed, leans as your sail does, and says when you lead" {
   set_time_limit(120s)
-  tab = open_tab("/")
-  tab.set_frame_rate(4)
+  tab = open_yard()
   tab.store(
     :local,
     "regatta",
@@ -87,7 +85,7 @@ test "your card gives your speed, leans as your sail does, and says when you lea
 }
 
 test "both cards show their ships' dabs, and starting again keeps this race's own" {
-  tab = open_yard_with(sea_rig())
+  tab = open_yard(save: save_of(sea_rig()))
   tab.click("Bunting Alley")
   tab.click("To the start line")
   tab.click("Cast off")

@@ -2,7 +2,7 @@ import test_tabs { becomes_true, css, wait }
 import ../rules/course { Course }
 import ../speaker { Listener, Speaker }
 import ../testing/layout { is_inside, start_line_windows }
-import ../testing/opening { open_yard_with }
+import ../testing/opening { open_yard, save_of }
 import ../testing/reading { attribute_of, number_of, read_marks, transform_of }
 import ./helpers { follow_the_mark, open_each_start_line, open_start_line }
 
@@ -119,7 +119,7 @@ test "the chart's words are eleven pixels or more under way too, and so is the c
 
 test "in a close race, each ship's label keeps off the other ship and her label, and on the chart" {
   set_time_limit(240s)
-  tab = open_yard_with(Course.lamplighter.rival().rig)
+  tab = open_yard(save: save_of(Course.lamplighter.rival().rig))
   (width, height) = each((360, 640), (1280, 800))
   tab.resize(width, height)
   tab.click("To the start line")

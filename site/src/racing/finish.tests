@@ -2,7 +2,7 @@ import test_tabs { BrowserTab, css, open_tab, role, wait }
 import ../rules/helpers as rigs { sea_rig }
 import ../rules/rig { Rig }
 import ../speaker { Listener, Speaker }
-import ../testing/opening { open_yard_with }
+import ../testing/opening { open_yard, save_of }
 import ../testing/pressing { Presser, press_spot }
 import ../testing/reading { read_marks, text_of, transform_of }
 import ./helpers { follow_the_mark, leave_the_finish, open_start_line }
@@ -73,8 +73,7 @@ test "the bell stops a ship that only coasts, and she can race again" {
 test "coming second earns a time and no trophy, on the course sailed, whatever another tab does"
     with Speaker = Listener {} {
   set_time_limit(180s)
-  tab = open_tab("/")
-  tab.set_frame_rate(4)
+  tab = open_yard()
   tab.click("The Sun’s Doorstep")
   tab.click("Copy their rig")
   tab.click("To the start line")
@@ -121,7 +120,7 @@ fn sail_by_the_mark(tab: BrowserTab) {
 test "the sea rig wins both of the first course's rosettes, once, and they're kept"
     with Speaker = Listener {} {
   set_time_limit(240s)
-  tab = open_yard_with(sea_rig())
+  tab = open_yard(save: save_of(sea_rig()))
   tab.click("To the start line")
   sail_by_the_mark(tab)
   expect text_of(tab, "#verdict") == "Your street wins!"
@@ -142,7 +141,7 @@ test "the sea rig wins both of the first course's rosettes, once, and they're ke
 test "with the tiller left square the sea rig has both prize names, but loses, and earns none"
     with Speaker = Listener {} {
   set_time_limit(180s)
-  tab = open_yard_with(sea_rig())
+  tab = open_yard(save: save_of(sea_rig()))
   tab.click("To the start line")
   tab.click("Cast off")
   wait(61s)
@@ -156,7 +155,7 @@ test "with the tiller left square the sea rig has both prize names, but loses, a
 test "a win with another course's prize names picks out nothing, and earns nothing"
     with Speaker = Listener {} {
   set_time_limit(180s)
-  tab = open_yard_with(sea_rig())
+  tab = open_yard(save: save_of(sea_rig()))
   tab.click("The Sun’s Doorstep")
   tab.click("To the start line")
   sail_by_the_mark(tab)
@@ -171,7 +170,7 @@ test "a win with another course's prize names picks out nothing, and earns nothi
 test "Gilt Parade comes home with the letters that it varnished, and without those that it thinned"
     with Speaker = Listener {} {
   set_time_limit(180s)
-  tab = open_yard_with(Rig.of([:sweep]))
+  tab = open_yard(save: save_of(Rig.of([:sweep])))
   tab.click("Bunting Alley")
   tab.click("To the start line")
   tab.click("Cast off")

@@ -1,10 +1,10 @@
 // Getting to a race, sailing it and leaving it, in a test of the page.
-import test_tabs { BrowserTab, open_blank_tab, open_tab, wait }
+import test_tabs { BrowserTab, wait }
+import ../testing/opening { open_yard }
 import ../testing/reading { transform_of }
 
 pub fn open_start_line() -> BrowserTab {
-  tab = open_tab("/")
-  tab.set_frame_rate(4)
+  tab = open_yard()
   tab.click("To the start line")
   tab
 }
@@ -23,10 +23,7 @@ pub fn leave_the_finish(tab: BrowserTab, button: Str) {
 
 // It has a touch screen, on which controls take the most room.
 pub fn open_each_start_line() -> BrowserTab {
-  tab = open_blank_tab()
-  tab.add_touch_screen()
-  tab.visit("/")
-  tab.set_frame_rate(4)
+  tab = open_yard(has_touch_screen: true)
   tab.resize(360, 640)
   tab.click(each("Lamplighter’s Round", "The Sun’s Doorstep", "Bunting Alley"))
   tab.click("To the start line")

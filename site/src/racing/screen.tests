@@ -1,6 +1,7 @@
-import test_tabs { BrowserTab, css, open_blank_tab, wait }
+import test_tabs { BrowserTab, css, wait }
 import ../speaker { Listener, Speaker }
 import ../testing/layout { is_inside, shows_whole, start_line_windows }
+import ../testing/opening { open_yard }
 import ../testing/pressing { press_spot }
 import ../testing/reading { text_of }
 import ./helpers { follow_the_mark, leave_the_finish, open_each_start_line, open_start_line }
@@ -171,10 +172,7 @@ test "pressing where Pause was sails on, and the ways out of a pause record noth
 
 test "however a race is paused, every part of the spot where Pause was sails on, in any window" {
   set_time_limit(180s)
-  tab = open_blank_tab()
-  if each(true, false) { tab.add_touch_screen() }
-  tab.visit("/")
-  tab.set_frame_rate(4)
+  tab = open_yard(has_touch_screen: each(true, false))
   tab.click("To the start line")
   tab.click("Cast off")
   for (width, height) in start_line_windows {

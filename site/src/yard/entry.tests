@@ -1,6 +1,6 @@
 import test_tabs { BrowserTab, css, open_tab, wait }
 import ../rules/helpers { first_rig_dabbed, sea_rig }
-import ../testing/opening { open_yard_with }
+import ../testing/opening { open_yard, save_of, saved_text }
 import ../testing/reading { read_dabs, text_of }
 
 with test_tabs
@@ -20,7 +20,7 @@ test "once you've changed a copied rig, there's no Undo to erase your work" {
 
 test "the Undo of a copy runs out after ten seconds" {
   set_time_limit(120s)
-  tab = open_yard_with(sea_rig())
+  tab = open_yard(save: save_of(sea_rig()))
   tab.click("Copy their rig")
   wait(9500ms)
   expect tab.is_visible("Undo")
@@ -50,8 +50,7 @@ type Step = nothing | copy_second | copy_third | hang | other_tab | other_tab_un
 
 test "whatever follows a copy, taking any Undo that's offered leaves the last rig built by hand" {
   set_time_limit(120s)
-  tab = open_tab("/")
-  tab.set_frame_rate(4)
+  tab = open_yard()
   var built = text_of(tab, "#trial-name")
   tab.click("Copy their rig")
   for step in [Step.all[each(0..6)], Step.all[each(0..6)]] {
@@ -96,7 +95,7 @@ fn dabs_in_beam(tab: BrowserTab) -> List<Text> {
 }
 
 test "copying Gilt Parade's rig replaces your dabs with theirs, and Undo brings back yours" {
-  tab = open_yard_with(sea_rig())
+  tab = open_yard(save: save_of(sea_rig()))
   expect read_dabs(tab, "[aria-describedby=facts-baker]") == "bRa"
   tab.click("Bunting Alley")
   tab.click("Copy their rig")
@@ -117,7 +116,7 @@ test "a rival's rig can be copied when only the dabs differ" {
       0,
     ),
   )
-  tab = open_yard_with(own)
+  tab = open_yard(save: save_of(own))
   tab.click(title)
   tab.click("Copy their rig")
   expect tab.count(css(".stage [data-dab]")) == after
@@ -129,7 +128,7 @@ fn in_pile(tab: BrowserTab, shop: Str) -> Text { read_dabs(tab, "[aria-described
 
 test "a sign that a copy sends to the pile keeps its dabs, and Undo puts the pile back too" {
   set_time_limit(120s)
-  tab = open_yard_with(sea_rig())
+  tab = open_yard(save: save_of(sea_rig()))
   tab.click("Bunting Alley")
   tab.click("Copy their rig")
   expect dabs_in_beam(tab) == ["fresh", "GNS", "", ""] and in_pile(tab, "laundry") == ""
@@ -147,7 +146,7 @@ test "a sign that a copy sends to the pile keeps its dabs, and Undo puts the pil
 
 test "a sign that a copy takes from the pile has just the rival's dabs, until Undo" {
   set_time_limit(120s)
-  tab = open_yard_with(first_rig_dabbed())
+  tab = open_yard(save: save_of(first_rig_dabbed()))
   tab.press_in("The jeweler’s sign", "enter")
   tab.click("Take it down")
   tab.click("Bunting Alley")
@@ -162,7 +161,7 @@ test "a sign that a copy takes from the pile has just the rival's dabs, until Un
 test "Undo can't erase what another tab has done to the pile alone" {
   tab = open_tab("/")
   tab.click("Copy their rig")
-  save = tab.stored(:local, "regatta") else panic("nothing is saved")
+  save = saved_text(tab)
   pile = `"pile":[[{"shop":"jeweler","place":2},"varnished"]]`
   is_heard = each(true, false)
   tab.store(:local, "regatta", save.replace(`"pile":[]`, pile), is_heard: is_heard)

@@ -3,7 +3,7 @@ import ../rules/dabs { words_of }
 import ../rules/helpers { first_rig, sea_rig }
 import ../rules/shops { Shop }
 import ../rules/sign { Sign }
-import ../testing/opening { open_yard_with }
+import ../testing/opening { open_yard, save_of }
 import ../testing/reading { text_of }
 
 with test_tabs
@@ -19,7 +19,7 @@ fn laps_marked(tab: BrowserTab, shop: Shop) -> Text {
 }
 
 test "the forecast marks each doomed letter's lap, gives the name and the time, and records nothing" {
-  tab = open_yard_with(first_rig())
+  tab = open_yard(save: save_of(first_rig()))
   save = tab.stored(:local, "regatta")
   wait(1s)
   expect laps_marked(tab, :jeweler) == "1... ..3.." and laps_marked(tab, :baker) == "2..... ....."
@@ -42,7 +42,7 @@ test "the forecast marks each doomed letter's lap, gives the name and the time, 
 }
 
 test "the fresh and the finished sail are both measured uncurled at 100%, whatever the beam" {
-  tab = open_yard_with(first_rig())
+  tab = open_yard(save: save_of(first_rig()))
   at_first = tab.texts(css(".instruments dd"))
   tab.type("Test beam", "200")
   wait(3s)
@@ -54,7 +54,7 @@ test "the fresh and the finished sail are both measured uncurled at 100%, whatev
 
 test "the finished sail's push and twist are those of the paint that's left" {
   rig = Rig.of([:glazier, :vintner])
-  tab = open_yard_with(rig)
+  tab = open_yard(save: save_of(rig))
   wait(1s)
 
   // This sail has never been in the Sun, and just has the marked letters taken off.
@@ -73,13 +73,13 @@ test "the finished sail's push and twist are those of the paint that's left" {
 }
 
 test "a ship that won't finish is forecast by her laps at the bell" {
-  tab = open_yard_with(Rig.of([:sweep]))
+  tab = open_yard(save: save_of(Rig.of([:sweep])))
   wait(1s)
   expect text_of(tab, "#forecast-time") == "At the bell, 1.8 of 3 laps"
 }
 
 test "bare spars have no forecast" {
-  tab = open_yard_with(Rig.of([:sweep]))
+  tab = open_yard(save: save_of(Rig.of([:sweep])))
   wait(1s)
   tab.press_in("The top left hook: sweep", "enter")
   tab.click("Take it down")
@@ -104,7 +104,7 @@ test "after any change the old forecast is gone at once, and only the latest rig
   set_time_limit(120s)
   (first, second) =
     each((Change.dab, Change.course), (Change.sign, Change.dab), (Change.course, Change.sign))
-  tab = open_yard_with(sea_rig())
+  tab = open_yard(save: save_of(sea_rig()))
   wait(1s)
   expect text_of(tab, "#forecast-name").contains("RUSTY RED SEA LADY")
     and tab.count(css(".doom")) > 0
@@ -128,7 +128,7 @@ test "after any change the old forecast is gone at once, and only the latest rig
 }
 
 test "the forecast says which of this course's prize names are in its name, and awards none" {
-  tab = open_yard_with(sea_rig())
+  tab = open_yard(save: save_of(sea_rig()))
   wait(1s)
   expect text_of(tab, "#forecast-prizes") == "It has SEA LADY and RED SEA."
   expect text_of(tab, "#bench .prizes li") == "SEA LADY to win | RED SEA to win"

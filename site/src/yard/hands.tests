@@ -2,7 +2,7 @@
 import test_tabs { css, open_tab, wait }
 import ../rules/helpers as rigs { first_rig_dabbed, sea_rig }
 import ../speaker { Listener, Speaker }
-import ../testing/opening { open_yard_with }
+import ../testing/opening { open_yard, save_of, saved_text }
 import ../testing/reading { read_dabs, text_of }
 import ./helpers { dabs_left, expect_forecast, hang, in_beam, in_pile, take_down }
 
@@ -10,7 +10,7 @@ with test_tabs, Speaker = Listener {}
 
 test "the baker keeps his three dabs in the pile, and they're no part of the forecast until he's back" {
   set_time_limit(120s)
-  tab = open_yard_with(sea_rig())
+  tab = open_yard(save: save_of(sea_rig()))
   take_down(tab, :baker)
   expect dabs_left(tab) == "3 dabs left" and in_pile(tab, :baker) == "bRa"
   expect tab.count(css(".donated:not(.aloft) [data-dab]")) == 3
@@ -23,7 +23,7 @@ test "the baker keeps his three dabs in the pile, and they're no part of the for
 
 test "the laundry's dabs last through a race and a reload, and show while it's dragged back" {
   set_time_limit(240s)
-  tab = open_yard_with(sea_rig())
+  tab = open_yard(save: save_of(sea_rig()))
   hang(tab, :jeweler, :middle_right)
   expect dabs_left(tab) == "4 dabs left"
   expect_forecast(tab, "RUSTY RED OLD RIGS", "51.20")
@@ -48,7 +48,7 @@ test "the laundry's dabs last through a race and a reload, and show while it's d
 
 test "a finger takes a sign down and hangs it on another hook, dabs and all" {
   set_time_limit(120s)
-  tab = open_yard_with(sea_rig())
+  tab = open_yard(save: save_of(sea_rig()))
   tab.tap("The middle left hook: baker")
   tab.tap("Take it down")
   if each(true, false) {
@@ -67,7 +67,7 @@ test "a finger takes a sign down and hangs it on another hook, dabs and all" {
 
 test "Wipe all leaves the pile alone, and a sign keeps just the dabs that it last left with" {
   set_time_limit(120s)
-  tab = open_yard_with(first_rig_dabbed())
+  tab = open_yard(save: save_of(first_rig_dabbed()))
   take_down(tab, :jeweler)
   tab.click("Wipe all")
   expect dabs_left(tab) == "8 dabs left" and in_pile(tab, :jeweler) == "Gl"
@@ -82,7 +82,7 @@ test "Wipe all leaves the pile alone, and a sign keeps just the dabs that it las
 }
 
 test "a screen reader is told how many dabs a sign has" {
-  tab = open_yard_with(first_rig_dabbed())
+  tab = open_yard(save: save_of(first_rig_dabbed()))
   take_down(tab, :jeweler)
   take_down(tab, :baker)
   expect text_of(tab, "#facts-jeweler").ends_with("7 kg · 2 dabs")
@@ -92,7 +92,7 @@ test "a screen reader is told how many dabs a sign has" {
 
 test "two tabs that each take a sign down keep the dabs of both" {
   set_time_limit(120s)
-  one = open_yard_with(sea_rig())
+  one = open_yard(save: save_of(sea_rig()))
   two = open_tab("/")
   one.press_in("The baker’s sign", "enter")
   take_down(two, :laundry)
@@ -103,11 +103,11 @@ test "two tabs that each take a sign down keep the dabs of both" {
 
 test "a change to the pile alone doesn't repaint the beam or disturb the forecast" {
   set_time_limit(120s)
-  tab = open_yard_with(sea_rig())
+  tab = open_yard(save: save_of(sea_rig()))
   tab.type("Test beam", "250")
   wait(3s)
   (scars, forecast) = (tab.count(css(".stage .scar")), text_of(tab, "#forecast"))
-  save = tab.stored(:local, "regatta") else panic("nothing is saved")
+  save = saved_text(tab)
   pile = `{"pile":[[{"shop":"jeweler","place":2},"varnished"]],"rig"`
   tab.store(:local, "regatta", save.replace(`{"rig"`, pile))
   expect in_pile(tab, :jeweler) == "G" and dabs_left(tab) == "0 dabs left"
@@ -123,7 +123,7 @@ test "a sign that comes back to too few dabs is hung with those that fit, and th
     ("F", "bR", "{opening} Thinned: A of BREAD."),
     ("FSH", "", "{opening} Thinned: B and A of BREAD. Varnished: R of BREAD."),
   )
-  tab = open_yard_with(sea_rig())
+  tab = open_yard(save: save_of(sea_rig()))
   take_down(tab, :baker)
   for mark in spent.chars { tab.click("The {mark} of FRESH: plain") }
   hang(tab, :baker, :middle_left)

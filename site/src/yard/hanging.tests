@@ -1,6 +1,6 @@
-import json
 import test_tabs { BrowserTab, css, open_tab, wait }
 import ../rules/rig { Hook, Rig }
+import ../testing/opening { open_yard, save_of }
 import ../testing/reading { number_of, read_marks, transform_of }
 
 with test_tabs
@@ -171,8 +171,7 @@ test "a drag from each kind of place to each changes the rig only as it should" 
     (aloft, "jeweler, baker", "baker, jeweler", "baker, jeweler", "jeweler, baker"),
     (spare, "sweep, baker", "jeweler, sweep", "jeweler, baker, sweep", "jeweler, baker"),
   )
-  tab = open_tab("/")
-  tab.set_frame_rate(4)
+  tab = open_yard()
   for (to, expected) in [
     (jewelers_hook, on_jeweler),
     (bakers_hook, on_baker),
@@ -205,8 +204,7 @@ fn choose(tab: BrowserTab, target: Str, by_key: Bool) {
 test "a drag leaves nothing behind that upsets any mix of clicks and keys" {
   set_time_limit(120s)
   (picks_by_key, puts_by_key) = (each(true, false), each(true, false))
-  tab = open_tab("/")
-  tab.set_frame_rate(4)
+  tab = open_yard()
   for from in ["The jeweler’s sign", "The top left hook: jeweler"] {
     for (hook, occupant) in [("top right", "baker"), ("bottom left", "empty")] {
       tab.store(:local, "regatta", two_signs)
@@ -220,8 +218,7 @@ test "a drag leaves nothing behind that upsets any mix of clicks and keys" {
 
 // The first rig, once the fishmonger has swung over the baker.
 fn open_swung_yard() -> BrowserTab {
-  tab = open_tab("/")
-  tab.set_frame_rate(4)
+  tab = open_yard()
   wait(6s)
   tab
 }
@@ -308,10 +305,9 @@ test "a click, a tap or a drag takes the sign in front, however far tin has swun
   rig.hang(:fishmonger, hook)
   rig.hang(:baker, hook.across())
   rig.hang(:undertaker, Hook.all[if hook.spar == 0 { Int(hook) + 2 } else { Int(hook) - 2 }])
-  tab = open_tab("/")
-  tab.set_frame_rate(4)
+  tab = open_yard()
   tab.resize(width, 800)
-  tab.store(:local, "regatta", json.fill(`{"rig":?}`, rig))
+  tab.store(:local, "regatta", save_of(rig))
   tab.type("Test beam", beam)
   wait(7s)
 
@@ -352,8 +348,7 @@ test "a click, a tap or a drag takes the sign in front, however far tin has swun
 }
 
 test "the sign that was pressed is picked up, even if tin swings across before the button is let go" {
-  tab = open_tab("/")
-  tab.set_frame_rate(4)
+  tab = open_yard()
   for (beam, expected) in [("100", "baker"), ("0", "fishmonger")] {
     point_at(tab, spot_on(tab, "#hook-middle_right"))
     tab.type("Test beam", beam)
@@ -420,8 +415,7 @@ fn hooks_with(tab: BrowserTab, shop: Str) -> List<Hook> {
 test "whatever happens during a drag, just the hook under the sign is lit, and it gets the sign" {
   set_time_limit(180s)
   (from, shop) = each(("The laundry’s sign", "laundry"), ("The top right hook: baker", "baker"))
-  tab = open_tab("/")
-  tab.set_frame_rate(4)
+  tab = open_yard()
   for upset in Upset.all {
     tab.store(:local, "regatta", two_signs)
     tab.resize(1366, 650)
@@ -477,8 +471,7 @@ test "a drag too short to move a sign lights no hook, until the wheel carries it
 
 test "a second finger doesn't stop the lit hook from getting the sign" {
   set_time_limit(120s)
-  tab = open_tab("/")
-  tab.set_frame_rate(4)
+  tab = open_yard()
   tab.finger_down("The laundry’s sign", 30.0, 30.0)
   wait(600ms)
   tab.finger_move("The top left hook: undertaker", 40.0, 40.0)

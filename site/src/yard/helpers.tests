@@ -1,5 +1,4 @@
-import json
-import test_tabs { BrowserTab, css, open_blank_tab, wait }
+import test_tabs { BrowserTab, css, wait }
 import ../rules/helpers { sea_rig }
 import ../rules/outfit { Outfit }
 import ../rules/rig { Hook, Rig }
@@ -17,14 +16,6 @@ pub fn dabbed_jeweler() -> Rig {
   Rig.of([:jeweler])
     .dabbed(:jeweler, "GOLD", "G", :varnished)
     .dabbed(:jeweler, "GOLD", "L", :thinned)
-}
-
-pub fn open_yard_of(own: Outfit) -> BrowserTab {
-  tab = open_blank_tab()
-  tab.store(:local, "regatta", json.encode(own))
-  tab.set_frame_rate(4)
-  tab.visit("/")
-  tab
 }
 
 pub fn in_beam(tab: BrowserTab, shop: Shop) -> Text {

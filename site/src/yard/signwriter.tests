@@ -1,8 +1,7 @@
-import json
-import test_tabs { BrowserTab, css, open_blank_tab, open_tab, wait }
+import test_tabs { BrowserTab, css, open_tab, wait }
 import ../rules/helpers { first_rig, first_rig_dabbed, sea_rig }
 import ../testing/layout { is_inside }
-import ../testing/opening { open_yard_with }
+import ../testing/opening { open_yard, save_of, saved_outfit }
 import ../testing/reading { mark_drawn_in, read_dabs, text_of }
 
 with test_tabs
@@ -18,7 +17,7 @@ fn hang(tab: BrowserTab, sign: Str, hook: Str) {
 
 test "three dabs leave five and change no push, and then decide what burns in the beam" {
   set_time_limit(120s)
-  tab = open_yard_with(first_rig())
+  tab = open_yard(save: save_of(first_rig()))
   fresh_name = text_of(tab, "#trial-name")
   expect text_of(tab, "#dabs-left") == "8 dabs left"
   tab.click("The G of GOLD: plain")
@@ -42,7 +41,7 @@ test "three dabs leave five and change no push, and then decide what burns in th
 }
 
 test "dabs move with their sign, are given back when it leaves the sail, and return with it" {
-  tab = open_yard_with(first_rig_dabbed())
+  tab = open_yard(save: save_of(first_rig_dabbed()))
   hang(tab, "jeweler", "bottom_right")
   expect in_beam(tab, "jeweler") == "Gl" and in_beam(tab, "florist") == ""
   expect text_of(tab, "#dabs-left") == "5 dabs left" and tab.is_visible("The L of GOLD: thinned")
@@ -57,9 +56,9 @@ test "dabs move with their sign, are given back when it leaves the sail, and ret
 }
 
 test "a ninth dab is refused with the reason, until one is wiped" {
-  tab = open_yard_with(sea_rig())
+  tab = open_yard(save: save_of(sea_rig()))
   tab.click("The F of FRESH: plain")
-  expect tab.is_visible(refusal) and saved_rig(tab) == sea_rig()
+  expect tab.is_visible(refusal) and saved_outfit(tab).rig == sea_rig()
   tab.click("The B of BREAD: thinned")
   expect in_beam(tab, "baker") == "BRa" and text_of(tab, "#dabs-left") == "0 dabs left"
   expect not tab.is_visible(refusal)
@@ -76,12 +75,8 @@ test "a ninth dab is refused with the reason, until one is wiped" {
   expect not tab.is_visible(refusal)
 }
 
-fn saved_rig(tab: BrowserTab) -> Rig {
-  json.parse(tab.stored(:local, "regatta") else "").at("rig").decode<Rig>()
-}
-
 test "changing a dab repaints the sail in the beam, and a press that changes nothing doesn't" {
-  tab = open_yard_with(sea_rig())
+  tab = open_yard(save: save_of(sea_rig()))
   tab.type("Test beam", "250")
   wait(3s)
   tab.click("The F of FRESH: plain")
@@ -94,24 +89,24 @@ test "changing a dab repaints the sail in the beam, and a press that changes not
 test "two tabs that reach for the last dab get one between them" {
   var rig = sea_rig()
   rig.wipe(Letter(:baker, 'B', "BREAD"))
-  tab = open_yard_with(rig)
+  tab = open_yard(save: save_of(rig))
   other = open_tab("/")
   if each(true, false) {
     other.click("The B of BREAD: plain")
   } else {
     // This tab hasn't yet heard that the dab has gone.
-    tab.store(:local, "regatta", json.fill(`{"rig":?}`, sea_rig()), is_heard: false)
+    tab.store(:local, "regatta", save_of(sea_rig()), is_heard: false)
   }
 
   tab.click("The F of FRESH: plain")
-  expect saved_rig(tab).dabs.size == 8 and in_beam(tab, "fishmonger") == "r"
+  expect saved_outfit(tab).rig.dabs.size == 8 and in_beam(tab, "fishmonger") == "r"
   expect tab.is_visible(refusal) and text_of(tab, "#dabs-left") == "0 dabs left"
 }
 
 test "the bench has each letter of each hung sign, with a name of its own, and no ornament" {
-  tab = open_yard_with(Rig.of(each(Shop.all[..6], Shop.all[6..])))
+  tab = open_yard(save: save_of(Rig.of(each(Shop.all[..6], Shop.all[6..]))))
   var names = Set<Text>(), drawn = ""
-  for shop in Hook.all.filter_map(hook => saved_rig(tab).at(hook)) {
+  for shop in Hook.all.filter_map(hook => saved_outfit(tab).rig.at(hook)) {
     for letter in words_of(shop).flat_map(word => word) {
       button = "#letter-{shop.name}-{letter.place}"
       names.add(tab.name_of(css(button)))
@@ -124,13 +119,13 @@ test "the bench has each letter of each hung sign, with a name of its own, and n
 }
 
 test "with bare spars, the bench says to hang a sign" {
-  expect open_yard_with(Rig.bare())
+  expect open_yard(save: save_of(Rig.bare()))
     .is_visible("Hang a sign, and its letters will be laid out here.")
 }
 
 test "the bench works by the keyboard alone" {
   set_time_limit(120s)
-  tab = open_yard_with(Rig.of([:ironmonger, :jeweler]))
+  tab = open_yard(save: save_of(Rig.of([:ironmonger, :jeweler])))
   tab.press_in("Dab letters", "enter")
   for key in ["tab", "tab", "enter", "tab", "tab", "tab", "right", "space"] { tab.press(key) }
   expect in_beam(tab, "ironmonger") == "a"
@@ -144,12 +139,9 @@ test "on a small phone every letter is 24 pixels each way, and a finger can dab 
   set_time_limit(120s)
   (rig, last) =
     each((Rig.of(Shop.all[..6]), "The Y of LAUNDRY"), (Rig.of(Shop.all[6..]), "The S of WINES"))
-  tab = open_blank_tab()
-  tab.add_touch_screen()
-  tab.store(:local, "regatta", json.fill(`{"rig":?}`, rig))
-  tab.set_frame_rate(4)
+  tab = open_yard(save: save_of(rig), has_touch_screen: true)
   tab.resize(360, 640)
-  tab.visit("/")
+  tab.reload()
   tab.tap("Dab letters")
   (letters, whole) = (tab.bounding_boxes(css(".letter")), tab.bounding_box(css("#bench")))
   expect whole.y.abs() < 1.0
@@ -166,7 +158,7 @@ test "on a small phone every letter is 24 pixels each way, and a finger can dab 
 }
 
 test "like letters of a word are named in order, and the arrow keys go round a sign" {
-  tab = open_yard_with(first_rig())
+  tab = open_yard(save: save_of(first_rig()))
   hang(tab, "glazier", "top_left")
   names = words_of(:glazier)
     .flat_map(word => word)
@@ -183,7 +175,7 @@ test "like letters of a word are named in order, and the arrow keys go round a s
 }
 
 test "taking up another brush clears a refusal, and gives back no dab" {
-  tab = open_yard_with(sea_rig())
+  tab = open_yard(save: save_of(sea_rig()))
   tab.click("The F of FRESH: plain")
   expect text_of(tab, "#brush-hint") == refusal
   tab.click("Thin")

@@ -1,4 +1,5 @@
-import test_tabs { BoundingBox, css, open_tab, wait }
+import test_tabs { BoundingBox, css, wait }
+import ../testing/opening { open_yard }
 import ../testing/reading { attribute_of }
 
 with test_tabs
@@ -9,8 +10,7 @@ fn middle_is_on(part: BoundingBox, whole: BoundingBox) -> Bool {
 }
 
 test "the fishmonger's tag goes with its tin, and leaves the baker's showing" {
-  tab = open_tab("/")
-  tab.set_frame_rate(4)
+  tab = open_yard()
   tab.resize(each(360, 1280), 800)
   wait(6s)
   boxes = tab.bounding_boxes(css(".tag rect"))
@@ -21,8 +21,7 @@ test "the fishmonger's tag goes with its tin, and leaves the baker's showing" {
 
 test "a tag holds its words, and takes no more room than it's proved to have" {
   set_time_limit(120s)
-  tab = open_tab("/")
-  tab.set_frame_rate(4)
+  tab = open_yard()
   tab.resize(each(360, 1280), 800)
   tab.type("Test beam", "250")
   wait(3s)
@@ -44,8 +43,7 @@ test "no tag is on its own sign's letters or on another tag, however far tin has
     (2, `"undertaker","tuner","fishmonger","baker","jeweler","florist"`, 1280),
     (5, `"sweep","dairy","baker","undertaker","florist","ironmonger"`, 360),
   )
-  tab = open_tab("/")
-  tab.set_frame_rate(4)
+  tab = open_yard()
   tab.resize(window, 800)
   tab.store(:local, "regatta", `{"rig":{"shops":[` + shops + "]}}")
   var swings = Set<Text>()

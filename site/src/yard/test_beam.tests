@@ -1,18 +1,12 @@
-import json
-import test_tabs { BrowserTab, css, open_tab, wait }
+import test_tabs { BrowserTab, css, wait }
 import ../rules/rig { Hook, Rig }
+import ../testing/opening { open_yard, save_of }
 import ../testing/reading { attribute_of, number_of, read_marks, text_of, transform_of }
 
 with test_tabs
 
 const fresh_name =
   "DECENT FUNERALS PIANOS TUNED FRESH OYSTERS CRUSTY BREAD GOLD RINGS PRETTY FLOWERS"
-
-fn open_yard() -> BrowserTab {
-  tab = open_tab("/")
-  tab.set_frame_rate(4)
-  tab
-}
 
 // The number before "µN" in each of these elements.
 fn pushes(tab: BrowserTab, selector: Str) -> List<Int> {
@@ -184,7 +178,7 @@ test "as tin swings out and back on any hook, all lost letters keep their place 
   rig.hang(:undertaker, tin_hook.across())
   signs = Hook.all.filter_map(hook => rig.at(hook)).map(shop => "[data-shop={shop.name}]")
   tab = open_yard()
-  tab.store(:local, "regatta", json.fill(`{"rig":?}`, rig))
+  tab.store(:local, "regatta", save_of(rig))
   for beam in ["250", "0", "100"] {
     tab.type("Test beam", beam)
     wait(if beam == "0" { 7s } else { 2s })

@@ -3,11 +3,11 @@ import json
 import test_tabs { BrowserTab, css, open_tab, wait }
 import ../rules/helpers as rigs { sea_rig }
 import ../speaker { Listener, Speaker }
-import ../testing/opening { open_yard_with }
+import ../testing/opening { open_yard, save_of, saved_outfit }
 import ../testing/reading { text_of }
 import ./helpers {
-  dabbed_jeweler, dabs_left, expect_forecast, hang, in_beam, in_pile, open_yard_of,
-  sea_rig_with_spares, take_down,
+  dabbed_jeweler, dabs_left, expect_forecast, hang, in_beam, in_pile, sea_rig_with_spares,
+  take_down,
 }
 
 with test_tabs, Speaker = Listener {}
@@ -16,7 +16,7 @@ const jewelers_loss = "All eight dabs are in use, so these came off the jewelerâ
 
 test "trying the jeweler on a full sail can be undone a minute later, after choosing other courses" {
   set_time_limit(180s)
-  tab = open_yard_of(sea_rig_with_spares(dabbed_jeweler()))
+  tab = open_yard(save: json.encode(sea_rig_with_spares(dabbed_jeweler())))
   hang(tab, :jeweler, :top_left)
   expect in_beam(tab, :jeweler) == ""
   expect tab.is_visible("{jewelers_loss} Thinned: L of GOLD. Varnished: G of GOLD.")
@@ -34,7 +34,7 @@ test "trying the jeweler on a full sail can be undone a minute later, after choo
 
 test "Undo brings back the dabs of both signs, and is withdrawn by a wipe" {
   set_time_limit(120s)
-  tab = open_yard_of(sea_rig_with_spares(dabbed_jeweler()))
+  tab = open_yard(save: json.encode(sea_rig_with_spares(dabbed_jeweler())))
   hang(tab, :jeweler, :bottom_right)
   expect in_beam(tab, :jeweler) == "G" and in_pile(tab, :fishmonger) == "r"
   expect tab.is_visible("{jewelers_loss} Thinned: L of GOLD.")
@@ -49,7 +49,7 @@ test "Undo brings back the dabs of both signs, and is withdrawn by a wipe" {
 
 test "after a copy and then a hang that costs dabs, the only Undo is the hang's" {
   set_time_limit(120s)
-  tab = open_yard_with(sea_rig())
+  tab = open_yard(save: save_of(sea_rig()))
   tab.click("Bunting Alley")
   tab.click("Copy their rig")
   hang(tab, :baker, :bottom_right)
@@ -60,10 +60,6 @@ test "after a copy and then a hang that costs dabs, the only Undo is the hang's"
   expect in_pile(tab, :baker) == "bRa" and tab.count(css(".toast")) == 0
 }
 
-fn saved_outfit(tab: BrowserTab) -> Outfit {
-  json.decode<Outfit>(tab.stored(:local, "regatta") else panic("nothing is saved"))
-}
-
 fn every_dab(own: Outfit) -> Int { own.rig.dabs.size + own.pile.size }
 
 test "any hang either keeps every dab and has no notice, or can be undone exactly" {
@@ -72,7 +68,7 @@ test "any hang either keeps every dab and has no notice, or can be undone exactl
 
   // These have dabs in the pile, have them aloft, and have none.
   shop = each(Shop.jeweler, Shop.baker, Shop.sweep)
-  tab = open_yard_of(start)
+  tab = open_yard(save: json.encode(start))
   for hook in Hook.all {
     tab.store(:local, "regatta", json.encode(start))
     hang(tab, shop, hook)
@@ -102,7 +98,7 @@ table Sequel         | keeps_undo: Bool {
 test "Undo stays until it's closed, the yard is left, or the sail or the pile changes" {
   set_time_limit(120s)
   start = sea_rig_with_spares(dabbed_jeweler())
-  tab = open_yard_of(start)
+  tab = open_yard(save: json.encode(start))
   hang(tab, :jeweler, :bottom_right)
   expect tab.is_visible("Undo")
   sequel = Sequel.all[each(0..Sequel.all.size)]
@@ -150,7 +146,7 @@ fn with_a_dab_on_the_sweep(tab: BrowserTab) -> Text {
 
 test "Undo erases nothing that another tab did before or after the hang, even unheard" {
   set_time_limit(120s)
-  tab = open_yard_of(sea_rig_with_spares(dabbed_jeweler()))
+  tab = open_yard(save: json.encode(sea_rig_with_spares(dabbed_jeweler())))
   is_before = each(true, false)
   if not is_before { hang(tab, :jeweler, :bottom_right) }
   tab.store(:local, "regatta", with_a_dab_on_the_sweep(tab), is_heard: false)
@@ -163,7 +159,7 @@ test "Undo erases nothing that another tab did before or after the hang, even un
 
 test "the Undo of a later copy or hang goes back no further than the hang before it" {
   set_time_limit(120s)
-  tab = open_yard_of(sea_rig_with_spares(dabbed_jeweler()))
+  tab = open_yard(save: json.encode(sea_rig_with_spares(dabbed_jeweler())))
   hang(tab, :jeweler, :bottom_right)
   built = saved_outfit(tab)
   if each(true, false) { tab.click("Copy their rig") } else { hang(tab, :fishmonger, :top_left) }
@@ -172,7 +168,7 @@ test "the Undo of a later copy or hang goes back no further than the hang before
 }
 
 test "a hang can be undone even if the browser won't save" {
-  tab = open_yard_of(sea_rig_with_spares(dabbed_jeweler()))
+  tab = open_yard(save: json.encode(sea_rig_with_spares(dabbed_jeweler())))
   tab.set_storage_full(true)
   hang(tab, :jeweler, :top_left)
   tab.click("Undo")
@@ -182,7 +178,7 @@ test "a hang can be undone even if the browser won't save" {
 test "F8 and Enter undo a hang, but after a reload its dabs are gone" {
   set_time_limit(120s)
   start = sea_rig_with_spares(dabbed_jeweler())
-  tab = open_yard_of(start)
+  tab = open_yard(save: json.encode(start))
   hang(tab, :jeweler, :top_left)
   for key in ["f8", "enter"] { tab.press(key) }
   expect saved_outfit(tab) == start and in_pile(tab, :jeweler) == "Gl"
@@ -194,7 +190,7 @@ test "F8 and Enter undo a hang, but after a reload its dabs are gone" {
 
 test "a second copy has ten seconds of its own, and its Undo leaves the course as it's chosen" {
   set_time_limit(120s)
-  tab = open_yard_with(sea_rig())
+  tab = open_yard(save: save_of(sea_rig()))
   tab.click("Copy their rig")
   wait(8s)
   tab.click("Bunting Alley")
