@@ -5,7 +5,7 @@ import ../speaker { Listener, Speaker }
 import ../testing/opening { open_yard, save_of }
 import ../testing/pressing { Presser, press_spot }
 import ../testing/reading { read_marks, text_of, transform_of }
-import ./helpers { follow_the_mark, leave_the_finish, open_start_line }
+import ./helpers { follow_the_mark, leave_the_finish, open_start_line, sail_by_the_mark }
 
 with test_tabs
 
@@ -83,7 +83,7 @@ test "coming second earns a time and no trophy, on the course sailed, whatever a
     "regatta",
     `{"course":"bunting","log":{"voyages":[{"course":"bunting","name":"OLD RIG","ticks":3300,"has_won":false}]}}`,
   )
-  while tab.count(css("#verdict")) == 0 { follow_the_mark(tab) }
+  sail_by_the_mark(tab)
   expect text_of(tab, "#verdict, #rival-result .time") == "Tinker’s Row wins | 53.68 s"
   time = text_of(tab, "#your-result .time")
 
@@ -112,16 +112,12 @@ fn words_picked_out(tab: BrowserTab) -> Text {
     .join(" ")
 }
 
-fn sail_by_the_mark(tab: BrowserTab) {
-  tab.click("Cast off")
-  while tab.count(css("#verdict")) == 0 { follow_the_mark(tab) }
-}
-
 test "the sea rig wins both of the first course's rosettes, once, and they're kept"
     with Speaker = Listener {} {
   set_time_limit(240s)
   tab = open_yard(save: save_of(sea_rig()))
   tab.click("To the start line")
+  tab.click("Cast off")
   sail_by_the_mark(tab)
   expect text_of(tab, "#verdict") == "Your street wins!"
   expect tab.name_of(css("#nameboard .lettering")).contains("RUSTY RED SEA LADY")
@@ -130,6 +126,7 @@ test "the sea rig wins both of the first course's rosettes, once, and they're ke
   expect tab.count(css("#rosettes .rosette.won")) == 2
 
   leave_the_finish(tab, "Race again")
+  tab.click("Cast off")
   sail_by_the_mark(tab)
   expect text_of(tab, "#rosettes li") == "SEA LADY already held | RED SEA already held"
   leave_the_finish(tab, "Back to the yard")
@@ -158,6 +155,7 @@ test "a win with another course's prize names picks out nothing, and earns nothi
   tab = open_yard(save: save_of(sea_rig()))
   tab.click("The Sun’s Doorstep")
   tab.click("To the start line")
+  tab.click("Cast off")
   sail_by_the_mark(tab)
   expect text_of(tab, "#verdict") == "Your street wins!"
   expect tab.name_of(css("#nameboard .lettering")).contains("RED SEA LADY")

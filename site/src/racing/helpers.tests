@@ -1,5 +1,5 @@
 // Getting to a race, sailing it and leaving it, in a test of the page.
-import test_tabs { BrowserTab, wait }
+import test_tabs { BrowserTab, css, wait }
 import ../testing/opening { open_yard }
 import ../testing/reading { transform_of }
 
@@ -13,6 +13,11 @@ pub fn open_start_line() -> BrowserTab {
 pub fn follow_the_mark(tab: BrowserTab) {
   tab.type("Tiller", transform_of(tab, ".diamond")[0].to_fixed(0))
   wait(500ms)
+}
+
+// Follows the mark until the finish is up.
+pub fn sail_by_the_mark(tab: BrowserTab) {
+  while tab.count(css("#verdict")) == 0 { follow_the_mark(tab) }
 }
 
 // The finish takes no press for its first second and a half.

@@ -4,7 +4,9 @@ import ../testing/layout { is_inside, shows_whole, start_line_windows }
 import ../testing/opening { open_yard }
 import ../testing/pressing { press_spot }
 import ../testing/reading { text_of }
-import ./helpers { follow_the_mark, leave_the_finish, open_each_start_line, open_start_line }
+import ./helpers {
+  follow_the_mark, leave_the_finish, open_each_start_line, open_start_line, sail_by_the_mark,
+}
 
 with test_tabs, Speaker = Listener {}
 
@@ -54,16 +56,14 @@ test "if the offer to start again is ignored, the race runs on to the bell and i
   expect past_ships(tab).size == 1
 }
 
-fn sail_to_the_end(tab: BrowserTab) -> Text {
-  tab.press("enter")
-  while tab.count(css("#verdict")) == 0 { follow_the_mark(tab) }
-  text_of(tab, ".reads, #verdict, .results")
-}
+fn outcome(tab: BrowserTab) -> Text { text_of(tab, ".reads, #verdict, .results") }
 
 test "a paused race that's started again by the keyboard ends just as a first race does" {
   set_time_limit(240s)
   tab = open_start_line()
-  first_result = sail_to_the_end(tab)
+  tab.press("enter")
+  sail_by_the_mark(tab)
+  first_result = outcome(tab)
   tab.reload()
   tab.click("To the start line")
   first_save = tab.stored(:local, "regatta")
@@ -72,7 +72,9 @@ test "a paused race that's started again by the keyboard ends just as a first ra
   wait(10s)
   for key in ["p", "shift+tab", "enter"] { tab.press(key) }
   expect text_of(tab, "#clock") == "0.0" and tab.stored(:local, "regatta") == first_save
-  expect sail_to_the_end(tab) == first_result
+  tab.press("enter")
+  sail_by_the_mark(tab)
+  expect outcome(tab) == first_result
   leave_the_finish(tab, "Back to the yard")
   entries = past_ships(tab)
   expect entries.size == 2 and entries[0] == entries[1]
@@ -193,7 +195,9 @@ test "however a race is paused, every part of the spot where Pause was sails on,
 test "a race that's paused and resumed again and again ends just as one that isn't" {
   set_time_limit(240s)
   tab = open_start_line()
-  unbroken = sail_to_the_end(tab)
+  tab.press("enter")
+  sail_by_the_mark(tab)
+  unbroken = outcome(tab)
   tab.press_in("Race again", "enter")
   tab.press("enter")
   for turn in 0..120 {
@@ -211,5 +215,5 @@ test "a race that's paused and resumed again and again ends just as one that isn
     follow_the_mark(tab)
   }
 
-  expect text_of(tab, ".reads, #verdict, .results") == unbroken
+  expect outcome(tab) == unbroken
 }

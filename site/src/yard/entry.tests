@@ -1,20 +1,17 @@
 import test_tabs { BrowserTab, css, open_tab, wait }
-import ../rules/helpers { first_rig_dabbed, sea_rig }
+import ../rules/helpers as rigs { first_rig_dabbed, sea_rig }
+import ../rules/shops { Shop }
 import ../testing/opening { open_yard, save_of, saved_text }
 import ../testing/reading { read_dabs, text_of }
+import ./helpers { dabs_left, hang, in_beam, in_pile, take_down }
 
 with test_tabs
-
-fn hang_glazier(tab: BrowserTab) {
-  tab.press_in("The glazier’s sign", "enter")
-  tab.press_in(css("#hook-top_left"), "enter")
-}
 
 test "once you've changed a copied rig, there's no Undo to erase your work" {
   tab = open_tab("/")
   tab.click("Copy their rig")
   expect tab.is_visible("Undo")
-  hang_glazier(tab)
+  hang(tab, :glazier, :top_left)
   expect not tab.is_visible("Undo")
 }
 
@@ -61,7 +58,7 @@ test "whatever follows a copy, taking any Undo that's offered leaves the last ri
         if tab.is_enabled("Copy their rig") { tab.click("Copy their rig") }
       }
       :hang => {
-        hang_glazier(tab)
+        hang(tab, :glazier, :top_left)
         built = text_of(tab, "#trial-name")
       }
       :other_tab | :other_tab_unheard => {
@@ -89,14 +86,12 @@ test "Gilt Parade's dabs are drawn on its signs, and put in words" {
 }
 
 fn dabs_in_beam(tab: BrowserTab) -> List<Text> {
-  ["fishmonger", "jeweler", "baker", "laundry"].map(
-    shop => read_dabs(tab, ".stage [data-shop={shop}]")
-  )
+  [Shop.fishmonger, Shop.jeweler, Shop.baker, Shop.laundry].map(shop => in_beam(tab, shop))
 }
 
 test "copying Gilt Parade's rig replaces your dabs with theirs, and Undo brings back yours" {
   tab = open_yard(save: save_of(sea_rig()))
-  expect read_dabs(tab, "[aria-describedby=facts-baker]") == "bRa"
+  expect in_pile(tab, :baker) == "bRa"
   tab.click("Bunting Alley")
   tab.click("Copy their rig")
   expect dabs_in_beam(tab) == ["fresh", "GNS", "", ""] and tab.is_disabled("Copy their rig")
@@ -124,19 +119,17 @@ test "a rival's rig can be copied when only the dabs differ" {
   expect tab.count(css(".stage [data-dab]")) == before
 }
 
-fn in_pile(tab: BrowserTab, shop: Str) -> Text { read_dabs(tab, "[aria-describedby=facts-{shop}]") }
-
 test "a sign that a copy sends to the pile keeps its dabs, and Undo puts the pile back too" {
   set_time_limit(120s)
   tab = open_yard(save: save_of(sea_rig()))
   tab.click("Bunting Alley")
   tab.click("Copy their rig")
-  expect dabs_in_beam(tab) == ["fresh", "GNS", "", ""] and in_pile(tab, "laundry") == ""
-  expect in_pile(tab, "baker") == "bRa"
+  expect dabs_in_beam(tab) == ["fresh", "GNS", "", ""] and in_pile(tab, :laundry) == ""
+  expect in_pile(tab, :baker) == "bRa"
   if each(false, true) {
     tab.click("Lamplighter’s Round")
     tab.click("Copy their rig")
-    expect in_pile(tab, "jeweler") == "GNS" and in_pile(tab, "baker") == ""
+    expect in_pile(tab, :jeweler) == "GNS" and in_pile(tab, :baker) == ""
   }
 
   tab.click("Undo")
@@ -147,15 +140,14 @@ test "a sign that a copy sends to the pile keeps its dabs, and Undo puts the pil
 test "a sign that a copy takes from the pile has just the rival's dabs, until Undo" {
   set_time_limit(120s)
   tab = open_yard(save: save_of(first_rig_dabbed()))
-  tab.press_in("The jeweler’s sign", "enter")
-  tab.click("Take it down")
+  take_down(tab, :jeweler)
   tab.click("Bunting Alley")
   tab.click("Copy their rig")
   expect dabs_in_beam(tab) == ["fresh", "GNS", "", ""] and tab.is_visible("The L of GOLD: plain")
   expect tab.is_disabled("Copy their rig")
   tab.click("Undo")
-  expect in_pile(tab, "jeweler") == "Gl" and dabs_in_beam(tab) == ["", "", "b", ""]
-  expect text_of(tab, "#dabs-left") == "7 dabs left"
+  expect in_pile(tab, :jeweler) == "Gl" and dabs_in_beam(tab) == ["", "", "b", ""]
+  expect dabs_left(tab) == "7 dabs left"
 }
 
 test "Undo can't erase what another tab has done to the pile alone" {
@@ -167,5 +159,5 @@ test "Undo can't erase what another tab has done to the pile alone" {
   tab.store(:local, "regatta", save.replace(`"pile":[]`, pile), is_heard: is_heard)
   if is_heard { expect not tab.is_visible("Undo") } else { tab.click("Undo") }
   tab.reload()
-  expect in_pile(tab, "jeweler") == "G" and tab.is_disabled("Copy their rig")
+  expect in_pile(tab, :jeweler) == "G" and tab.is_disabled("Copy their rig")
 }

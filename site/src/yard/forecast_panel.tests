@@ -1,10 +1,11 @@
 import test_tabs { BrowserTab, css, wait }
 import ../rules/dabs { words_of }
-import ../rules/helpers { first_rig, sea_rig }
+import ../rules/helpers as rigs { first_rig, sea_rig }
 import ../rules/shops { Shop }
 import ../rules/sign { Sign }
 import ../testing/opening { open_yard, save_of }
 import ../testing/reading { text_of }
+import ./helpers { hang }
 
 with test_tabs
 
@@ -92,10 +93,7 @@ type Change = dab | sign | course
 fn make(tab: BrowserTab, change: Change) {
   match change {
     :dab => tab.click("Wipe all")
-    :sign => {
-      tab.press_in("The glazier’s sign", "enter")
-      tab.press_in(css("#hook-top_left"), "enter")
-    }
+    :sign => hang(tab, :glazier, :top_left)
     :course => tab.click("The Sun’s Doorstep")
   }
 }

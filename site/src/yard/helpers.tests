@@ -1,3 +1,4 @@
+// Working in the yard, and reading it back, in a test of the page.
 import test_tabs { BrowserTab, css, wait }
 import ../rules/helpers { sea_rig }
 import ../rules/outfit { Outfit }
@@ -18,6 +19,7 @@ pub fn dabbed_jeweler() -> Rig {
     .dabbed(:jeweler, "GOLD", "L", :thinned)
 }
 
+// These two spell out a sign's dabs, as `read_dabs` does.
 pub fn in_beam(tab: BrowserTab, shop: Shop) -> Text {
   read_dabs(tab, ".stage [data-shop={shop.name}]")
 }
@@ -28,6 +30,7 @@ pub fn in_pile(tab: BrowserTab, shop: Shop) -> Text {
 
 pub fn dabs_left(tab: BrowserTab) -> Text { text_of(tab, "#dabs-left") }
 
+// It goes by the keyboard, so that it doesn't matter where tin has swung.
 pub fn hang(tab: BrowserTab, shop: Shop, hook: Hook) {
   tab.press_in("The {shop.label}’s sign", "enter")
   tab.press_in(css("#hook-{hook.name}"), "enter")

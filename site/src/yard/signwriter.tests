@@ -1,31 +1,25 @@
-import test_tabs { BrowserTab, css, open_tab, wait }
-import ../rules/helpers { first_rig, first_rig_dabbed, sea_rig }
+import test_tabs { css, open_tab, wait }
+import ../rules/helpers as rigs { first_rig, first_rig_dabbed, sea_rig }
 import ../testing/layout { is_inside }
 import ../testing/opening { open_yard, save_of, saved_outfit }
-import ../testing/reading { mark_drawn_in, read_dabs, text_of }
+import ../testing/reading { mark_drawn_in, text_of }
+import ./helpers { dabs_left, hang, in_beam }
 
 with test_tabs
 
 const refusal = "All eight dabs are in use. Wipe one first."
 
-fn in_beam(tab: BrowserTab, shop: Str) -> Text { read_dabs(tab, ".stage [data-shop={shop}]") }
-
-fn hang(tab: BrowserTab, sign: Str, hook: Str) {
-  tab.press_in("The {sign}’s sign", "enter")
-  tab.press_in(css("#hook-{hook}"), "enter")
-}
-
 test "three dabs leave five and change no push, and then decide what burns in the beam" {
   set_time_limit(120s)
   tab = open_yard(save: save_of(first_rig()))
   fresh_name = text_of(tab, "#trial-name")
-  expect text_of(tab, "#dabs-left") == "8 dabs left"
+  expect dabs_left(tab) == "8 dabs left"
   tab.click("The G of GOLD: plain")
   tab.click("Thin")
   tab.click("The L of GOLD: plain")
   tab.click("The B of BREAD: plain")
-  expect text_of(tab, "#dabs-left") == "5 dabs left"
-  expect in_beam(tab, "jeweler") == "Gl" and in_beam(tab, "baker") == "b"
+  expect dabs_left(tab) == "5 dabs left"
+  expect in_beam(tab, :jeweler) == "Gl" and in_beam(tab, :baker) == "b"
   expect tab.texts(css(".tag"))[4].starts_with("jeweler · 127 µN")
   wait(6s)
   tab.type("Test beam", "120")
@@ -37,20 +31,20 @@ test "three dabs leave five and change no push, and then decide what burns in th
   wait(25s)
   expect text_of(tab, "#trial-name") == "CRUSTY BREAD G"
   tab.click("Repaint")
-  expect text_of(tab, "#trial-name") == fresh_name and in_beam(tab, "jeweler") == "Gl"
+  expect text_of(tab, "#trial-name") == fresh_name and in_beam(tab, :jeweler) == "Gl"
 }
 
 test "dabs move with their sign, are given back when it leaves the sail, and return with it" {
   tab = open_yard(save: save_of(first_rig_dabbed()))
-  hang(tab, "jeweler", "bottom_right")
-  expect in_beam(tab, "jeweler") == "Gl" and in_beam(tab, "florist") == ""
-  expect text_of(tab, "#dabs-left") == "5 dabs left" and tab.is_visible("The L of GOLD: thinned")
-  hang(tab, "laundry", "bottom_right")
-  expect text_of(tab, "#dabs-left") == "7 dabs left"
-  hang(tab, "jeweler", "bottom_right")
+  hang(tab, :jeweler, :bottom_right)
+  expect in_beam(tab, :jeweler) == "Gl" and in_beam(tab, :florist) == ""
+  expect dabs_left(tab) == "5 dabs left" and tab.is_visible("The L of GOLD: thinned")
+  hang(tab, :laundry, :bottom_right)
+  expect dabs_left(tab) == "7 dabs left"
+  hang(tab, :jeweler, :bottom_right)
   for _ in 0..2 {
-    expect in_beam(tab, "jeweler") == "Gl" and in_beam(tab, "baker") == "b"
-    expect text_of(tab, "#dabs-left") == "5 dabs left"
+    expect in_beam(tab, :jeweler) == "Gl" and in_beam(tab, :baker) == "b"
+    expect dabs_left(tab) == "5 dabs left"
     tab.reload()
   }
 }
@@ -60,18 +54,18 @@ test "a ninth dab is refused with the reason, until one is wiped" {
   tab.click("The F of FRESH: plain")
   expect tab.is_visible(refusal) and saved_outfit(tab).rig == sea_rig()
   tab.click("The B of BREAD: thinned")
-  expect in_beam(tab, "baker") == "BRa" and text_of(tab, "#dabs-left") == "0 dabs left"
+  expect in_beam(tab, :baker) == "BRa" and dabs_left(tab) == "0 dabs left"
   expect not tab.is_visible(refusal)
   tab.click("Wipe")
   tab.click("The B of BREAD: varnished")
-  expect text_of(tab, "#dabs-left") == "1 dab left"
+  expect dabs_left(tab) == "1 dab left"
   tab.click("Varnish")
   tab.click("The F of FRESH: plain")
-  expect in_beam(tab, "fishmonger") == "Fr" and in_beam(tab, "baker") == "Ra"
+  expect in_beam(tab, :fishmonger) == "Fr" and in_beam(tab, :baker) == "Ra"
   tab.click("The H of FRESH: plain")
   expect tab.is_visible(refusal)
   tab.click("Wipe all")
-  expect text_of(tab, "#dabs-left") == "8 dabs left" and tab.count(css(".stage [data-dab]")) == 0
+  expect dabs_left(tab) == "8 dabs left" and tab.count(css(".stage [data-dab]")) == 0
   expect not tab.is_visible(refusal)
 }
 
@@ -99,8 +93,8 @@ test "two tabs that reach for the last dab get one between them" {
   }
 
   tab.click("The F of FRESH: plain")
-  expect saved_outfit(tab).rig.dabs.size == 8 and in_beam(tab, "fishmonger") == "r"
-  expect tab.is_visible(refusal) and text_of(tab, "#dabs-left") == "0 dabs left"
+  expect saved_outfit(tab).rig.dabs.size == 8 and in_beam(tab, :fishmonger) == "r"
+  expect tab.is_visible(refusal) and dabs_left(tab) == "0 dabs left"
 }
 
 test "the bench has each letter of each hung sign, with a name of its own, and no ornament" {
@@ -128,11 +122,11 @@ test "the bench works by the keyboard alone" {
   tab = open_yard(save: save_of(Rig.of([:ironmonger, :jeweler])))
   tab.press_in("Dab letters", "enter")
   for key in ["tab", "tab", "enter", "tab", "tab", "tab", "right", "space"] { tab.press(key) }
-  expect in_beam(tab, "ironmonger") == "a"
+  expect in_beam(tab, :ironmonger) == "a"
   for key in ["end", "left", "left", "left", "left", "left", "v"] { tab.press(key) }
   expect tab.is_focused("The ironmonger’s &: varnished")
   for key in ["tab", "t", "right", "t", "left", "w", "ctrl+v"] { tab.press(key) }
-  expect in_beam(tab, "jeweler") == "o" and text_of(tab, "#dabs-left") == "5 dabs left"
+  expect in_beam(tab, :jeweler) == "o" and dabs_left(tab) == "5 dabs left"
 }
 
 test "on a small phone every letter is 24 pixels each way, and a finger can dab the last" {
@@ -159,7 +153,7 @@ test "on a small phone every letter is 24 pixels each way, and a finger can dab 
 
 test "like letters of a word are named in order, and the arrow keys go round a sign" {
   tab = open_yard(save: save_of(first_rig()))
-  hang(tab, "glazier", "top_left")
+  hang(tab, :glazier, :top_left)
   names = words_of(:glazier)
     .flat_map(word => word)
     .filter(it => it.mark() == 'R')
@@ -180,5 +174,5 @@ test "taking up another brush clears a refusal, and gives back no dab" {
   expect text_of(tab, "#brush-hint") == refusal
   tab.click("Thin")
   expect text_of(tab, "#brush-hint") == "Press a letter, and it will blister early."
-  expect text_of(tab, "#dabs-left") == "0 dabs left"
+  expect dabs_left(tab) == "0 dabs left"
 }
