@@ -1,5 +1,7 @@
 import test_tabs { becomes_true, css, wait }
 import ../rules/course { Course }
+import ../rules/helpers as rigs { shops_on }
+import ../rules/outfit { first_rig }
 import ../speaker { Listener, Speaker }
 import ../testing/layout { is_inside, start_line_windows }
 import ../testing/opening { open_yard, save_of }
@@ -76,8 +78,8 @@ test "the letters that are left on the chart are those that she lost, where she 
 
   wait(2s)
   left_behind = read_marks(tab, ".space", ".jetsam")
-  scars = ["undertaker", "tuner", "fishmonger", "baker", "jeweler", "florist"]
-    .map(shop => read_marks(tab, ".yours [data-shop={shop}]", ".scar"))
+  scars = shops_on(first_rig)
+    .map(shop => read_marks(tab, ".yours [data-shop={shop.name}]", ".scar"))
     .join("")
   expect left_behind.size > 2 and left_behind.bytes.sorted() == scars.bytes.sorted()
 }

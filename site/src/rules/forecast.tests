@@ -1,9 +1,10 @@
-import ./helpers { first_rig, first_rig_dabbed, sea_rig }
+import ./helpers { first_rig_dabbed, sea_rig }
+import ./outfit { first_rig }
 import ./rig { Hook }
 import ./shops { Shop }
 
 test "the first rig loses the G of GOLD on lap 1, the C of CRUSTY on lap 2, and none of FRESH" {
-  forecast = Forecast(first_rig(), :lamplighter)
+  forecast = Forecast(first_rig, :lamplighter)
   expect forecast.lap_of_loss(Letter(:jeweler, 'G', "GOLD")) == 1
   expect forecast.lap_of_loss(Letter(:baker, 'C', "CRUSTY")) == 2
   for mark in "FRESH".bytes {
@@ -31,7 +32,7 @@ test "a ship without dabs sails and burns as she did" {
 }
 
 test "the forecast's steering holds the needle on the mark, where a tiller on the mark would miss" {
-  var ship = Ship(first_rig(), :lamplighter)
+  var ship = Ship(first_rig, :lamplighter)
   for _ in 0..180 { ship = ship.sailed(helm_on_the_mark(ship), :lamplighter) }
   expect ship.handling().twist(ship.flight.sunlight()).abs() > 10.0
   expect ship.flight.tilt.is_near(skipper.fastest_tilt(ship.flight, ship.handling().light), 3.0)
@@ -48,7 +49,7 @@ test "each letter that a race takes is forecast for its lap, and no other is, no
   course: Course,
 ) {
   set_time_limit(120s)
-  var rig = first_rig()
+  var rig = first_rig
   for (shop, hook) in hung { rig.hang(shop, hook) }
   for (hook, number, is_varnish) in dabs {
     letter = Letter { shop: rig.at(hook) else continue, place: number % 20 }

@@ -1,3 +1,4 @@
+import ./outfit { first_rig }
 import ./rig { Hook }
 import ./shops { Shop }
 import ./sky
@@ -78,13 +79,12 @@ test "whatever the rig and the helm, a ship stays on the chart, isn't pulled, an
 
 // Players' best times are only worth keeping while these stay as they are.
 test "the first rig, steered for one lane, comes home in the same time and with the same name" {
-  rig = Rig.of([:undertaker, :tuner, :fishmonger, :baker, :jeweler, :florist])
   (course, ticks, rival_ticks, rival_name) = each(
     (Course.lamplighter, 3231, 3471, "HIMES WEPT DECENT FUN BAD WINE PAN TUNE PET FOE RUSTY BEAD"),
     (Course.doorstep, 3225, 3221, "HAM & NAILS RAM BUTTER PET FOE RUSTY BED BAD WINE TEA LADY"),
     (Course.bunting, 3225, 3002, "YES HAM & NAILS GOLD RINGS TEA LADY PET FOE HE WEPT"),
   )
-  race = race_in_lane(rig, course, 240.0)
+  race = race_in_lane(first_rig, course, 240.0)
   expect race.yours.ticks == ticks and race.rivals.ticks == rival_ticks
   expect race.yours.sail.name() == "DENT FUN PAN TUNE FRESH YES CRUSTY BREAD OLD RIGS PET FOE"
   expect race.rivals.sail.name() == rival_name

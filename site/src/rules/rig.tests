@@ -1,4 +1,5 @@
-import ./helpers { first_rig, first_rig_dabbed, sea_rig }
+import ./helpers { first_rig_dabbed, sea_rig }
+import ./outfit { first_rig }
 
 test "a new sign takes the place of the one on its hook" {
   var rig = Rig.of([:jeweler, :baker])
@@ -71,6 +72,6 @@ test "an ampersand takes a dab, but no ornament or space does, nor a sign that's
 }
 
 test "two rigs are the same whatever order they were dabbed in" {
-  expect first_rig().dabbed(:baker, "BREAD", "BA", :thinned)
-    == first_rig().dabbed(:baker, "BREAD", "AB", :thinned)
+  expect first_rig.dabbed(:baker, "BREAD", "BA", :thinned)
+    == first_rig.dabbed(:baker, "BREAD", "AB", :thinned)
 }

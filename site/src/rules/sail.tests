@@ -1,4 +1,5 @@
-import ./helpers { first_rig, first_rig_dabbed, sea_rig }
+import ./helpers { first_rig_dabbed, sea_rig }
+import ./outfit { first_rig }
 import ./shops { Shop }
 
 fn basked(shops: [Shop], strength: F64, seconds: Int) -> Sail {
@@ -149,7 +150,7 @@ test "a varnished G outlasts its sign, a thinned L goes early, and a thinned B i
   var sail = Sail(first_rig_dabbed())
   leave(edit sail, 1.0, 6)
   leave(edit sail, 1.2, 10)
-  expect sail.name() == Sail(first_rig()).name()
+  expect sail.name() == Sail(first_rig).name()
   leave(edit sail, 2.5, 20)
   expect sail.name() == "CRUSTY BREAD GOD RIG"
   leave(edit sail, 2.5, 25)

@@ -1,6 +1,7 @@
 // Compares a racing ship with a slow model, which follows the light a centimeter at a time. It
 // takes only each sign's patches and curl from the ship, and calls none of the code that shades or
 // adds up.
+import ./outfit { first_rig }
 import ./rig { Hook }
 import ./shops { Shop }
 import ./sign { Sign }
@@ -78,8 +79,7 @@ fn sail_beside_model(edit ship: Ship, helm: Tilt, course: Course, ticks: Int, st
 }
 
 test "as her baker is shaded and her letters burn, a ship is pushed and twisted by what still shows" {
-  rig = Rig.of([:undertaker, :tuner, :fishmonger, :baker, :jeweler, :florist])
-  var ship = Ship(rig, :doorstep)
+  var ship = Ship(first_rig, :doorstep)
   sail_beside_model(edit ship, 0.0, :doorstep, 180, 1)
   expect ship.sail.signs[2].curl > 900
 

@@ -1,6 +1,7 @@
 import test_tabs { BrowserTab, css, wait }
 import ../rules/dabs { words_of }
-import ../rules/helpers as rigs { first_rig, sea_rig }
+import ../rules/helpers as rigs { sea_rig }
+import ../rules/outfit { first_rig }
 import ../rules/shops { Shop }
 import ../rules/sign { Sign }
 import ../testing/opening { open_yard, save_of }
@@ -20,7 +21,7 @@ fn laps_marked(tab: BrowserTab, shop: Shop) -> Text {
 }
 
 test "the forecast marks each doomed letter's lap, gives the name and the time, and records nothing" {
-  tab = open_yard(save: save_of(first_rig()))
+  tab = open_yard(save: save_of(first_rig))
   save = tab.stored(:local, "regatta")
   wait(1s)
   expect laps_marked(tab, :jeweler) == "1... ..3.." and laps_marked(tab, :baker) == "2..... ....."
@@ -43,7 +44,7 @@ test "the forecast marks each doomed letter's lap, gives the name and the time, 
 }
 
 test "the fresh and the finished sail are both measured uncurled at 100%, whatever the beam" {
-  tab = open_yard(save: save_of(first_rig()))
+  tab = open_yard(save: save_of(first_rig))
   at_first = tab.texts(css(".instruments dd"))
   tab.type("Test beam", "200")
   wait(3s)

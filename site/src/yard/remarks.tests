@@ -1,3 +1,5 @@
+import ../rules/helpers { shops_on }
+import ../rules/outfit { first_rig }
 import ../rules/rig { Hook, Rig }
 import ../rules/shops { Shop }
 import ./test_beam { BeamPercent }
@@ -9,7 +11,7 @@ fn said_of(shops: [Shop], strength: F64, ticks: Int = 600) -> List<Text> {
 }
 
 test "the remarks tell the story from cause to effect" {
-  expect said_of([:undertaker, :tuner, :fishmonger, :baker, :jeweler, :florist], 1.0) == [
+  expect said_of(shops_on(first_rig), 1.0) == [
     "The undertaker’s heat curls the fishmonger’s tin.",
     "The fishmonger swings over and shades the baker, who gives no push.",
     "Glare off the jeweler’s gold leaf heats the neighbors.",

@@ -1,5 +1,6 @@
 import test_tabs { css, open_tab, wait }
-import ../rules/helpers as rigs { first_rig, first_rig_dabbed, sea_rig }
+import ../rules/helpers as rigs { first_rig_dabbed, sea_rig, shops_on }
+import ../rules/outfit { first_rig }
 import ../testing/layout { is_inside }
 import ../testing/opening { open_yard, save_of, saved_outfit }
 import ../testing/reading { mark_drawn_in, text_of }
@@ -11,7 +12,7 @@ const refusal = "All eight dabs are in use. Wipe one first."
 
 test "three dabs leave five and change no push, and then decide what burns in the beam" {
   set_time_limit(120s)
-  tab = open_yard(save: save_of(first_rig()))
+  tab = open_yard(save: save_of(first_rig))
   fresh_name = text_of(tab, "#trial-name")
   expect dabs_left(tab) == "8 dabs left"
   tab.click("The G of GOLD: plain")
@@ -100,7 +101,7 @@ test "two tabs that reach for the last dab get one between them" {
 test "the bench has each letter of each hung sign, with a name of its own, and no ornament" {
   tab = open_yard(save: save_of(Rig.of(each(Shop.all[..6], Shop.all[6..]))))
   var names = Set<Text>(), drawn = ""
-  for shop in Hook.all.filter_map(hook => saved_outfit(tab).rig.at(hook)) {
+  for shop in shops_on(saved_outfit(tab).rig) {
     for letter in words_of(shop).flat_map(word => word) {
       button = "#letter-{shop.name}-{letter.place}"
       names.add(tab.name_of(css(button)))
@@ -152,7 +153,7 @@ test "on a small phone every letter is 24 pixels each way, and a finger can dab 
 }
 
 test "like letters of a word are named in order, and the arrow keys go round a sign" {
-  tab = open_yard(save: save_of(first_rig()))
+  tab = open_yard(save: save_of(first_rig))
   hang(tab, :glazier, :top_left)
   names = words_of(:glazier)
     .flat_map(word => word)

@@ -1,5 +1,8 @@
 import test_tabs { BoundingBox, css, wait }
-import ../testing/opening { open_yard }
+import ../rules/helpers { shops_on }
+import ../rules/outfit { first_rig }
+import ../rules/rig { Rig }
+import ../testing/opening { open_yard, save_of }
 import ../testing/reading { attribute_of }
 
 with test_tabs
@@ -39,13 +42,13 @@ test "a tag holds its words, and takes no more room than it's proved to have" {
 
 test "no tag is on its own sign's letters or on another tag, however far tin has swung" {
   set_time_limit(120s)
-  (tin, shops, window) = each(
-    (2, `"undertaker","tuner","fishmonger","baker","jeweler","florist"`, 1280),
-    (5, `"sweep","dairy","baker","undertaker","florist","ironmonger"`, 360),
+  (tin, rig, window) = each(
+    (2, first_rig, 1280),
+    (5, Rig.of([:sweep, :dairy, :baker, :undertaker, :florist, :ironmonger]), 360),
   )
   tab = open_yard()
   tab.resize(window, 800)
-  tab.store(:local, "regatta", `{"rig":{"shops":[` + shops + "]}}")
+  tab.store(:local, "regatta", save_of(rig))
   var swings = Set<Text>()
   for _ in 0..8 {
     tab.type("Test beam", "120")
@@ -54,12 +57,12 @@ test "no tag is on its own sign's letters or on another tag, however far tin has
     // With no light there's no twist, so the signs and their tags are level.
     tab.type("Test beam", "0")
     boxes = tab.bounding_boxes(css(".tag rect"))
-    for at, shop in shops.replace(`"`, "").split(',').list() {
-      letters = tab.bounding_boxes(css(".stage [data-shop={shop}] .painted"))
+    for at, shop in shops_on(rig) {
+      letters = tab.bounding_boxes(css(".stage [data-shop={shop.name}] .painted"))
       expect letters.size > 10 and not letters.any(it => it.overlaps(boxes[at]))
       expect not boxes[..at].any(it => it.overlaps(boxes[at]))
       if at == tin {
-        swings.add(attribute_of(tab, ".stage [data-shop={shop}] .board", "transform"))
+        swings.add(attribute_of(tab, ".stage [data-shop={shop.name}] .board", "transform"))
       }
     }
   }

@@ -1,4 +1,5 @@
 import test_tabs { BrowserTab, css, wait }
+import ../rules/helpers { shops_on }
 import ../rules/rig { Hook, Rig }
 import ../testing/opening { open_yard, save_of }
 import ../testing/reading { attribute_of, number_of, read_marks, text_of, transform_of }
@@ -176,7 +177,7 @@ test "as tin swings out and back on any hook, all lost letters keep their place 
   var rig = Rig.of([:undertaker, :dairy, :fishmonger, :baker, :ironmonger, :sweep])
   rig.hang(:fishmonger, tin_hook)
   rig.hang(:undertaker, tin_hook.across())
-  signs = Hook.all.filter_map(hook => rig.at(hook)).map(shop => "[data-shop={shop.name}]")
+  signs = shops_on(rig).map(shop => "[data-shop={shop.name}]")
   tab = open_yard()
   tab.store(:local, "regatta", save_of(rig))
   for beam in ["250", "0", "100"] {
