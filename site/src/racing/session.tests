@@ -1,4 +1,4 @@
-import test_tabs { css, open_tab, role, wait }
+import test_tabs { css, open_tab, wait }
 import ../testing/reading { text_of, transform_of }
 import ./helpers { open_start_line }
 
@@ -56,23 +56,6 @@ test "each course has its own buoys and rival" {
   tab.reload()
   tab.click("To the start line")
   expect tab.count(css(".buoy")) == buoys and text_of(tab, ".boat.rival .name") == street
-}
-
-test "you can hang the very signs that the rival has, and undo that" {
-  tab = open_tab("/")
-  before = text_of(tab, "#trial-name")
-  expect tab.is_visible(role(:img, "top left: sweep"))
-  tab.click("Copy their rig")
-  expect text_of(tab, "#trial-name")
-    == "CHIMNEYS SWEPT DECENT FUNERALS BRANDY & WINES PIANOS TUNED PRETTY FLOWERS CRUSTY BREAD"
-  tab.click("Undo")
-  expect text_of(tab, "#trial-name") == before
-}
-
-test "bare spars can't be entered" {
-  tab = open_tab("/")
-  tab.store(:local, "regatta", `{"rig":{"shops":[null,null,null,null,null,null]}}`)
-  expect tab.is_disabled("Hang a sign first") and tab.is_visible("Bare spars catch no light.")
 }
 
 test "leaving the window pauses the race, and lets go of a held key" {

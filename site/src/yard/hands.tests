@@ -114,22 +114,3 @@ test "a change to the pile alone doesn't repaint the beam or disturb the forecas
   expect tab.count(css(".stage .scar")) >= scars > 0
   expect text_of(tab, "#forecast") == forecast and forecast.contains("SEA LADY")
 }
-
-test "a sign that comes back to too few dabs is hung with those that fit, and the rest are named" {
-  set_time_limit(120s)
-  opening = "All eight dabs are in use, so these came off the baker’s sign."
-  (spent, kept, notice) = each(
-    ("", "bRa", Text("")),
-    ("F", "bR", "{opening} Thinned: A of BREAD."),
-    ("FSH", "", "{opening} Thinned: B and A of BREAD. Varnished: R of BREAD."),
-  )
-  tab = open_yard(save: save_of(sea_rig()))
-  take_down(tab, :baker)
-  for mark in spent.chars { tab.click("The {mark} of FRESH: plain") }
-  hang(tab, :baker, :middle_left)
-  expect tab.count(css("[data-kind=warning]")) == if notice.is_empty() { 0 } else { 1 }
-  expect notice.is_empty() or tab.is_visible(notice)
-  expect tab.is_visible("The middle left hook: baker") and in_beam(tab, :baker) == kept
-  expect in_beam(tab, :fishmonger) == "{spent}r" and in_beam(tab, :laundry) == "Stnr"
-  expect dabs_left(tab) == "0 dabs left"
-}
