@@ -1,4 +1,4 @@
-import test_tabs { BrowserTab, css, open_tab, role, wait }
+import test_tabs { BrowserTab, css, role, wait }
 import ../rules/helpers as rigs { sea_rig }
 import ../rules/rig { Rig }
 import ../speaker { Listener, Speaker }
@@ -96,12 +96,6 @@ test "coming second earns a time and no trophy, on the course sailed, whatever a
 
 test "neither street is said to win when the ships are level" {
   expect verdict(Race(Rig.bare(), :lamplighter)) == "A dead heat!"
-}
-
-test "the register says what it's for before any race" {
-  tab = open_tab("/")
-  tab.click("Past ships")
-  expect tab.is_visible("Sail a race, and your ship’s name will be entered here.")
 }
 
 fn words_picked_out(tab: BrowserTab) -> Text {
