@@ -1,8 +1,9 @@
-import test_tabs { BrowserTab, css, role, wait }
-import ./rules/helpers { sea_rig }
+import test_tabs { BrowserTab, css, open_tab, role, wait }
+import ./rules/helpers as rigs { sea_rig }
 import ./speaker { Listener, Speaker }
 import ./testing/opening { open_yard }
 import ./testing/reading { attribute_of, text_of }
+import ./yard/helpers as yard { first_signs, hung }
 
 with test_tabs, Speaker = Listener {}
 
@@ -298,4 +299,21 @@ test "the fullest pile, with eight dabs on each of the twelve signs, is saved an
   tab = open_yard(save: json.encode(Saved { outfit: Flat(own) }))
   expect tab.count(css(".donated [data-dab]")) == 96 and not tab.is_visible(warning)
   expect text_of(tab, "#dabs-left") == "8 dabs left"
+}
+
+test "a saved rig that hangs one sign twice is refused" {
+  tab = open_tab("/")
+  tab.store(:local, "regatta", `{"rig":{"shops":["jeweler","sweep",null,null,null,null]}}`)
+  expect hung(tab) == "jeweler, sweep"
+  tab.store(:local, "regatta", `{"rig":{"shops":["jeweler","jeweler",null,null,null,null]}}`)
+  tab.reload()
+  expect hung(tab) == first_signs
+}
+
+test "signs can be hung even if the browser won't save them" {
+  tab = open_tab("/")
+  tab.set_storage_full(true)
+  tab.click("The laundry’s sign")
+  tab.click("The top left hook: undertaker")
+  expect hung(tab).starts_with("laundry")
 }

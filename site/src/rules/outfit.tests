@@ -66,8 +66,8 @@ type Step =
   | wipe_all
   | copy_rig(Course)
 
-// A slow model, from the ticket's words. A dab stays on its letter wherever the sign goes, and only
-// those on hung signs count.
+// A slow model, from the rules in README.md. A dab stays on its letter wherever the sign goes, and
+// only those on hung signs count.
 data Model { hooks: List<Shop?>, dabs: Map<Letter, Dab> }
 
 fn Model.is_aloft(self, shop: Shop) -> Bool { @hooks.has(some(shop)) }

@@ -46,3 +46,10 @@ pub fn expect_forecast(tab: BrowserTab, words: Str, seconds: Str) {
   expect text_of(tab, "#forecast-name").contains(words)
   expect text_of(tab, "#forecast-time") == "Home in {seconds} s"
 }
+
+pub const first_signs = "undertaker, piano tuner, fishmonger, baker, jeweler, florist"
+
+// The shops that are tagged in the picture, in reading order.
+pub fn hung(tab: BrowserTab) -> Text {
+  tab.texts(css(".tag")).map(it => Text(it.cut_text(" ·").0)).join(", ")
+}
