@@ -10,6 +10,26 @@ import ./undo
 // A pointer that stays within this many pixels of its press is only a shaky click or a slow tap.
 const widest_shake = 12.0
 
+// Where a pointer went down. The sign is chosen then, since tin may swing before it comes up.
+data Press {
+  sign: Shop? = none,
+  place: dragging.Point = dragging.Point { x: 0.0, y: 0.0 },
+  is_in_pile: Bool = false,
+}
+
+// What a press has turned into. It starts at the top of this list, and only moves down.
+type Gesture =
+  // Nothing has been lifted, so the click that follows will count.
+  | still
+  // The sign has been lifted, but no further than a shake. Tin that has swung is over another hook
+  // already, and mustn't be hung there by accident, so this has no aim.
+  | shake
+  // The sign has been carried off. `aim` is the hook that it's over.
+  | carry(aim: Hook?)
+
+// A drag that ends on the button where it began also clicks it, though that chooses nothing.
+type ClickSource = key | pointer | end_of_drag
+
 // Measured from the top of the page, so that scrolling counts as moving.
 fn place_in_page(x: F64, y: F64) -> dragging.Point {
   whole = page.rect("html") else panic("there's no page")
@@ -17,17 +37,13 @@ fn place_in_page(x: F64, y: F64) -> dragging.Point {
 }
 
 pub helper hands() {
+  // The sign that's picked or dragged. It can go with any gesture, since keys work during a drag:
+  // Escape empties the hand while the pointer is still down.
   pub var held: Shop? = none
 
-  // The hook that's lit during a drag, which gets the sign when it's let go.
-  var aim: Hook? = none
-
-  // The sign is chosen as the pointer goes down, since tin may swing before it comes up.
-  var pressed: Shop? = none
-  var pressed_at = dragging.Point { x: 0.0, y: 0.0 }
-  var has_dragged = false
-  var has_strayed = false
-  var is_from_pile = false
+  // These two last until the next press, since the click comes after the pointer has been let go.
+  var latest_press = Press {}
+  var gesture = Gesture.still
 
   live drag = dragging.drag<Shop>(
     on.lift: lift(value),
@@ -36,35 +52,58 @@ pub helper hands() {
     on.cancel: let_go(),
   )
 
+  // Whether a shake or a carry is still going on.
   pub live is_dragging = @drag.is_lifted
   pub live pointer = @drag.pointer
+
+  // A dragged sign lights the hook that will get it, and a picked one lights its own.
+  pub fn is_lit(hook: Hook) -> Bool {
+    shop = @held else return false
+    if @is_dragging { @gesture == :carry(some(hook)) } else { saved.own_rig.at(hook) == shop }
+  }
 
   pub fn press(sign: Shop?, event: PointerEvent, in_pile: Bool = false) {
     // A second finger mustn't upset the first one's drag.
     if @is_dragging { return }
-    @pressed = sign
-    @pressed_at = place_in_page(event.client_x, event.client_y)
-    @has_dragged = false
-    @has_strayed = false
-    @is_from_pile = in_pile
+    place = place_in_page(event.client_x, event.client_y)
+    @latest_press = Press { sign, place, is_in_pile: in_pile }
+    @gesture = :still
     if sign is some(shop) { @drag.begin(shop, event.handle) }
   }
 
-  // A drag that ends on the button where it began also clicks it. A key's click has no count.
-  pub fn is_choice(click: PointerEvent) -> Bool { click.click_count == 0 or not @has_dragged }
+  // A second click on a sign puts it back.
+  pub fn click_pile(shop: Shop, click: PointerEvent) {
+    if source_of(click) == :end_of_drag { return }
+    @held = if @held == shop { none } else { shop }
+  }
+
+  // A pointer picks up the sign that it pressed. Putting down goes by the hook, and so do the keys.
+  pub fn click_sail(clicked: Hook?, click: PointerEvent) {
+    match source_of(click) {
+      :end_of_drag => {}
+      :pointer if @held is none => @held = @latest_press.sign
+      :key if @held is none => @held = saved.own_rig.at(clicked else return)
+      else => put_down(clicked else return)
+    }
+  }
+
+  // A key's click has no count.
+  fn source_of(click: PointerEvent) -> ClickSource {
+    if click.click_count == 0 { return :key }
+    if @gesture == :still { :pointer } else { :end_of_drag }
+  }
 
   fn lift(shop: Shop) {
     @held = shop
-    @has_dragged = true
+    @gesture = :shake
     follow()
   }
 
   fn follow() {
-    now = place_in_page(@drag.pointer.x, @drag.pointer.y)
-    if (now.x - @pressed_at.x).hypot(now.y - @pressed_at.y) > widest_shake { @has_strayed = true }
-
-    // Tin that has swung is over another hook already, and mustn't be hung there by accident.
-    @aim = if @has_strayed and @held is not none { hook_under_pointer() } else { none }
+    (from, now) = (@latest_press.place, place_in_page(@drag.pointer.x, @drag.pointer.y))
+    if @gesture is :carry(_) or (now.x - from.x).hypot(now.y - from.y) > widest_shake {
+      @gesture = :carry(hook_under_pointer())
+    }
   }
 
   // The hooks move under a still pointer too, as the page scrolls or the spars dip.
@@ -77,32 +116,17 @@ pub helper hands() {
     }
   }
 
-  // A sign that's picked, and not dragged, has its own hook lit.
-  pub fn is_lit(hook: Hook) -> Bool {
-    if @is_dragging { @aim == hook } else { @held is not none and @held == saved.own_rig.at(hook) }
-  }
-
-  pub fn pick(shop: Shop) {
-    @held = if @held == shop { none } else { shop }
-  }
-
-  // A pointer picks up the sign that it pressed. Putting down goes by the hook, and so do the keys.
-  pub fn click_sail(clicked: Hook?, click: PointerEvent) {
-    if not is_choice(click) { return }
-    if @held is none and click.click_count > 0 {
-      @held = @pressed
-    } else if clicked is some(hook) {
-      choose_hook(hook)
+  fn drop() {
+    match @gesture {
+      :carry(some(hook)) => put_down(hook)
+      :carry(none) if is_pointer_over("#street") and not @latest_press.is_in_pile => take_down()
+      else => let_go()
     }
   }
 
-  fn choose_hook(hook: Hook) {
-    if @held is some(shop) {
-      undo.hang_sign(shop, hook)
-      let_go()
-    } else {
-      @held = saved.own_rig.at(hook)
-    }
+  fn put_down(hook: Hook) {
+    if @held is some(shop) { undo.hang_sign(shop, hook) }
+    let_go()
   }
 
   pub fn take_down() {
@@ -110,20 +134,7 @@ pub helper hands() {
     let_go()
   }
 
-  pub fn let_go() {
-    @held = none
-    @aim = none
-  }
-
-  fn drop() {
-    if @aim is some(hook) {
-      choose_hook(hook)
-    } else if @has_strayed and is_pointer_over("#street") and not @is_from_pile {
-      take_down()
-    } else {
-      let_go()
-    }
-  }
+  pub fn let_go() { @held = none }
 
   fn hook_under_pointer() -> Hook? {
     Hook.all.first_where(hook => is_pointer_over("#hook-{hook.name}"))

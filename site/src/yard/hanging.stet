@@ -32,7 +32,7 @@ view DonatedSign(shop: Shop, carrier: hands) {
     aria-describedby="facts-{shop.name}"
     aria-pressed={carrier.held == shop}
     on.pointerdown={carrier.press(shop, event, in_pile: true)}
-    on.click={if carrier.is_choice(event) { carrier.pick(shop) }}
+    on.click={carrier.click_pile(shop, event)}
   >
     <span class="picture"><Thumbnail shop={shop} dabs={@dabs}/></span>
     <span id="facts-{shop.name}" class="facts">
