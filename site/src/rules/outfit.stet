@@ -1,4 +1,5 @@
 // The player's twelve signs: those on the sail, and the dabs that the rest have kept in the pile.
+// A Rig forgets the dabs of a sign that leaves it, so each move here puts those in the pile first.
 // The beam, the forecast and a race are given only the rig, so the pile can't reach them.
 import json { Json }
 import ./dabs { Dab, Letter }
@@ -52,6 +53,7 @@ pub fn Outfit.take_down(edit self, shop: Shop) {
   }
 
   for letter, kind in @rig.dabs {
+    // So far the pile has gained just those of this sign's dabs that the loop has passed.
     invariant identical(@rig, old @rig)
     invariant every other: Letter {
       @pile.get(other)
@@ -107,18 +109,26 @@ pub fn Outfit.hang(edit self, shop: Shop, hook: Hook) -> ignorable Map<Letter, D
   // None is lost if there's room for them all.
   claim if old @rig.dabs.size + count_on(old @pile, shop) <= 8 { result.is_empty() }
 
+  // The sign that's sent back goes first, so that it keeps its dabs, and makes room for this one's.
   if not @rig.has(shop) and @rig.at(hook) is some(leaving) { @take_down(leaving) }
   @rig.hang(shop, hook)
   bring_aloft(shop, edit @pile, edit @rig)
 }
 
-// Moves a sign's dabs from the pile to the rig that it has just been hung on.
+// Moves a sign's dabs from the pile to the rig that it has just been hung on, and returns those
+// that didn't fit. It isn't given an Outfit, since that can't have a hung sign's dabs in its pile.
+// The claims of `Outfit.hang` are proved from these.
 fn bring_aloft(shop: Shop, edit pile: Map<Letter, Dab>, edit rig: Rig) -> Map<Letter, Dab> {
+  // The sign is aloft, and each dab in the pile is on a real letter that has none on the rig.
   proved require rig.has(shop)
   proved require every letter, _ in pile { letter.exists() and not rig.dabs.has(letter) }
 
+  // No sign moves.
   claim every hook: Hook { rig.at(hook) == old rig.at(hook) }
   claim every other: Shop { rig.has(other) == old rig.has(other) }
+
+  // Each of this sign's dabs leaves the pile, and is then either on the rig or in the result, as
+  // the same kind. No other dab is touched.
   claim every it: Letter {
     if it.shop == shop and old pile.has(it) {
       not pile.has(it)
@@ -131,8 +141,11 @@ fn bring_aloft(shop: Shop, edit pile: Map<Letter, Dab>, edit rig: Rig) -> Map<Le
     }
   }
 
+  // No dab comes from nowhere, in the pile, on the rig or in the result.
   claim every other: Shop { count_on(pile, other) <= count_on(old pile, other) }
   claim rig.dabs.size + result.size <= old rig.dabs.size + count_on(old pile, shop)
+
+  // A dab is lost only if the rig is full, and comes later on the sign than any that was brought.
   claim result.is_empty() or rig.dabs.size == 8
   claim every gone, _ in result {
     every kept, _ in rig.dabs { old rig.dabs.has(kept) or kept.place < gone.place }
@@ -140,6 +153,7 @@ fn bring_aloft(shop: Shop, edit pile: Map<Letter, Dab>, edit rig: Rig) -> Map<Le
 
   var lost = Map<Letter, Dab>()
   for place in 0..shop.marks().size {
+    // The dabs before `place` have moved as is claimed above, and the rest are where they were.
     invariant every it: Letter {
       if it.shop == shop and it.place < place and old pile.has(it) {
         not pile.has(it)
@@ -152,8 +166,11 @@ fn bring_aloft(shop: Shop, edit pile: Map<Letter, Dab>, edit rig: Rig) -> Map<Le
       }
     }
 
+    // Each dab is counted once, wherever it is.
     invariant rig.dabs.size + lost.size + count_on(pile, shop)
       == old rig.dabs.size + count_on(old pile, shop)
+
+    // Once one has been lost the rig is full, so no later one is kept.
     invariant lost.is_empty() or rig.dabs.size == 8
     invariant every gone, _ in lost {
       every kept, _ in rig.dabs { old rig.dabs.has(kept) or kept.place < gone.place }
@@ -204,13 +221,14 @@ pub fn Outfit.copy_rig(edit self, rivals: Rig) {
   @rig = rivals
 }
 
-// Takes a sign down and hangs it straight back. The page doesn't call this.
-pub fn Outfit.rehang(edit self, hook: Hook) {
+// This isn't one of the player's moves, and nothing calls it. It's here so that a claim can speak
+// of two moves in a row.
+pub fn hanging_straight_back_changes_nothing(edit own: Outfit, hook: Hook) {
   // The sail is just as it was, however many dabs it has, and so is the pile.
-  claim @rig == old @rig and @pile == old @pile
+  claim own.rig == old own.rig and own.pile == old own.pile
 
-  shop = @rig.at(hook) else return
-  prove count_on(@pile, shop) == 0
-  @take_down(shop)
-  @hang(shop, hook)
+  shop = own.rig.at(hook) else return
+  prove count_on(own.pile, shop) == 0
+  own.take_down(shop)
+  own.hang(shop, hook)
 }

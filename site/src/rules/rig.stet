@@ -1,5 +1,6 @@
 // Which sign hangs where, and which letters are dabbed. Both streets' sails are made from a Rig, so
-// its rules bind them both.
+// its rules bind them both. A Rig has no pile, so the player's is changed only through an Outfit,
+// which adds one.
 import json { Json }
 import ./dabs { Dab, Letter }
 import ./shops { Shop }
@@ -61,14 +62,13 @@ pub fn Rig.of(shops: [Shop]) -> Rig {
 
 pub fn Rig.at(self, hook: Hook) -> Shop? { @shops[Int(hook)] }
 
-pub fn Rig.hook_of(self, shop: Shop) -> Hook? { @shops.find(some(shop)).map(at => Hook.all[at]) }
-
 pub fn Rig.has(self, shop: Shop) -> Bool { @shops.has(some(shop)) }
 
 pub fn Rig.is_bare(self) -> Bool { @shops.all(shop => shop is none) }
 
 // A sign that's already aloft changes places with whatever is on the hook. One that isn't aloft
-// sends that back to the street.
+// sends that back to the street, and the rig forgets its dabs. The player doesn't lose them, since
+// `Outfit.hang` has moved them to the pile first.
 pub fn Rig.hang(edit self, shop: Shop, hook: Hook) {
   claim @at(hook) == shop
   claim every other: Hook {
@@ -91,6 +91,7 @@ pub fn Rig.hang(edit self, shop: Shop, hook: Hook) {
   @shops[Int(hook)] = shop
 }
 
+// The rig forgets the sign's dabs, so `Outfit.take_down` copies them to the pile first.
 pub fn Rig.take_down(edit self, shop: Shop) {
   claim every hook: Hook {
     @at(hook) == if old @at(hook) == shop { none } else { old @at(hook) }

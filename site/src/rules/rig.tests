@@ -5,7 +5,7 @@ test "a new sign takes the place of the one on its hook" {
   var rig = Rig.of([:jeweler, :baker])
   rig.hang(:sweep, :top_left)
   expect rig == Rig.of([:sweep, :baker])
-  expect rig.hook_of(:jeweler) is none
+  expect not rig.has(:jeweler)
 }
 
 test "a sign that's aloft changes places, and is never hung twice" {
@@ -15,7 +15,7 @@ test "a sign that's aloft changes places, and is never hung twice" {
   rig.hang(:jeweler, :top_right)
   expect rig == Rig.of([:baker, :jeweler])
   rig.hang(:baker, :bottom_right)
-  expect rig.at(:top_left) is none and rig.hook_of(:baker) == Hook.bottom_right
+  expect rig.at(:top_left) is none and rig.at(:bottom_right) == Shop.baker
 }
 
 test "taking down the last sign leaves the spars bare" {

@@ -22,7 +22,7 @@ pub view DonatedSigns(carrier: hands) {
 
 view DonatedSign(shop: Shop, carrier: hands) {
   live pushes = push_fresh_and_burnt(shop)
-  live is_aloft = saved.own_rig.hook_of(shop) is not none
+  live is_aloft = saved.own_rig.has(shop)
   live dabs = saved.own_outfit.dabs_on(shop)
 
   <button
@@ -95,9 +95,7 @@ pub view Prompt(carrier: hands) {
         "Drag a sign to a hook, or pick the sign and then the hook."
       }
     </p>
-    if carrier.held is some(shop)
-        and saved.own_rig.hook_of(shop) is not none
-        and not carrier.is_dragging {
+    if carrier.held is some(shop) and saved.own_rig.has(shop) and not carrier.is_dragging {
       <button class="small" on.click={carrier.take_down()}>"Take it down"</button>
     }
   </div>
