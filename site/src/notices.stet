@@ -1,7 +1,19 @@
-// Where the page's notices go, so that they don't cover what's wanted next.
+// The page's notices: the warning of a damaged save, and where they all go, so that they don't
+// cover what's wanted next. yard/undo.stet shows those that offer Undo.
 import page
 import widgets/toasts
 import ./racing/session
+import ./saved
+
+task warn_of_damage {
+  run while saved.is_damaged
+
+  toasts.show(
+    "Some of what this browser had saved couldn’t be read, and has been left out.",
+    kind: :warning,
+    duration: 15s,
+  )
+}
 
 // In a wider window, style.css keeps them out of the start button's column.
 const narrow = "(max-width: 1080px)"

@@ -47,9 +47,14 @@ pub fn expect_forecast(tab: BrowserTab, words: Str, seconds: Str) {
   expect text_of(tab, "#forecast-time") == "Home in {seconds} s"
 }
 
+// The first rig, as `hung` gives it. It's spelled out so that the constant is checked too.
 pub const first_signs = "undertaker, piano tuner, fishmonger, baker, jeweler, florist"
 
 // The shops that are tagged in the picture, in reading order.
 pub fn hung(tab: BrowserTab) -> Text {
   tab.texts(css(".tag")).map(it => Text(it.cut_text(" ·").0)).join(", ")
 }
+
+// What the first rig reads before anything has burned.
+pub const first_name =
+  "DECENT FUNERALS PIANOS TUNED FRESH OYSTERS CRUSTY BREAD GOLD RINGS PRETTY FLOWERS"

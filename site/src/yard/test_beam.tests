@@ -1,13 +1,11 @@
 import test_tabs { BrowserTab, css, wait }
-import ../rules/helpers { shops_on }
+import ../rules/helpers as rigs { shops_on }
 import ../rules/rig { Hook, Rig }
 import ../testing/opening { open_yard, save_of }
 import ../testing/reading { attribute_of, number_of, read_marks, text_of, transform_of }
+import ./helpers { first_name }
 
 with test_tabs
-
-const fresh_name =
-  "DECENT FUNERALS PIANOS TUNED FRESH OYSTERS CRUSTY BREAD GOLD RINGS PRETTY FLOWERS"
 
 // The number before "µN" in each of these elements.
 fn pushes(tab: BrowserTab, selector: Str) -> List<Int> {
@@ -57,14 +55,14 @@ test "with the beam off, nothing pushes or glares" {
 test "a fierce beam burns letters off the picture and the name alike, until they're repainted" {
   tab = open_yard()
   wait(8s)
-  expect tab.texts(css("#trial-name")) == [fresh_name]
+  expect tab.texts(css("#trial-name")) == [first_name]
   tab.type("Test beam", "250")
   wait(5s)
   name = tab.texts(css("#trial-name"))[0]
   expect name.contains("FUN PAN TUNE") and name.contains("CRUSTY BREAD OLD")
-  expect tab.count(css(".stage .scar")) == fresh_name.size - name.size
+  expect tab.count(css(".stage .scar")) == first_name.size - name.size
   tab.click("Repaint")
-  expect tab.texts(css("#trial-name")) == [fresh_name] and tab.count(css(".stage .scar")) == 0
+  expect tab.texts(css("#trial-name")) == [first_name] and tab.count(css(".stage .scar")) == 0
 }
 
 test "a partial shade is drawn at the mast, and costs its share of the sign's push" {
