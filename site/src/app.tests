@@ -1,7 +1,31 @@
 import test_tabs { BrowserTab, css, open_tab, wait }
+import ./racing/helpers as racing { sail_by_the_mark }
+import ./speaker { Listener }
 import ./testing/opening { open_yard }
+import ./testing/reading { text_of }
+import ./yard/helpers as building { expect_forecast }
 
 with test_tabs
+
+test "the first race in README.md goes as it says" with Speaker = Listener {} {
+  set_time_limit(180s)
+  tab = open_yard()
+  wait(6s)
+  expect tab.is_visible("The fishmonger swings over and shades the baker, who gives no push.")
+  tab.click("Dab letters")
+  expect_forecast(tab, "DENT FUN PAN TUNE FRESH YES RUSTY BREAD OLD RIGS PET FOE", "52.80")
+  for button in ["The G of GOLD: plain", "Thin", "The L of GOLD: plain", "The B of BREAD: plain"] {
+    tab.click(button)
+  }
+
+  wait(1s)
+  expect text_of(tab, "#forecast-name").contains("RUSTY READ GOD")
+  tab.click("To the start line")
+  tab.click("Cast off")
+  sail_by_the_mark(tab)
+  expect text_of(tab, "#verdict, #rival-result .time") == "Your street wins! | 57.85 s"
+  expect Speaker.say.calls.size == 1
+}
 
 test "both screens fit a phone, a tablet and a laptop" {
   set_time_limit(120s)
